@@ -29,7 +29,12 @@ pub fn Journal.new(folder: Path) -> Journal { Journal { folder } }
 fn Journal.lines_path(self) -> Path { "{@folder}/events.jsonl" }
 fn Journal.head_path(self) -> Path { "{@folder}/head.json" }
 
-pub fn Journal.exists(self) -> Bool { io.exists(@head_path()) }
+// If this says that there's a journal, there still is after a power failure.
+pub fn Journal.exists(self) -> Bool {
+  if not io.exists(@head_path()) { return false }
+  io.sync(@folder)
+  true
+}
 
 // Starts a journal that doesn't exist yet.
 pub fn Journal.create(edit self, turn: Turn, first_line: Str) {

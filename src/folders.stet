@@ -1,0 +1,73 @@
+// A job's three folders. Each may be a link, so the files can stay on the disks where they belong.
+import codec
+import error
+import io
+
+// The name that this program keeps for itself, at the top of the originals and of the outputs.
+pub const own_folder = ".letgo"
+const marker = "{own_folder}/job"
+
+pub type Job { pub readonly ledger: Path, pub readonly originals: Path, pub readonly outputs: Path }
+
+pub fn Job.at(top: Path) -> Job {
+  Job { ledger: "{top}/ledger", originals: "{top}/originals", outputs: "{top}/outputs" }
+}
+
+// No path can leave these, and no link inside them is followed.
+pub type Trees { pub readonly originals: io.Folder, pub readonly outputs: io.Folder }
+
+// A new folder is private, since it will hold statements or their names. To share one, make it
+// beforehand.
+pub fn make_if_missing(folder: Path) {
+  if not io.exists(folder) { io.make_private_folders(folder) }
+  io.sync_parent(folder)
+}
+
+// Marks the originals and the outputs as this job's. It's safe to repeat after a crash.
+pub fn Job.mark_trees(self) {
+  trees = @open_unmarked()
+  if trees.outputs.list_names().any(name => name != own_folder and name != "lost+found") {
+    fail error.other("{@outputs.display()} has to be empty")
+  }
+
+  id_path: Path = "{@ledger}/id"
+  if not io.exists(id_path) { io.save(id_path, codec.hex(Random.bytes(16))) }
+  io.sync(@ledger)
+  id = io.read_text(id_path)
+  mark(trees.originals, id)
+  mark(trees.outputs, id)
+}
+
+fn mark(tree: io.Folder, id: Str) {
+  if tree.exists(marker) and tree.read_text(marker) != id {
+    fail error.other("{tree.name} belongs to another job")
+  }
+
+  tree.make_folders(own_folder)
+  tree.save(marker, id)
+}
+
+// Without the markers, a disk that isn't mounted would look as if all its files had been removed.
+pub fn Job.open_trees(self) -> Trees {
+  trees = @open_unmarked()
+  id = io.read_text("{@ledger}/id")
+  check_mark(trees.originals, id)
+  check_mark(trees.outputs, id)
+  trees
+}
+
+fn check_mark(tree: io.Folder, id: Str) {
+  if not tree.exists(marker) or tree.read_text(marker) != id {
+    fail error.other("{tree.name} isn't the folder that this job was created with. Is it mounted?")
+  }
+}
+
+fn Job.open_unmarked(self) -> Trees {
+  if overlap(@originals, @outputs) or overlap(@originals, @ledger) or overlap(@outputs, @ledger) {
+    fail error.other("none of originals, outputs and ledger may be inside another")
+  }
+
+  Trees { originals: io.Folder.open_to_edit(@originals), outputs: io.Folder.open_to_edit(@outputs) }
+}
+
+fn overlap(a: Path, b: Path) -> Bool { io.is_within(a, b) or io.is_within(b, a) }
