@@ -4,9 +4,14 @@
 import cli
 import error
 import io
+import system
 import ./folders { Job }
 import ./journal { Damaged }
+import ./ledger { Ledger }
+import ./outcome { Outcome }
 import ./policy { Count, Policy }
+import ./refusals { Refusal }
+import ./reports
 import ./setup
 
 // Converts records in lots, and removes the originals of those that pass a random inspection.
@@ -18,7 +23,12 @@ data Options {
 Options is cli.Cli { job as "JOB", command as "COMMAND" }
 
 type Action =
-  | init(Init)  // start a job for the files in JOB/originals
+  | init(Init)                              // start a job for the files in JOB/originals
+  | add(layout: Label, pattern: Text, Add)  // give a layout to the originals that match a pattern
+  | ledger                                  // list each file's position
+
+type Label = Text
+  where it.size > 0 and it.bytes.all(byte => '!' <= byte <= '~'), "has to be one word, in ASCII"
 
 data Init {
   lot_size: Count = 500,         // the most files in a lot
@@ -31,22 +41,40 @@ data Init {
 
 Init is cli.Cli
 
-fn run(job: Job, action: Action) {
+data Add {
+  move: Bool,  // also take the files that are waiting under another layout
+}
+
+Add is cli.Cli
+
+fn run(job: Job, action: Action) -> Outcome {
   match action {
-    :init(Init { lot_size, sample, tightened_sample, wait }) =>
+    :init(Init { lot_size, sample, tightened_sample, wait }) => {
       setup.create_job(job, Policy { lot_size, normal_sample: sample, tightened_sample, wait })
+      Outcome.new()
+    }
+    :add(layout, pattern, add) => setup.add_files(job, layout, pattern, add.move)
+    :ledger => reports.list_files(Ledger.open(job).book)
   }
 }
 
 fn main() -> u8 {
   options = cli.read<Options>("letgo") catch e { return cli.report(e) }
-  run(Job.at(options.job.path()), options.command) catch e {
+  result = run(Job.at(options.job.path()), options.command) catch e {
     return match e {
+      Refusal(refusal) => io.report(1, "letgo: {refusal.message}")
       error.Error(refusal) => io.report(1, "letgo: {refusal.reason}")
       io.Error(cause) => io.report(3, "letgo: {cause}")
       Damaged(damage) => io.report(3, "letgo: {damage}")
     }
   }
 
-  0
+  for problem in result.problems { Log.line("letgo: {problem}") }
+
+  // A name that isn't UTF-8 is printed as it is on the disk, so that it can be passed back.
+  io.with_stdout(print => print(system.raw_name_bytes(result.text))) catch e {
+    return io.report(3, "letgo: the output is incomplete: {e}")
+  }
+
+  if result.problems.is_empty() { 0 } else { 1 }
 }

@@ -1,9 +1,13 @@
 // Creating a job, and telling it which files to convert.
 import error
+import glob
 import io
 import json
+import ./events { Added }
 import ./folders { Job }
 import ./journal { Journal }
+import ./ledger { Ledger }
+import ./outcome { Outcome }
 import ./policy { Policy }
 
 // The journal comes last, so a job that has one is complete.
@@ -20,4 +24,47 @@ pub fn create_job(job: Job, policy: Policy) {
   folders.make_if_missing(job.outputs)
   job.mark_trees()
   log.create(turn, json.encode(policy))
+}
+
+// Gives a layout to the originals that match the pattern. A file that has one already keeps it,
+// unless `moves` is set and the file is still waiting to be converted.
+pub fn add_files(job: Job, layout: Str, pattern: Str, moves: Bool) -> Outcome {
+  var ledger = Ledger.open(job), result = Outcome.new()
+  found = find_originals(job, pattern, edit result)
+
+  turn = ledger.take_turn()
+  names = found.filter(name => {
+    known = ledger.book.files.get(name) else return true
+    moves and known.layout != layout and ledger.book.is_waiting(name)
+  })
+
+  // This keeps the ledger's lines to a length that other tools can read.
+  for files in names.chunks(100) { ledger.record(turn, :added(Added { layout, files })) }
+  ledger.commit(turn)
+
+  result.say("added {names.size.with_noun("file", "files")} to {layout}")
+  result
+}
+
+fn find_originals(job: Job, pattern: Str, edit result: Outcome) -> List<Text> {
+  wanted = glob.Pattern.read(pattern, glob.Options {}) catch e {
+    fail error.other("the pattern can't be read: {e}")
+  }
+
+  trees = job.open_trees()
+  var names = List<Text>()
+  entries = trees.originals.walk(
+    enter: below => below != folders.own_folder and wanted.may_match_inside(below)
+  )
+  for entry in entries {
+    if entry.stat.kind is :folder or not wanted.matches(entry.name) { continue }
+    if entry.stat.kind is :file {
+      names.push(entry.name)
+    } else {
+      result.warn("{entry.name} was left out, since it isn't a regular file")
+    }
+  }
+
+  if names.is_empty() { result.warn("no originals match {pattern}") }
+  names
 }

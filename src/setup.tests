@@ -1,6 +1,8 @@
 import file_details
-import server/scenarios { main_host, run_command, write_file }
-import ./stage { letgo, ok, refused, with_archive }
+import server/scenarios {
+  check_all_or_nothing, check_concurrent, main_host, remove_file, run_command, write_file,
+}
+import ./stage { ledger_files, letgo, ok, refused, rows, with_archive }
 
 with scenarios
 
@@ -51,5 +53,50 @@ test "two jobs can't share a folder" {
     write_file("second/readme", "")
     link("../job/originals", "second/originals")
     expect run_command("second init").stderr.contains("belongs to another job")
+  })
+}
+
+fn layouts() -> Text { rows("ledger").map(row => "{row[0]}={row[1]}").join(" ") }
+
+test "a file keeps its first layout, unless it's moved" {
+  with_archive(() => {
+    _ = ok("init")
+    expect ok("add old 'a/[12]'") == "added 2 files to old\n"
+    expect ok("add new '**'") == "added 4 files to new\n"
+    expect layouts() == "a/1=old a/2=old a/3=new a/4=new b/1=new b/2=new"
+    expect ok("add old 'a/[23]' --move") == "added 1 file to old\n"
+    expect layouts() == "a/1=old a/2=old a/3=old a/4=new b/1=new b/2=new"
+  })
+}
+
+test "a link isn't an original, and a pattern that finds nothing is reported" {
+  with_archive(() => {
+    _ = ok("init")
+    link("1", "job/originals/b/link")
+    expect refused("add new 'b/*'") == `"b/link" was left out, since it isn't a regular file`
+    expect refused("add new 'c/*'").starts_with("no originals match")
+    expect layouts() == "b/1=new b/2=new"
+  })
+}
+
+test "a folder that isn't the job's own is refused" {
+  with_archive(() => {
+    _ = ok("init")
+    remove_file("job/{each("originals", "outputs")}/.letgo/job")
+    expect refused("add new '**'").ends_with("Is it mounted?")
+  })
+}
+
+test "whatever fails, all of the files are added or none" {
+  with_archive(() => {
+    _ = ok("init")
+    check_all_or_nothing("job add new '**'", reads: ["job ledger"], ignored_files: ledger_files)
+  })
+}
+
+test "two runs that add the same files act as if one came first" {
+  with_archive(() => {
+    _ = ok("init")
+    check_concurrent("job add old 'a/*'", "job add new '**'", reads: ["job ledger"])
   })
 }

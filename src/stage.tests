@@ -34,3 +34,11 @@ pub fn refused(arguments: Str) -> Text {
   expect result.exit_code == 1
   result.stderr.trim().trim_prefix("letgo: ")
 }
+
+// Returns the rows of a listing, without its heading.
+pub fn rows(command: Str) -> List<List<Text>> {
+  ok(command).lines()[1..].map(line => line.split('\t').map(cell => Text(cell)))
+}
+
+// These hold times, so two runs that did the same thing can still differ in them.
+pub const ledger_files: List<Text> = ["job/ledger/events.jsonl", "job/ledger/head.json"]

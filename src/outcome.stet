@@ -1,0 +1,27 @@
+// What a command has to say. It's printed once the command has ended, so that a slow reader never
+// holds up the ledger, and nothing is shown that isn't saved.
+import json
+
+// A problem is something that a person should look at, and makes the exit code 1.
+pub type Outcome { pub readonly text: Text = "", pub readonly problems: List<LogLine> = [] }
+
+pub fn Outcome.new() -> Outcome { Outcome {} }
+
+pub fn Outcome.of(line: Str) -> Outcome { Outcome { text: "{line}\n" } }
+
+pub fn Outcome.say(edit self, line: Str) {
+  @text.add(line)
+  @text.add("\n")
+}
+
+pub fn Outcome.warn(edit self, take problem: LogLine) { @problems.push(problem) }
+
+// Quotes a name only if it could break a row of the output, or control a terminal.
+pub fn printable(name: Str) -> Text {
+  if name.bytes.any(byte => byte < ' ' or byte == '"') { json.quote(name) } else { name }
+}
+
+test printable {
+  "2009/a b.txt" => "2009/a b.txt"
+  "a\nb\tc"      => `"a\nb\tc"`
+}
