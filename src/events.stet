@@ -1,13 +1,33 @@
 // What the ledger saves. Its first line is the job's Policy, and every later line is an Entry.
 import json { Json }
+import ./lots { Digest }
 
 pub data Entry { at: Moment, event: Event }
 pub Entry is Json { is_saved = true }
 
 // A file is always named by its path below the originals.
-pub type Event = | added(Added)
+pub type Event =
+  | added(Added)
+  | registered(Converter)
+  | converted(Converted)
+  | not_converted(NotConverted)
 
 pub Event is Json { tag = :member("type") }
 
 // The files are to be converted as this layout. They're new, or were waiting under another.
 pub data Added { layout: Text, files: List<Text> }
+
+// A version stands for these exact programs, so that one lot is never the work of two converters.
+pub data Converter { version: Text, program: Digest, verifier: Digest? }
+
+// The output has been verified, and is durable.
+pub data Converted {
+  file: Text,
+  layout: Text,
+  version: Text,
+  lot: Int,
+  original: Digest,
+  output: Digest,
+}
+
+pub data NotConverted { file: Text, version: Text, reason: Text }
