@@ -3,3 +3,5 @@ stet 55 sha384:26ddffcae810c9e652173bd82c143449b901fbec22662ef3d37be99e9c436ea6b
 // The three folders are listed one by one, so that each may be a link to another disk.
 limits src/main.stet
   may edit $1/ledger, $1/originals, $1/outputs
+  may read $--run, $--verify
+  may run $--run *, $--verify *

@@ -14,7 +14,16 @@ pub fn Job.at(top: Path) -> Job {
 }
 
 // No path can leave these, and no link inside them is followed.
-pub type Trees { pub readonly originals: io.Folder, pub readonly outputs: io.Folder }
+pub type Trees {
+  pub readonly originals: io.Folder,
+  pub readonly outputs: io.Folder,
+  outputs_path: Path,
+}
+
+// Names something below the outputs, for another program.
+pub fn Trees.path_to(self, below: Str) -> Path {
+  @outputs_path.inside(below) else panic("the name was made from one in a listing")
+}
 
 // A new folder is private, since it will hold statements or their names. To share one, make it
 // beforehand.
@@ -67,7 +76,25 @@ fn Job.open_unmarked(self) -> Trees {
     fail error.other("none of originals, outputs and ledger may be inside another")
   }
 
-  Trees { originals: io.Folder.open_to_edit(@originals), outputs: io.Folder.open_to_edit(@outputs) }
+  Trees {
+    originals: io.Folder.open_to_edit(@originals),
+    outputs: io.Folder.open_to_edit(@outputs),
+    outputs_path: @outputs,
+  }
 }
 
 fn overlap(a: Path, b: Path) -> Bool { io.is_within(a, b) or io.is_within(b, a) }
+
+// Returns "" for a name at the top of its tree.
+pub fn parent_of(name: Str) -> Str { name[..name.find_last('/') else 0] }
+
+// Makes the files durable, along with every name on the way to them.
+pub fn sync_with_parents(tree: io.Folder, names: [Text]) {
+  var paths = Set<Text>()
+  for name in names {
+    var path: Str = name
+    while paths.add(path) { path = parent_of(path) }
+  }
+
+  tree.sync_all(paths.keys())
+}

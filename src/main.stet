@@ -5,11 +5,13 @@ import cli
 import error
 import io
 import system
+import ./convert { Workers }
+import ./converter { Programs }
 import ./folders { Job }
 import ./journal { Damaged }
 import ./ledger { Ledger }
 import ./outcome { Outcome }
-import ./policy { Count, Policy }
+import ./policy { Count, Policy, Suffix }
 import ./refusals { Refusal }
 import ./reports
 import ./setup
@@ -25,12 +27,14 @@ Options is cli.Cli { job as "JOB", command as "COMMAND" }
 type Action =
   | init(Init)                              // start a job for the files in JOB/originals
   | add(layout: Label, pattern: Text, Add)  // give a layout to the originals that match a pattern
+  | convert(layout: Label, Convert)         // convert a layout's waiting files
   | ledger                                  // list each file's position
 
 type Label = Text
   where it.size > 0 and it.bytes.all(byte => '!' <= byte <= '~'), "has to be one word, in ASCII"
 
 data Init {
+  suffix: Suffix = "",           // added to an original's name to name its output
   lot_size: Count = 500,         // the most files in a lot
   sample: Count = 20,            // how many files to draw from a lot
   tightened_sample: Count = 50,  // how many to draw after a related failure
@@ -47,13 +51,49 @@ data Add {
 
 Add is cli.Cli
 
+data Convert {
+  version: Label,           // your name for this converter, such as acme-1.4
+  run: cli.File,            // the converter, which is run as PROGRAM INPUT OUTPUT
+  verify: cli.File?,        // is run in the same way, and exits with 0 if the output is sound
+  jobs: Workers = 2,        // how many files to convert at once
+  timeout: Duration = 10m,  // the time limit for each run of a program
+}
+  where timeout > 0s, "--timeout has to be more than 0",
+    is_path(run) and is_path(verify else run), "name a program by its path, as in ./convert"
+
+// A program is hashed as well as run, so it can't be left to a search of PATH.
+fn is_path(program: cli.File) -> Bool { program.text().contains("/") }
+
+Convert is cli.Cli {
+  version as "--version NAME"
+  run as "--run PROGRAM"
+  verify as "--verify PROGRAM"
+}
+
 fn run(job: Job, action: Action) -> Outcome {
   match action {
-    :init(Init { lot_size, sample, tightened_sample, wait }) => {
-      setup.create_job(job, Policy { lot_size, normal_sample: sample, tightened_sample, wait })
+    :init(Init { suffix, lot_size, sample, tightened_sample, wait }) => {
+      setup.create_job(job, Policy {
+        suffix,
+        lot_size,
+        normal_sample: sample,
+        tightened_sample,
+        wait,
+      })
+
       Outcome.new()
     }
     :add(layout, pattern, add) => setup.add_files(job, layout, pattern, add.move)
+    :convert(layout, options) => {
+      programs = Programs {
+        version: options.version,
+        converter: options.run.path(),
+        verifier: options.verify?.path(),
+        timeout: options.timeout,
+      }
+
+      convert.convert_layout(job, layout, programs, options.jobs)
+    }
     :ledger => reports.list_files(Ledger.open(job).book)
   }
 }

@@ -1,10 +1,12 @@
-// The numbers that a job is created with. They never change afterward.
+// The settings that a job is created with. They never change afterward.
 import json { Json }
 import time
 
 pub type Count = Int where it >= 1, "has to be at least 1"
+pub type Suffix = Text where not it.contains("/"), "can't have a slash"
 
 pub data Policy {
+  suffix: Suffix = "",
   lot_size: Count,
   normal_sample: Count,
   tightened_sample: Count,
@@ -12,3 +14,6 @@ pub data Policy {
 } where normal_sample < tightened_sample and wait >= 0s
 
 pub Policy is Json { is_saved = true }
+
+// Returns the output's path below the outputs. One suffix for the whole job keeps any two apart.
+pub fn Policy.output_of(self, name: Str) -> Text { "{name}{@suffix}" }

@@ -1,6 +1,37 @@
 // What the scenario tests share: a simulated machine with a small archive on it.
+import io
+import system
+import tasks
 import server/scenarios { CommandResult, run_command }
 import ./main
+
+// Plays the converters and the verifier. A good conversion is the original in capitals.
+fn play(program: Str) -> u8 {
+  [from, to] = Env.args() else return 2
+  input: Path = "{from}"
+  output: Path = "{to}"
+  {
+    text = io.read_text(input)
+    match program.trim_prefix("./") {
+      "good" => io.save(output, text.upper_ascii(), durable: false)
+      "picky" => if text == "two" {
+        return 7
+      } else {
+        io.save(output, text.upper_ascii(), durable: false)
+      }
+      "blank" => io.save(output, "")
+      "idle" => {}
+      "stuck" => { _ = tasks.sleep(24h) }
+      "vandal" => for path in [input, output] { io.save(path, "0") }
+      "verify" => if io.read_text(output) != text.upper_ascii() { return 1 }
+      else => panic("no such program")
+    }
+
+    0
+  } catch _ {
+    9
+  }
+}
 
 // Runs a scene on a machine that has the originals a/1 to a/4, b/1 and b/2, and no job yet.
 pub fn with_archive(scene: fn()) {
@@ -14,7 +45,15 @@ pub fn with_archive(scene: fn()) {
       ("job/originals/a/4", "four"),
       ("job/originals/b/1", "five"),
       ("job/originals/b/2", "six"),
+      ("good", "1"),
+      ("picky", "2"),
+      ("blank", "3"),
+      ("idle", "4"),
+      ("stuck", "5"),
+      ("vandal", "6"),
+      ("verify", "7"),
     ],
+    other_programs: program => play(program),
     scene,
   )
 }
@@ -42,3 +81,16 @@ pub fn rows(command: Str) -> List<List<Text>> {
 
 // These hold times, so two runs that did the same thing can still differ in them.
 pub const ledger_files: List<Text> = ["job/ledger/events.jsonl", "job/ledger/head.json"]
+
+// Runs a scene on a job whose files have been added as the layouts a and b. Two files are drawn
+// from a lot, or three after a failure, and the wait is a day.
+pub fn with_job(scene: fn()) {
+  with_archive(() => {
+    _ = ok("init --suffix .up --lot-size 4 --sample 2 --tightened-sample 3 --wait 24h")
+    for layout in ["a", "b"] { _ = ok("add {layout} '{layout}/*'") }
+    scene()
+  })
+}
+
+// Returns each file's lot and position, as in "1:converted -:waiting".
+pub fn positions() -> Text { rows("ledger").map(row => "{row[2]}:{row[3]}").join(" ") }

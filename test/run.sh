@@ -1,9 +1,41 @@
 #!/bin/sh
-# Runs the built program, $PROGRAM, on real files. It starts in an empty folder.
+# Runs the built program, $PROGRAM, with real files and converters. It starts in an empty folder.
 set -eu
 
-mkdir -p job archive converted
+letgo() { "$PROGRAM" job "$@"; }
+
+# refuses TEXT ARGUMENT...: the command exits with 1, and complains of TEXT.
+refuses() {
+  text=$1
+  shift
+  code=0
+  letgo "$@" > out 2> err || code=$?
+  if [ $code != 1 ] || ! grep -qF -- "$text" err; then
+    echo "$*: exited with $code: $(cat err)"
+    exit 1
+  fi
+}
+
+# program NAME LINE
+program() { printf '#!/bin/sh\n%s\n' "$2" > "$1"; chmod +x "$1"; }
+
+program upper 'tr a-z A-Z < "$1" > "$2"'
+program linker 'ln -s "$1" "$2"'
+program lingerer 'cp "$1" "$2"; (sleep 30; echo late >> "$2") & exit 3'
+
+# The folders are links, as they are when the files are on other disks.
+mkdir -p job archive/2009 converted
 ln -s ../archive job/originals
 ln -s ../converted job/outputs
-"$PROGRAM" job init
-test -f archive/.letgo/job
+latin1=$(printf '2009/m\374ller')
+for name in '2009/-a b' "$latin1" 2009/private; do echo statement > "archive/$name"; done
+chmod 600 archive/2009/private
+
+letgo init --suffix .up --sample 3 --tightened-sample 4 --wait 0s
+letgo add old '2009/*'
+refuses "the output can't be read" convert old --version link --run ./linker
+refuses 'exited with 3' convert old --version linger --run ./lingerer
+letgo convert old --version v1 --run ./upper
+test "$(cat "converted/$latin1.up")" = STATEMENT
+test "$(stat -c %a converted/2009/private.up)" = 600
+test ! -e converted/.letgo/work

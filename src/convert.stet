@@ -1,0 +1,156 @@
+// The convert command. It works in batches, and each is saved before the next begins, so an
+// interrupted run loses one batch at most. Other commands can run meanwhile.
+import codec
+import error
+import io
+import system
+import tasks
+import ./converter { Draft, Programs, Unconvertible }
+import ./events { Converted, NotConverted }
+import ./folders { Job, Trees, own_folder }
+import ./journal { Turn }
+import ./ledger { Ledger }
+import ./outcome { Outcome }
+
+const work_folder = "{own_folder}/work"
+const superseded_folder = "{own_folder}/superseded"
+
+// A batch has this many files for each converter that runs at once, to share the cost of the syncs.
+const files_per_worker = 16
+
+pub type Workers = Int where 1 <= it <= 1024, "has to be from 1 to 1024"
+
+type Attempt = made(Draft) | failed(Unconvertible)
+
+type Run {
+  ledger: Ledger,
+  trees: Trees,
+  layout: Text,
+  programs: Programs,
+  workers: Workers,
+  converted: Int = 0,
+  result: Outcome = Outcome.new(),
+}
+
+pub fn convert_layout(job: Job, layout: Str, programs: Programs, workers: Workers) -> Outcome {
+  var run = Run { ledger: Ledger.open(job), trees: job.open_trees(), layout, programs, workers }
+  _lock = io.lock("{job.ledger}/convert.lock", 0s) catch io.Error { reason: :busy, .. } {
+    fail error.other("another convert is running")
+  }
+
+  names = run.begin()
+  for batch in names.chunks(workers * files_per_worker) { run.convert_batch(batch) }
+  run.trees.outputs.remove_tree(work_folder)
+
+  run.result.say("converted {run.converted} of {names.size.with_noun("file", "files")}")
+  take run.result
+}
+
+// Ties the version to its programs, and returns the files to convert.
+fn Run.begin(edit self) -> List<Text> {
+  identity = @programs.identify()
+  turn = @ledger.take_turn()
+  if not @ledger.book.files.any((_, file) => file.layout == @layout) {
+    fail error.other("no files have the layout {@layout}")
+  }
+
+  if @ledger.book.converters.get(identity.version) != identity {
+    @ledger.record(turn, :registered(identity))
+    @ledger.commit(turn)
+  }
+
+  @ledger.book.files.filter_map((name, file) => {
+    if file.layout == @layout and @ledger.book.is_waiting(name) { Text(name) } else { none }
+  })
+}
+
+fn Run.convert_batch(edit self, names: [Text]) {
+  attempts = @make_drafts(names)
+  if @ledger.book.converters.get(@programs.version) != @programs.identify() {
+    fail error.other("the converter or the verifier was changed during the run")
+  }
+
+  turn = @ledger.take_turn()
+  var placed = List<Text>()
+  for at, name in names {
+    // Another command may have had a turn since these files were chosen.
+    if @ledger.book.conversion_refusal(name, @layout, @programs.version) is some(refusal) {
+      @result.warn("{name} wasn't converted: {refusal.message}")
+      continue
+    }
+
+    match attempts[at] {
+      :made(draft) => if @place(turn, name, draft) {
+        placed.push(@ledger.book.policy.output_of(name))
+      }
+      :failed(failure) => @record_failure(turn, name, failure.reason)
+    }
+  }
+
+  // The ledger mustn't name an output that a power failure could still take away.
+  folders.sync_with_parents(@trees.outputs, placed)
+  @ledger.commit(turn)
+  @converted += placed.size
+}
+
+fn Run.make_drafts(self, names: [Text]) -> List<Attempt> {
+  @trees.outputs.remove_tree(work_folder, durable: false)
+  @trees.outputs.make_folders(work_folder, mode: 0o700, durable: false)
+
+  // A converter that outlived a killed run can't write to names that it never heard.
+  batch = codec.hex(Random.bytes(8))
+  tasks.map_index(names.size, max_tasks: @workers, at => {
+    scratch = "{work_folder}/{batch}-{at}"
+    Attempt.made(
+      @programs.make_draft(@trees, names[at], @ledger.book.policy.suffix, scratch)
+    ) catch Unconvertible(failure) {
+      Attempt.failed(failure)
+    }
+  })
+}
+
+// Moves a draft to its place among the outputs. Returns false if that name can't be used.
+fn Run.place(edit self, turn: Turn, name: Str, draft: Draft) -> Bool {
+  move_into_place(@trees.outputs, draft.path, @ledger.book.policy.output_of(name)) catch e {
+    if e.reason is not :exists | :not_folder | :link | :denied | :invalid { fail e }
+    @record_failure(turn, name, "the output's name can't be used: {e.reason}")
+    return false
+  }
+
+  @ledger.record(turn, :converted(Converted {
+    file: name,
+    layout: @layout,
+    version: @programs.version,
+    lot: @ledger.book.lot_to_fill(@layout, @programs.version),
+    original: draft.original,
+    output: draft.output,
+  }))
+
+  true
+}
+
+// An earlier output is set aside and not replaced. It may be evidence of a converter's fault, or
+// the only good copy of an original that has since been damaged.
+fn move_into_place(outputs: io.Folder, draft: Str, target: Str) {
+  if outputs.stat(target) is some(earlier) and earlier.kind is not :folder {
+    var copies = 1
+    while outputs.exists("{superseded_folder}/{copies}/{target}") { copies += 1 }
+    kept = "{superseded_folder}/{copies}/{target}"
+    outputs.make_folders(folders.parent_of(kept))
+    outputs.rename_new(target, kept)
+  }
+
+  parent = folders.parent_of(target)
+  if not parent.is_empty() { outputs.make_folders(parent, durable: false) }
+  outputs.rename_new(draft, target, durable: false)
+}
+
+fn Run.record_failure(edit self, turn: Turn, name: Str, reason: Str) {
+  @ledger.record(turn, :not_converted(NotConverted {
+    file: name,
+    version: @programs.version,
+    reason,
+  }))
+
+  @result.warn("{name} wasn't converted: {system.unquoted_line(reason)}")
+}

@@ -1,0 +1,94 @@
+import server/scenarios { power_loss, read_file, remove_file, start_command, wait, write_file }
+import ./stage { letgo, ok, positions, refused, rows, with_job }
+
+with scenarios
+
+test "a layout's files are converted once, and their originals stay" {
+  with_job(() => {
+    expect ok("convert b --version v1 --run ./good --verify ./verify") == "converted 2 of 2 files\n"
+    expect positions() == "-:waiting -:waiting -:waiting -:waiting 1:converted 1:converted"
+    expect read_file("job/outputs/b/1.up") == "FIVE" and read_file("job/originals/b/1") == "five"
+    expect ok("convert b --version v2 --run ./good") == "converted 0 of 0 files\n"
+    expect refused("convert c --version v2 --run ./good") == "no files have the layout c"
+    expect letgo("convert a --version v2 --run good").stderr.contains("by its path")
+  })
+}
+
+test "a file that can't be converted waits, and holds up no other" {
+  with_job(() => {
+    remove_file("job/originals/a/4")
+    expect letgo("convert a --version v1 --run ./picky").exit_code == 1
+    expect rows("ledger")[..4].map(row => row[4]) == [
+      "",
+      "v1: the converter exited with 7",
+      "",
+      "v1: the original can't be read: no such file or folder",
+    ]
+
+    write_file("job/originals/a/4", "four")
+    _ = ok("convert a --version v2 --run ./good")
+    expect positions().starts_with("1:converted 2:converted 1:converted 2:converted")
+  })
+}
+
+table Fault | options: Str                       | reason: Str {
+  blank     | "--run ./blank"                    | "the output is empty"
+  idle      | "--run ./idle"                     | "the output can't be read: no such file or folder"
+  stuck     | "--run ./stuck --timeout 5s"       | "the converter took too long"
+  vandal    | "--run ./vandal --verify ./verify" | "the verifier exited with 1"
+}
+
+test "an output that isn't verified never joins a lot" {
+  with_job(() => {
+    fault = each(Fault.all)
+    expect letgo("convert b --version v1 {fault.options}").exit_code == 1
+    expect rows("ledger")[4] == ["b/1", "b", "-", "waiting", "v1: {fault.reason}"]
+    expect read_file("job/outputs/b/1.up") is none and read_file("job/originals/b/1") == "five"
+  })
+}
+
+test "a version is tied to its converter and its verifier" {
+  with_job(() => {
+    _ = ok("convert b --version v1 --run ./good --verify ./verify")
+    expect refused("convert a --version v1 --run ./good").ends_with("name a new version")
+    write_file("good", "patched")
+    expect refused("convert a --version v1 --run ./good --verify ./verify")
+      .ends_with("name a new version")
+  })
+}
+
+test "a second convert is refused, and a converter that's swapped during a run is noticed" {
+  with_job(() => {
+    first = start_command("job convert b --version v1 --run ./stuck --timeout 1m")
+    wait(10s)
+    expect refused("convert a --version v2 --run ./good") == "another convert is running"
+    write_file("stuck", "patched")
+    expect first.wait_for_exit(5m) == 1 and first.stderr().contains("changed during the run")
+  })
+}
+
+test "what's in an output's way is never overwritten" {
+  with_job(() => {
+    write_file("job/outputs/b/1.up", "earlier")
+    write_file("job/outputs/b/2.up/inside", "a folder")
+    expect refused("convert b --version v1 --run ./good")
+      .contains("the output's name can't be used")
+    expect read_file("job/outputs/.letgo/superseded/1/b/1.up") == "earlier"
+    expect positions().ends_with("1:converted -:waiting")
+  })
+}
+
+test "whatever fails, a file that's listed as converted has its output, and a rerun finishes" {
+  with_job(() => {
+    _ = simulate(() => letgo("convert b --version v1 --run ./good"))
+    listed = rows("ledger")
+    power_loss()
+    expect listed[4][3] == "waiting" or read_file("job/outputs/b/1.up") == "FIVE"
+    expect listed[5][3] == "waiting" or read_file("job/outputs/b/2.up") == "SIX"
+
+    _ = ok("convert b --version v1 --run ./good")
+    power_loss()
+    expect positions().ends_with("1:converted 1:converted")
+    expect read_file("job/outputs/b/1.up") == "FIVE" and read_file("job/outputs/b/2.up") == "SIX"
+  })
+}

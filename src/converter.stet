@@ -1,0 +1,106 @@
+// Runs the supplied programs on one file. They may be faulty, so they only ever see a copy of it.
+import error
+import exec
+import file_details
+import io
+import ./digests
+import ./events { Converter }
+import ./folders { Trees }
+import ./lots { Digest }
+
+// Each program is run as `PROGRAM INPUT OUTPUT`, and exits with 0 if all is well.
+pub data Programs { version: Text, converter: Path, verifier: Path?, timeout: Duration }
+
+// A verified output that's still in the work folder, at `path` below the outputs.
+pub data Draft { path: Text, original: Digest, output: Digest }
+
+// This file can't be converted, though others may be.
+pub data Unconvertible { reason: Text }
+
+pub fn Programs.identify(self) -> Converter {
+  Converter {
+    version: @version,
+    program: digests.of_file(file_details.open_regular_file(@converter)),
+    verifier: if @verifier is some(path) {
+      digests.of_file(file_details.open_regular_file(path))
+    } else {
+      none
+    },
+  }
+}
+
+// Converts the original called `name`. `scratch` is an unused name below the outputs.
+pub fn Programs.make_draft(self, trees: Trees, name: Str, suffix: Str, scratch: Str) -> Draft {
+  // Converters often go by a file's name, so both files have their real ones.
+  file_name = name.cut_last('/').1 else name
+  input = "{scratch}/in/{file_name}"
+  output = "{scratch}/out/{file_name}{suffix}"
+  trees.outputs.make_folders("{scratch}/out", durable: false)
+
+  original = copy_original(trees, name, "{scratch}/in", input)
+  @run(@converter, "the converter", trees.path_to(input), trees.path_to(output))
+  if @verifier is some(verifier) {
+    // The converter may have changed its copy.
+    if copy_original(trees, name, "{scratch}/in", input) != original {
+      fail Unconvertible { reason: "the original changed during the conversion" }
+    }
+
+    @run(verifier, "the verifier", trees.path_to(input), trees.path_to(output))
+  }
+
+  draft = Draft {
+    path: "{scratch}/draft",
+    original,
+    output: copy_output(trees, name, output, "{scratch}/draft"),
+  }
+
+  for used in ["in", "out"] {
+    trees.outputs.remove_tree("{scratch}/{used}", durable: false)
+  }
+
+  draft
+}
+
+fn copy_original(trees: Trees, name: Str, folder: Str, path: Str) -> Digest {
+  source = trees.originals.open(name) catch e { fail unreadable("original", e) }
+
+  trees.outputs.remove_tree(folder, durable: false)
+  trees.outputs.make_folders(folder, durable: false)
+  digests.copy_file(source, trees.outputs.create_new(path, replacing: none)) catch e {
+    // One bad original mustn't stop every run at the same place, though a full disk should.
+    if e.path == source.name { fail unreadable("original", e) }
+    fail e
+  }
+}
+
+fn unreadable(role: Str, cause: io.Error) -> Unconvertible {
+  Unconvertible { reason: "the {role} can't be read: {cause.reason}" }
+}
+
+// The draft is a new file, so it isn't a link to anything, and has the original's permissions.
+fn copy_output(trees: Trees, name: Str, output: Str, draft: Str) -> Digest {
+  source = trees.outputs.open(output) catch e { fail unreadable("output", e) }
+  if source.size() == 0 { fail Unconvertible { reason: "the output is empty" } }
+  target = trees.outputs.create_new(draft, replacing: name, replacing_in: trees.originals)
+  digests.copy_file(source, target)
+}
+
+fn Programs.run(self, program: Path, role: Str, input: Path, output: Path) {
+  // A tree ends whatever the program leaves running, which could otherwise go on writing.
+  options = exec.Start { output: :discard, error: :inherit, group: :tree(0s) }
+  command: Command = "{program} {exec.any_argument(input)} {exec.any_argument(output)}"
+  result = exec.run(command, options, timeout: @timeout) catch e { e.result }
+  problem = match result.status {
+    :exited(0) => if result.complete { return } else { "left a process running" }
+    :exited(code) => "exited with {code}"
+    :killed(signal) => "was killed by signal {signal}"
+    :timed_out => "took too long"
+    :needs_terminal => "needed the terminal"
+    :too_large | :canceled => "was stopped"
+    // These are no fault of the file's, and every other file would meet them too.
+    :not_runnable => fail error.other("{program.display()} isn't a program that can be run")
+    :failed(cause) => fail io.error(program, cause)
+  }
+
+  fail Unconvertible { reason: "{role} {problem}" }
+}
