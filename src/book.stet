@@ -2,10 +2,11 @@
 //
 // Every change goes through `Book.apply`, both when it's first made and when the ledger is read
 // again, so an event that breaks a rule is never saved.
-import ./events { Added, Converted, Converter, Event, NotConverted }
+import ./events { Added, Converted, Converter, Event, NotConverted, Passed, Sampled }
 import ./lots { Lot }
 import ./policy { Policy }
 import ./refusals { Refusal }
+import ./sampling { Plan }
 
 pub data File {
   layout: Text,
@@ -23,12 +24,14 @@ pub type Book {
 pub fn Book.new(policy: Policy) -> Book { Book { policy } }
 
 // An event that's refused changes nothing.
-pub fn Book.apply(edit self, event: Event, _now: Moment) {
+pub fn Book.apply(edit self, event: Event, now: Moment) {
   match event {
     :added(added) => @add(added)
     :registered(converter) => @register(converter)
     :converted(converted) => @admit(converted)
     :not_converted(failure) => @note_problem(failure)
+    :sampled(sampled) => @begin_inspection(sampled)
+    :passed(verdict) => @pass(verdict, now)
   }
 }
 
@@ -75,6 +78,7 @@ pub fn Book.conversion_refusal(self, name: Str, layout: Str, version: Str) -> Re
 // Returns the number of the lot that the next such file joins, which may be a new one.
 pub fn Book.lot_to_fill(self, layout: Str, version: Str) -> Int {
   if @lots.find_last_where(lot => lot.layout == layout and lot.version == version) is some(at)
+      and @lots[at].stage is :unsampled
       and @lots[at].members.size < @policy.lot_size {
     return at + 1
   }
@@ -96,4 +100,17 @@ fn Book.admit(edit self, converted: Converted) {
 fn Book.note_problem(edit self, failure: NotConverted) {
   edit file = @files.get(failure.file) else fail Refusal.unknown_file
   file.problem = "{failure.version}: {failure.reason}"
+}
+
+pub fn Book.sampling_plan(self, number: Int) -> Plan {
+  Plan { candidates: @lot(number).members.keys(), count: @policy.normal_sample }
+}
+
+fn Book.begin_inspection(edit self, sampled: Sampled) {
+  if not @sampling_plan(sampled.lot).is_met_by(sampled.files) { fail Refusal.wrong_sample }
+  @lots[@index_of(sampled.lot)].begin_inspection(sampled.files)
+}
+
+fn Book.pass(edit self, verdict: Passed, now: Moment) {
+  @lots[@index_of(verdict.lot)].pass(verdict.round, verdict.file, now)
 }

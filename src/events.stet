@@ -11,6 +11,8 @@ pub type Event =
   | registered(Converter)
   | converted(Converted)
   | not_converted(NotConverted)
+  | sampled(Sampled)
+  | passed(Passed)
 
 pub Event is Json { tag = :member("type") }
 
@@ -31,3 +33,8 @@ pub data Converted {
 }
 
 pub data NotConverted { file: Text, version: Text, reason: Text }
+
+pub data Sampled { lot: Int, files: List<Text> }
+
+// `round` counts the lot's samples from 1, and `by` is the inspector.
+pub data Passed { lot: Int, round: Int, file: Text, by: Text }

@@ -1,4 +1,5 @@
 // One lot: files of one layout, converted by one version, which are accepted or rejected together.
+import ./refusals { Refusal }
 
 // The SHA-256 of a file's contents, in hex, as sha256sum prints it.
 pub type Digest = Text
@@ -6,16 +7,50 @@ pub type Digest = Text
 // A file in a lot: what was converted, and what came of it.
 pub data Member { original: Digest, output: Digest }
 
-pub type Stage = | unsampled
+pub type Stage =
+  | unsampled             // Files may still join it.
+  | inspecting            // Its sample is saved, and some verdicts are missing.
+  | accepted(at: Moment)  // Every file in its sample has passed.
 
 pub type Lot {
   pub readonly layout: Text,
   pub readonly version: Text,
   pub readonly members: Map<Text, Member> = Map(),
+  pub readonly stage: Stage = :unsampled,
+  pub readonly round: Int = 0,             // how many samples have been drawn
+  pub readonly sample: List<Text> = [],    // the latest of them
+  pub readonly passed: Set<Text> = Set(),  // the files in that sample that have passed
 }
+  // An accepted lot has a sample, and all of it has passed.
+  claim if @stage is :accepted(_) {
+    @sample.size > 0 and every name in @sample { @passed.has(name) }
+  }
 
 pub fn Lot.new(layout: Str, version: Str) -> Lot { Lot { layout, version } }
 
 pub fn Lot.admit(edit self, name: Str, original: Digest, output: Digest) {
+  require @stage is :unsampled
+
   @members[name] = Member { original, output }
+}
+
+pub fn Lot.needs_sample(self) -> Bool { @stage is :unsampled }
+
+pub fn Lot.begin_inspection(edit self, sample: [Text]) {
+  if not @needs_sample() { fail Refusal.already_sampled }
+  if sample.is_empty() { fail Refusal.nothing_to_inspect }
+
+  @stage = :inspecting
+  @round += 1
+  @sample = copy sample
+  @passed.clear()
+}
+
+// The last pass that's missing accepts the lot.
+pub fn Lot.pass(edit self, round: Int, name: Str, now: Moment) {
+  if @stage is not :inspecting or round != @round { fail Refusal.sample_not_open }
+  if not @sample.has(name) { fail Refusal.not_in_sample }
+
+  @passed.add(name)
+  if @sample.all(drawn => @passed.has(drawn)) { @stage = :accepted(now) }
 }

@@ -8,6 +8,7 @@ import system
 import ./convert { Workers }
 import ./converter { Programs }
 import ./folders { Job }
+import ./inspect { SampleName }
 import ./journal { Damaged }
 import ./ledger { Ledger }
 import ./outcome { Outcome }
@@ -25,10 +26,13 @@ data Options {
 Options is cli.Cli { job as "JOB", command as "COMMAND" }
 
 type Action =
-  | init(Init)                              // start a job for the files in JOB/originals
+  | init(Init)  // start a job for the files in JOB/originals
   | add(layout: Label, pattern: Text, Add)  // give a layout to the originals that match a pattern
-  | convert(layout: Label, Convert)         // convert a layout's waiting files
-  | ledger                                  // list each file's position
+  | convert(layout: Label, Convert)  // convert a layout's waiting files
+  | sample(lot: Int)  // show a lot's sample, and draw it if there's none
+  | pass(sample: SampleName, file: Text, Pass)  // record that a sampled file's output is right
+  | lots  // list each lot's stage
+  | ledger  // list each file's position
 
 type Label = Text
   where it.size > 0 and it.bytes.all(byte => '!' <= byte <= '~'), "has to be one word, in ASCII"
@@ -70,6 +74,15 @@ Convert is cli.Cli {
   verify as "--verify PROGRAM"
 }
 
+type Words = Text
+  where not it.is_blank() and it.bytes.all(byte => byte >= ' '), "has to be one line of text"
+
+data Pass {
+  by: Words,  // the inspector
+}
+
+Pass is cli.Cli { by as "--by NAME" }
+
 fn run(job: Job, action: Action) -> Outcome {
   match action {
     :init(Init { suffix, lot_size, sample, tightened_sample, wait }) => {
@@ -94,6 +107,9 @@ fn run(job: Job, action: Action) -> Outcome {
 
       convert.convert_layout(job, layout, programs, options.jobs)
     }
+    :sample(lot) => inspect.show_sample(job, lot)
+    :pass(sample, file, options) => inspect.pass_file(job, sample, file, options.by)
+    :lots => reports.list_lots(Ledger.open(job).book)
     :ledger => reports.list_files(Ledger.open(job).book)
   }
 }

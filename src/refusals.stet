@@ -1,11 +1,16 @@
 // The reasons that the rules give for refusing a change.
 
-pub table Refusal   | message: LogLine {
-  unknown_file      | "the ledger has no such file"
-  unknown_lot       | "there's no such lot"
-  unknown_version   | "there's no such converter version"
-  already_converted | "the file has been converted already"
-  other_layout      | "the file has been moved to another layout"
-  other_programs    | "that version was used with another converter or verifier, so name a new version"
-  wrong_lot         | "the file doesn't belong in that lot"
+pub table Refusal    | message: LogLine {
+  unknown_file       | "the ledger has no such file"
+  unknown_lot        | "there's no such lot"
+  unknown_version    | "there's no such converter version"
+  already_converted  | "the file has been converted already"
+  other_layout       | "the file has been moved to another layout"
+  other_programs     | "that version was used with another converter or verifier, so name a new version"
+  wrong_lot          | "the file doesn't belong in that lot"
+  already_sampled    | "the lot's sample has been drawn already"
+  nothing_to_inspect | "the lot has no files left to inspect"
+  wrong_sample       | "the sample doesn't meet the lot's plan"
+  sample_not_open    | "that sample isn't open for verdicts"
+  not_in_sample      | "the file isn't in that sample"
 }

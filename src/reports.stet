@@ -1,12 +1,14 @@
 // The listings that people read. Each row is one line, with tabs between its columns.
 import ./book { Book }
+import ./folders { Job }
+import ./lots { Lot }
 import ./outcome { Outcome, printable }
 
 pub fn list_files(state: Book) -> Outcome {
   var listing = Outcome.of("file\tlayout\tlot\tposition\tdetail")
   for name, file in state.files {
     place = if state.current_lot(name) is some(number) {
-      "{number}\tconverted\t"
+      "{number}\t{position_in(state.lot(number), name)}"
     } else {
       "-\twaiting\t{file.problem else ""}"
     }
@@ -15,4 +17,59 @@ pub fn list_files(state: Book) -> Outcome {
   }
 
   listing
+}
+
+// Returns the columns for the file's position and its detail.
+fn position_in(lot: Lot, name: Str) -> Text {
+  detail = if lot.sample.has(name) { "in the sample: {verdict_on(lot, name)}" } else { "" }
+  "{stage_word(lot)}\t{detail}"
+}
+
+pub fn list_lots(state: Book) -> Outcome {
+  var listing = Outcome.of("lot\tlayout\tversion\tfiles\tstage\tdetail")
+  for at, lot in state.lots {
+    contents = "{lot.layout}\t{lot.version}\t{lot.members.size}"
+    listing.say("{at + 1}\t{contents}\t{stage_word(lot)}\t{stage_detail(state, lot)}")
+  }
+
+  listing
+}
+
+pub fn list_sample(job: Job, state: Book, number: Int) -> Outcome {
+  lot = state.lot(number)
+  var listing = Outcome.of("sample\tfile\tverdict\toriginal\toutput")
+  for name in lot.sample {
+    original = printable("{job.originals.display()}/{name}")
+    output = printable("{job.outputs.display()}/{state.policy.output_of(name)}")
+    listing.say(
+      "{number}.{lot.round}\t{printable(name)}\t{verdict_on(lot, name)}\t{original}\t{output}"
+    )
+  }
+
+  listing
+}
+
+pub fn describe_lot(state: Book, number: Int) -> Text {
+  lot = state.lot(number)
+  "lot {number} {stage_word(lot)}: {stage_detail(state, lot)}"
+}
+
+fn verdict_on(lot: Lot, name: Str) -> Str {
+  if lot.passed.has(name) { "passed" } else { "pending" }
+}
+
+fn stage_word(lot: Lot) -> Str {
+  match lot.stage {
+    :unsampled => "converted"
+    :inspecting => "inspecting"
+    :accepted(_) => "accepted"
+  }
+}
+
+fn stage_detail(state: Book, lot: Lot) -> Text {
+  match lot.stage {
+    :unsampled => "needs a sample"
+    :inspecting => "{lot.passed.size} of {lot.sample.size} passed"
+    :accepted(at) => "may be retired from {at + state.policy.wait}"
+  }
 }

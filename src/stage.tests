@@ -94,3 +94,20 @@ pub fn with_job(scene: fn()) {
 
 // Returns each file's lot and position, as in "1:converted -:waiting".
 pub fn positions() -> Text { rows("ledger").map(row => "{row[2]}:{row[3]}").join(" ") }
+
+// Runs a scene on a job in which v1 has converted a/1 to a/4 as lot 1, and b/1 and b/2 as lot 2.
+pub fn with_lots(scene: fn()) {
+  with_job(() => {
+    for layout in ["a", "b"] { _ = ok("convert {layout} --version v1 --run ./good") }
+    scene()
+  })
+}
+
+pub fn sampled_files(lot: Int) -> List<Text> { rows("sample {lot}").map(row => row[1]) }
+
+// Passes every file in the lot's sample.
+pub fn accept(lot: Int) {
+  for row in rows("sample {lot}") { _ = ok("pass {row[0]} {row[1]} --by ann") }
+}
+
+pub fn stages() -> Text { rows("lots").map(row => row[4]).join(" ") }

@@ -1,0 +1,50 @@
+// The inspectors' commands: drawing a sample, and recording verdicts on it.
+import ./events { Passed, Sampled }
+import ./folders { Job }
+import ./ledger { Ledger }
+import ./outcome { Outcome }
+import ./reports
+
+// Names one sample of a lot, as in 3.2 for the second of lot 3. A pass has to give it, so that a
+// look at an earlier sample's outputs can't count for a later one.
+pub data SampleName { lot: Int, round: Int }
+
+pub SampleName is Shown {
+  fn text(self) -> Text { "{@lot}.{@round}" }
+}
+
+pub SampleName is FromText {
+  misfit = "has to name a sample, such as 3.1"
+
+  fn read(text: Str) -> SampleName? {
+    (lot, round) = text.cut('.')
+    SampleName { lot: try lot.to_int(), round: try (try round).to_int() }
+  }
+}
+
+// Shows the lot's saved sample, and draws one first if it needs one.
+pub fn show_sample(job: Job, number: Int) -> Outcome {
+  var ledger = Ledger.open(job)
+  turn = ledger.take_turn()
+  if ledger.book.lot(number).needs_sample() {
+    files = ledger.book.sampling_plan(number).draw()
+    ledger.record(turn, :sampled(Sampled { lot: number, files }))
+    ledger.commit(turn)
+  }
+
+  reports.list_sample(job, ledger.book, number)
+}
+
+pub fn pass_file(job: Job, sample: SampleName, file: Str, by: Str) -> Outcome {
+  var ledger = Ledger.open(job)
+  turn = ledger.take_turn()
+
+  // Someone who didn't see the answer may give the same verdict again.
+  lot = ledger.book.lot(sample.lot)
+  if not (lot.round == sample.round and lot.passed.has(file)) {
+    ledger.record(turn, :passed(Passed { lot: sample.lot, round: sample.round, file, by }))
+    ledger.commit(turn)
+  }
+
+  Outcome.of(reports.describe_lot(ledger.book, sample.lot))
+}

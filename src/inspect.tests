@@ -1,0 +1,82 @@
+import tasks
+import server/scenarios { check_all_or_nothing, check_concurrent, power_loss, write_file }
+import ./stage { accept, ledger_files, letgo, ok, refused, rows, sampled_files, stages, with_lots }
+
+with scenarios
+
+test "a lot is accepted by the last pass in its sample, and no sooner" {
+  with_lots(() => {
+    expect rows("sample 2")[0]
+      == ["2.1", "b/1", "pending", "job/originals/b/1", "job/outputs/b/1.up"]
+    for _ in 0..2 {
+      expect ok("pass 2.1 b/1 --by ann") == "lot 2 inspecting: 1 of 2 passed\n"
+    }
+
+    expect rows("ledger")[4] == ["b/1", "b", "2", "inspecting", "in the sample: passed"]
+
+    answer = ok("pass 2.1 b/2 --by bo")
+    expect answer.starts_with("lot 2 accepted: may be retired from 2027-03-02T09:00")
+    expect ok("pass 2.1 b/2 --by bo") == answer and stages() == "converted accepted"
+  })
+}
+
+test "only a file in the open sample can pass" {
+  with_lots(() => {
+    expect refused("pass 1.0 a/1 --by ann") == "that sample isn't open for verdicts"
+    drawn = sampled_files(1)
+    expect drawn.size == 2
+    for file in ["a/1", "a/2", "a/3", "a/4", "b/1"] {
+      if drawn.has(file) { continue }
+      expect refused("pass 1.1 {file} --by ann") == "the file isn't in that sample"
+    }
+
+    expect refused("pass 1.2 {drawn[0]} --by ann") == "that sample isn't open for verdicts"
+    expect refused("sample 3") == "there's no such lot"
+    expect letgo("pass 1 {drawn[0]} --by ann").exit_code == 2
+  })
+}
+
+test "no file joins a lot once its sample is drawn" {
+  with_lots(() => {
+    _ = ok("sample 2")
+    write_file("job/originals/b/3", "seven")
+    _ = ok("add b 'b/*'")
+    _ = ok("convert b --version v1 --run ./good")
+    expect rows("lots").map(row => row[3]) == ["4", "2", "1"]
+  })
+}
+
+test "whatever fails, a sample that was shown is never drawn again" {
+  with_lots(() => {
+    first = simulate(() => letgo("sample 1")).stdout
+    second = ok("sample 1")
+    power_loss()
+    expect ok("sample 1") == second and second.starts_with(first)
+  })
+}
+
+test "inspectors who ask at the same time get the same sample" {
+  with_lots(() => {
+    shown = simulate(only: [], () => tasks.map_index(3, _ => ok("sample 1")))
+    expect shown.all(sample => sample == shown[0])
+  })
+}
+
+test "verdicts that are given at the same time are all kept" {
+  with_lots(() => {
+    _ = ok("sample 2")
+    _ = simulate(only: [], () => tasks.map_index(2, at => ok("pass 2.1 b/{at + 1} --by ann")))
+    expect stages() == "converted accepted"
+  })
+}
+
+test "whatever fails, a pass is saved completely or not at all" {
+  with_lots(() => {
+    _ = ok("sample 2")
+    check_all_or_nothing(
+      "job pass 2.1 b/1 --by ann",
+      reads: ["job ledger"],
+      ignored_files: ledger_files,
+    )
+  })
+}

@@ -1,0 +1,25 @@
+import clock { FakeRandom }
+
+with Random = FakeRandom.new()
+
+fn plan_for(files: Int, count: Int) -> Plan {
+  Plan { candidates: List.filled_by(files, at => "{at}"), count }
+}
+
+test "a draw meets its plan" {
+  plan = plan_for(each(0..6), each(1..6))
+  expect plan.is_met_by(plan.draw())
+}
+
+test "a sample can't be short, repeat a file or bring in another" {
+  plan = plan_for(4, 2)
+  expect plan.is_met_by(["3", "0"])
+  expect not plan.is_met_by(["0"]) and not plan.is_met_by(["0", "0"])
+  expect not plan.is_met_by(["0", "4"])
+}
+
+test "each pair of four files is drawn about as often as any other" {
+  var times = Map<List<Text>, Int>()
+  for _ in 0..6000 { times.increment(plan_for(4, 2).draw()) }
+  expect times.size == 6 and times.all((_, count) => 850 < count < 1150)
+}
