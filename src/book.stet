@@ -2,7 +2,7 @@
 //
 // Every change goes through `Book.apply`, both when it's first made and when the ledger is read
 // again, so an event that breaks a rule is never saved.
-import ./events { Added, Converted, Converter, Event, NotConverted, Passed, Sampled }
+import ./events { Added, Converted, Converter, Event, Failed, NotConverted, Passed, Sampled }
 import ./lots { Lot }
 import ./policy { Policy }
 import ./refusals { Refusal }
@@ -19,6 +19,11 @@ pub type Book {
   pub readonly files: Map<Text, File> = Map(),
   pub readonly lots: List<Lot> = [],  // numbered from 1
   pub readonly converters: Map<Text, Converter> = Map(),
+  // The files that have been drawn, or have failed, and haven't passed since. Each is in the next
+  // sample of whichever lot it's in, so a new sample is never a way around a bad file.
+  pub readonly unanswered: Set<Text> = Set(),
+  pub readonly failed_versions: Set<Text> = Set(),
+  pub readonly failed_layouts: Set<Text> = Set(),
 }
 
 pub fn Book.new(policy: Policy) -> Book { Book { policy } }
@@ -32,6 +37,7 @@ pub fn Book.apply(edit self, event: Event, now: Moment) {
     :not_converted(failure) => @note_problem(failure)
     :sampled(sampled) => @begin_inspection(sampled)
     :passed(verdict) => @pass(verdict, now)
+    :failed(verdict) => @fail_file(verdict)
   }
 }
 
@@ -43,9 +49,12 @@ fn Book.index_of(self, number: Int) -> Int {
 }
 
 // Returns the number of the lot whose output stands for this file, if there's one.
-pub fn Book.current_lot(self, name: Str) -> Int? { (try @files.get(name)).lots.last() }
+pub fn Book.current_lot(self, name: Str) -> Int? {
+  number = try (try @files.get(name)).lots.last()
+  if @lots[number - 1].stage is :rejected { none } else { number }
+}
 
-// Whether the file has yet to be converted.
+// Whether the file has yet to be converted, or has to be converted again.
 pub fn Book.is_waiting(self, name: Str) -> Bool { @files.has(name) and @current_lot(name) is none }
 
 fn Book.add(edit self, added: Added) {
@@ -72,6 +81,14 @@ pub fn Book.conversion_refusal(self, name: Str, layout: Str, version: Str) -> Re
   if not @converters.has(version) { return :unknown_version }
   if file.layout != layout { return :other_layout }
   if not @is_waiting(name) { return :already_converted }
+
+  // The same output could otherwise go through new lots until a sample happened to miss it.
+  if file.lots.any(
+    number => @lots[number - 1].stage is :rejected and @lots[number - 1].version == version
+  ) {
+    return :rejected_before
+  }
+
   none
 }
 
@@ -102,15 +119,42 @@ fn Book.note_problem(edit self, failure: NotConverted) {
   file.problem = "{failure.version}: {failure.reason}"
 }
 
+pub fn Book.is_tightened(self, lot: Lot) -> Bool {
+  @failed_versions.has(lot.version) or @failed_layouts.has(lot.layout)
+}
+
 pub fn Book.sampling_plan(self, number: Int) -> Plan {
-  Plan { candidates: @lot(number).members.keys(), count: @policy.normal_sample }
+  lot = @lot(number)
+  names = lot.members.keys()
+  Plan {
+    required: names.filter(name => @unanswered.has(name)),
+    candidates: names.filter(name => not @unanswered.has(name)),
+    count: if @is_tightened(lot) { @policy.tightened_sample } else { @policy.normal_sample },
+  }
 }
 
 fn Book.begin_inspection(edit self, sampled: Sampled) {
   if not @sampling_plan(sampled.lot).is_met_by(sampled.files) { fail Refusal.wrong_sample }
   @lots[@index_of(sampled.lot)].begin_inspection(sampled.files)
+  @unanswered.extend(sampled.files)
 }
 
 fn Book.pass(edit self, verdict: Passed, now: Moment) {
   @lots[@index_of(verdict.lot)].pass(verdict.round, verdict.file, now)
+  @unanswered.swap_remove(verdict.file)
+}
+
+fn Book.fail_file(edit self, verdict: Failed) {
+  at = @index_of(verdict.lot)
+  file = @files.get(verdict.file) else fail Refusal.unknown_file
+  if not file.lots.has(verdict.lot) { fail Refusal.not_in_lot }
+
+  version = @lots[at].version
+  @lots[at].fail_file(verdict.file)
+  @unanswered.add(verdict.file)
+  @failed_versions.add(version)
+  @failed_layouts.add(@lots[at].layout)
+  for edit lot in @lots {
+    if lot.version == version { lot.hold(:related_failure(verdict.lot)) }
+  }
 }

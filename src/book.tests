@@ -1,4 +1,4 @@
-import ./events { Added, Converted, Converter }
+import ./events { Added, Converted, Converter, Failed, Passed, Sampled }
 import ./policy { Policy }
 
 const start = Moment.epoch()
@@ -44,4 +44,53 @@ test "a version can't stand for two converters" {
   other = Converter { version: "v1", program: "patched", verifier: none }
   expect state.apply(:registered(other), start) fails :other_programs
   expect state.convert("a1", "v3") fails :unknown_version
+}
+
+fn Book.draw(edit self, lot: Int, files: [Text]) {
+  @apply(:sampled(Sampled { lot, files: copy files }), start)
+}
+
+fn Book.pass_all(edit self, lot: Int) {
+  for file in copy @lot(lot).sample {
+    @apply(:passed(Passed { lot, round: @lot(lot).round, file, by: "ann" }), start)
+  }
+}
+
+fn Book.reject(edit self, lot: Int, file: Str) {
+  @apply(:failed(Failed { lot, file, by: "ann", reason: "wrong" }), start)
+}
+
+test "a failure holds its own version's lots, and tightens that version's and that layout's" {
+  var state = new_book()
+  for (file, version) in [("a1", "v1"), ("b1", "v1"), ("a2", "v2"), ("b2", "v2")] {
+    lot = state.convert(file, version)
+    state.draw(lot, [file])
+    state.pass_all(lot)
+  }
+
+  state.reject(1, "a1")
+  expect state.lots.map(lot => lot.stage)
+    == [:rejected, :held(:related_failure(1)), :accepted(start), :accepted(start)]
+  expect [2, 3, 4].map(lot => state.sampling_plan(lot).count) == [2, 2, 1]
+}
+
+test "a drawn file that has no verdict stays in the sample after a hold" {
+  var state = new_book()
+  for file in ["a1", "a2", "a3", "b1"] { _ = state.convert(file, "v1") }
+  state.draw(1, ["a1"])
+  expect state.draw(1, ["a1", "a2"]) fails :already_sampled
+
+  state.reject(2, "b1")
+  expect state.draw(1, ["a2", "a3"]) fails :wrong_sample
+  state.draw(1, ["a1", "a2", "a3"])
+}
+
+test "a file that failed is in the sample of its next lot" {
+  var state = new_book()
+  for file in ["a1", "a2", "a3"] { _ = state.convert(file, "v1") }
+  state.reject(1, "a2")
+  expect state.convert("a1", "v1") fails :rejected_before
+
+  for file in ["a1", "a2", "a3"] { _ = state.convert(file, "v2") }
+  expect state.sampling_plan(2).required == ["a2"]
 }

@@ -59,9 +59,22 @@ fn Run.begin(edit self) -> List<Text> {
     @ledger.commit(turn)
   }
 
-  @ledger.book.files.filter_map((name, file) => {
-    if file.layout == @layout and @ledger.book.is_waiting(name) { Text(name) } else { none }
-  })
+  var names = List<Text>(), barred = 0
+  for name, _ in @ledger.book.files {
+    match @ledger.book.conversion_refusal(name, @layout, identity.version) {
+      none => names.push(name)
+      some(:rejected_before) => barred += 1
+      some(_) => {}
+    }
+  }
+
+  if barred > 0 {
+    @result.warn(
+      "skipped {barred} from this version's rejected lots, which another version has to convert"
+    )
+  }
+
+  names
 }
 
 fn Run.convert_batch(edit self, names: [Text]) {

@@ -13,6 +13,7 @@ pub type Event =
   | not_converted(NotConverted)
   | sampled(Sampled)
   | passed(Passed)
+  | failed(Failed)
 
 pub Event is Json { tag = :member("type") }
 
@@ -38,3 +39,5 @@ pub data Sampled { lot: Int, files: List<Text> }
 
 // `round` counts the lot's samples from 1, and `by` is the inspector.
 pub data Passed { lot: Int, round: Int, file: Text, by: Text }
+
+pub data Failed { lot: Int, file: Text, by: Text, reason: Text }

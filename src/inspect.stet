@@ -1,5 +1,5 @@
 // The inspectors' commands: drawing a sample, and recording verdicts on it.
-import ./events { Passed, Sampled }
+import ./events { Failed, Passed, Sampled }
 import ./folders { Job }
 import ./ledger { Ledger }
 import ./outcome { Outcome }
@@ -47,4 +47,25 @@ pub fn pass_file(job: Job, sample: SampleName, file: Str, by: Str) -> Outcome {
   }
 
   Outcome.of(reports.describe_lot(ledger.book, sample.lot))
+}
+
+// The answer lists each lot that's on hold for this lot's failure.
+pub fn fail_file(job: Job, number: Int, file: Str, by: Str, reason: Str) -> Outcome {
+  var ledger = Ledger.open(job)
+  turn = ledger.take_turn()
+
+  // A verdict that's repeated is nothing new, so it doesn't hold the related lots a second time.
+  if not ledger.book.lot(number).failed.has(file) {
+    ledger.record(turn, :failed(Failed { lot: number, file, by, reason }))
+    ledger.commit(turn)
+  }
+
+  var result = Outcome.of(reports.describe_lot(ledger.book, number))
+  for at, lot in ledger.book.lots {
+    if lot.stage == :held(:related_failure(number)) {
+      result.say(reports.describe_lot(ledger.book, at + 1))
+    }
+  }
+
+  result
 }

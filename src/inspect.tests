@@ -1,6 +1,9 @@
 import tasks
 import server/scenarios { check_all_or_nothing, check_concurrent, power_loss, write_file }
-import ./stage { accept, ledger_files, letgo, ok, refused, rows, sampled_files, stages, with_lots }
+import ./stage {
+  accept, fail_command, with_job, ledger_files, letgo, ok, refused, rows, sampled_files, stages,
+  with_lots,
+}
 
 with scenarios
 
@@ -78,5 +81,60 @@ test "whatever fails, a pass is saved completely or not at all" {
       reads: ["job ledger"],
       ignored_files: ledger_files,
     )
+  })
+}
+
+test "a failure rejects its lot, and holds an accepted lot of the same version" {
+  with_lots(() => {
+    accept(1)
+    expect ok(fail_command(2, "b/1")).lines() == [
+      "lot 2 rejected: 1 file failed",
+      "lot 1 held: needs a tightened sample, since lot 2 failed",
+    ]
+    expect rows("ledger")[5] == ["b/2", "b", "-", "waiting", "lot 2 was rejected"]
+    expect rows("sample 1").map(row => "{row[0]} {row[2]}") == List.filled(3, "1.2 pending")
+
+    accept(1)
+    _ = ok(fail_command(2, "b/1"))
+    expect stages() == "accepted rejected"
+    _ = ok(fail_command(2, "b/2"))
+    expect stages() == "held rejected"
+  })
+}
+
+test "a rejected lot can't pass, and its files need another version" {
+  with_lots(() => {
+    _ = ok("sample 2")
+    expect refused(fail_command(2, "a/1")) == "the file has never been in that lot"
+    _ = ok(fail_command(2, "b/1"))
+    expect refused("pass 2.1 b/1 --by bo") == "that sample isn't open for verdicts"
+    expect rows("sample 2").map(row => row[2]) == ["failed", "closed"]
+
+    expect refused("convert b --version v1 --run ./good").starts_with("skipped 2")
+    expect ok("convert b --version v2 --run ./good") == "converted 2 of 2 files\n"
+    expect stages() == "converted rejected converted"
+  })
+}
+
+test "whatever fails, a failure and its holds are saved together" {
+  with_lots(() => {
+    accept(1)
+    check_all_or_nothing(
+      "job {fail_command(2, "b/1")}",
+      reads: ["job ledger"],
+      ignored_files: ledger_files,
+    )
+  })
+}
+
+test "a failure isn't lost to a last pass that comes at the same time" {
+  with_lots(() => {
+    _ = ok("sample 2")
+    _ = ok("pass 2.1 b/1 --by ann")
+    _ = simulate(
+      only: [],
+      () => tasks.all(() => letgo("pass 2.1 b/2 --by bo"), () => ok(fail_command(2, "b/2"))),
+    )
+    expect stages() == "converted rejected"
   })
 }

@@ -11,6 +11,10 @@ pub type Stage =
   | unsampled             // Files may still join it.
   | inspecting            // Its sample is saved, and some verdicts are missing.
   | accepted(at: Moment)  // Every file in its sample has passed.
+  | held(Hold)            // Its verdicts so far no longer count, and it needs a new sample.
+  | rejected              // This is final. Its files are to be converted again.
+
+pub type Hold = related_failure(lot: Int)
 
 pub type Lot {
   pub readonly layout: Text,
@@ -20,6 +24,7 @@ pub type Lot {
   pub readonly round: Int = 0,             // how many samples have been drawn
   pub readonly sample: List<Text> = [],    // the latest of them
   pub readonly passed: Set<Text> = Set(),  // the files in that sample that have passed
+  pub readonly failed: Set<Text> = Set(),  // the files that have ever failed
 }
   // An accepted lot has a sample, and all of it has passed.
   claim if @stage is :accepted(_) {
@@ -34,7 +39,7 @@ pub fn Lot.admit(edit self, name: Str, original: Digest, output: Digest) {
   @members[name] = Member { original, output }
 }
 
-pub fn Lot.needs_sample(self) -> Bool { @stage is :unsampled }
+pub fn Lot.needs_sample(self) -> Bool { @stage is :unsampled | :held(_) }
 
 pub fn Lot.begin_inspection(edit self, sample: [Text]) {
   if not @needs_sample() { fail Refusal.already_sampled }
@@ -53,4 +58,18 @@ pub fn Lot.pass(edit self, round: Int, name: Str, now: Moment) {
 
   @passed.add(name)
   if @sample.all(drawn => @passed.has(drawn)) { @stage = :accepted(now) }
+}
+
+// One bad file rejects the lot, whether or not it was drawn, and whatever has been decided before.
+pub fn Lot.fail_file(edit self, name: Str) {
+  @failed.add(name)
+  @stage = :rejected
+}
+
+// Takes back an acceptance, or an inspection that's under way.
+pub fn Lot.hold(edit self, reason: Hold) {
+  if @stage is :inspecting | :accepted(_) {
+    @stage = :held(reason)
+    @passed.clear()
+  }
 }

@@ -31,6 +31,7 @@ type Action =
   | convert(layout: Label, Convert)  // convert a layout's waiting files
   | sample(lot: Int)  // show a lot's sample, and draw it if there's none
   | pass(sample: SampleName, file: Text, Pass)  // record that a sampled file's output is right
+  | fail(lot: Int, file: Text, Fail)  // record that an output is wrong, sampled or not
   | lots  // list each lot's stage
   | ledger  // list each file's position
 
@@ -83,6 +84,16 @@ data Pass {
 
 Pass is cli.Cli { by as "--by NAME" }
 
+data Fail {
+  by: Words,      // the inspector
+  reason: Words,  // what's wrong with the output
+}
+
+Fail is cli.Cli {
+  by as "--by NAME"
+  reason as "--reason TEXT"
+}
+
 fn run(job: Job, action: Action) -> Outcome {
   match action {
     :init(Init { suffix, lot_size, sample, tightened_sample, wait }) => {
@@ -109,6 +120,7 @@ fn run(job: Job, action: Action) -> Outcome {
     }
     :sample(lot) => inspect.show_sample(job, lot)
     :pass(sample, file, options) => inspect.pass_file(job, sample, file, options.by)
+    :fail(lot, file, options) => inspect.fail_file(job, lot, file, options.by, options.reason)
     :lots => reports.list_lots(Ledger.open(job).book)
     :ledger => reports.list_files(Ledger.open(job).book)
   }

@@ -13,4 +13,6 @@ pub table Refusal    | message: LogLine {
   wrong_sample       | "the sample doesn't meet the lot's plan"
   sample_not_open    | "that sample isn't open for verdicts"
   not_in_sample      | "the file isn't in that sample"
+  not_in_lot         | "the file has never been in that lot"
+  rejected_before    | "this version's lot for it was rejected, so it needs another version"
 }

@@ -1,5 +1,5 @@
 // The listings that people read. Each row is one line, with tabs between its columns.
-import ./book { Book }
+import ./book { Book, File }
 import ./folders { Job }
 import ./lots { Lot }
 import ./outcome { Outcome, printable }
@@ -10,13 +10,19 @@ pub fn list_files(state: Book) -> Outcome {
     place = if state.current_lot(name) is some(number) {
       "{number}\t{position_in(state.lot(number), name)}"
     } else {
-      "-\twaiting\t{file.problem else ""}"
+      "-\twaiting\t{why_waiting(state, file)}"
     }
 
     listing.say("{printable(name)}\t{file.layout}\t{place}")
   }
 
   listing
+}
+
+fn why_waiting(state: Book, file: File) -> Text {
+  if file.problem is some(problem) { return problem }
+  number = file.lots.last() else return ""
+  if state.lot(number).stage is :rejected { "lot {number} was rejected" } else { "" }
 }
 
 // Returns the columns for the file's position and its detail.
@@ -55,7 +61,9 @@ pub fn describe_lot(state: Book, number: Int) -> Text {
 }
 
 fn verdict_on(lot: Lot, name: Str) -> Str {
-  if lot.passed.has(name) { "passed" } else { "pending" }
+  if lot.failed.has(name) { return "failed" }
+  if lot.passed.has(name) { return "passed" }
+  if lot.stage is :inspecting { "pending" } else { "closed" }
 }
 
 fn stage_word(lot: Lot) -> Str {
@@ -63,13 +71,18 @@ fn stage_word(lot: Lot) -> Str {
     :unsampled => "converted"
     :inspecting => "inspecting"
     :accepted(_) => "accepted"
+    :held(_) => "held"
+    :rejected => "rejected"
   }
 }
 
 fn stage_detail(state: Book, lot: Lot) -> Text {
+  need = if state.is_tightened(lot) { "needs a tightened sample" } else { "needs a sample" }
   match lot.stage {
-    :unsampled => "needs a sample"
+    :unsampled => need
     :inspecting => "{lot.passed.size} of {lot.sample.size} passed"
     :accepted(at) => "may be retired from {at + state.policy.wait}"
+    :held(:related_failure(number)) => "{need}, since lot {number} failed"
+    :rejected => "{lot.failed.size.with_noun("file", "files")} failed"
   }
 }

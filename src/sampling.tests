@@ -3,7 +3,7 @@ import clock { FakeRandom }
 with Random = FakeRandom.new()
 
 fn plan_for(files: Int, count: Int) -> Plan {
-  Plan { candidates: List.filled_by(files, at => "{at}"), count }
+  Plan { required: [], candidates: List.filled_by(files, at => "{at}"), count }
 }
 
 test "a draw meets its plan" {
@@ -16,6 +16,12 @@ test "a sample can't be short, repeat a file or bring in another" {
   expect plan.is_met_by(["3", "0"])
   expect not plan.is_met_by(["0"]) and not plan.is_met_by(["0", "0"])
   expect not plan.is_met_by(["0", "4"])
+}
+
+test "a required file is in every sample, on top of those that are drawn" {
+  plan = Plan { ..plan_for(4, 2), required: ["owed"] }
+  expect plan.draw().has("owed") and plan.is_met_by(["0", "1", "owed"])
+  expect not plan.is_met_by(["0", "1", "2"]) and not plan.is_met_by(["0", "owed"])
 }
 
 test "each pair of four files is drawn about as often as any other" {

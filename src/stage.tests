@@ -111,3 +111,7 @@ pub fn accept(lot: Int) {
 }
 
 pub fn stages() -> Text { rows("lots").map(row => row[4]).join(" ") }
+
+pub fn fail_command(lot: Int, file: Str) -> Text {
+  "fail {lot} {file} --by ann --reason 'wrong total'"
+}
