@@ -2,7 +2,9 @@
 //
 // Every change goes through `Book.apply`, both when it's first made and when the ledger is read
 // again, so an event that breaks a rule is never saved.
-import ./events { Added, Converted, Converter, Event, Failed, NotConverted, Passed, Sampled }
+import ./events {
+  Added, Changed, Converted, Converter, Event, Failed, NotConverted, Passed, Sampled,
+}
 import ./lots { Lot }
 import ./policy { Policy }
 import ./refusals { Refusal }
@@ -19,8 +21,8 @@ pub type Book {
   pub readonly files: Map<Text, File> = Map(),
   pub readonly lots: List<Lot> = [],  // numbered from 1
   pub readonly converters: Map<Text, Converter> = Map(),
-  // The files that have been drawn, or have failed, and haven't passed since. Each is in the next
-  // sample of whichever lot it's in, so a new sample is never a way around a bad file.
+  // The files that have been drawn, have failed or have a changed output, and haven't passed since.
+  // Each is in the next sample of its lot, so a new sample is never a way around a bad file.
   pub readonly unanswered: Set<Text> = Set(),
   pub readonly failed_versions: Set<Text> = Set(),
   pub readonly failed_layouts: Set<Text> = Set(),
@@ -38,6 +40,7 @@ pub fn Book.apply(edit self, event: Event, now: Moment) {
     :sampled(sampled) => @begin_inspection(sampled)
     :passed(verdict) => @pass(verdict, now)
     :failed(verdict) => @fail_file(verdict)
+    :changed(changed) => @note_change(changed)
   }
 }
 
@@ -51,7 +54,12 @@ fn Book.index_of(self, number: Int) -> Int {
 // Returns the number of the lot whose output stands for this file, if there's one.
 pub fn Book.current_lot(self, name: Str) -> Int? {
   number = try (try @files.get(name)).lots.last()
-  if @lots[number - 1].stage is :rejected { none } else { number }
+  if @lots[number - 1].stands_for(name) { number } else { none }
+}
+
+pub fn Book.current_files(self, number: Int) -> List<Text> {
+  lot = @lot(number)
+  lot.members.keys().filter(name => lot.stands_for(name))
 }
 
 // Whether the file has yet to be converted, or has to be converted again.
@@ -157,4 +165,11 @@ fn Book.fail_file(edit self, verdict: Failed) {
   for edit lot in @lots {
     if lot.version == version { lot.hold(:related_failure(verdict.lot)) }
   }
+}
+
+fn Book.note_change(edit self, changed: Changed) {
+  @lots[@index_of(changed.lot)].note_change(changed.file, changed.change)
+
+  // The converter didn't make this output, so a sample of its work says nothing about it.
+  if changed.change is :output_changed(_) { @unanswered.add(changed.file) }
 }

@@ -8,6 +8,16 @@ pub fn of_file(file: io.File) -> Digest {
   read_through(file, _ => {})
 }
 
+// Returns none if there's no regular file at that name.
+pub fn find(tree: io.Folder, name: Str) -> Digest? {
+  file = tree.open(name) catch e {
+    if e.reason is :missing | :link | :is_folder | :not_folder | :not_file { return none }
+    fail e
+  }
+
+  of_file(file)
+}
+
 // Returns the digest of exactly the bytes that were copied.
 pub fn copy_file(source: io.File, take target: io.File) -> Digest {
   digest = read_through(source, piece => target.add(piece))

@@ -1,6 +1,6 @@
 // What the ledger saves. Its first line is the job's Policy, and every later line is an Entry.
 import json { Json }
-import ./lots { Digest }
+import ./lots { Change, Digest }
 
 pub data Entry { at: Moment, event: Event }
 pub Entry is Json { is_saved = true }
@@ -14,6 +14,7 @@ pub type Event =
   | sampled(Sampled)
   | passed(Passed)
   | failed(Failed)
+  | changed(Changed)
 
 pub Event is Json { tag = :member("type") }
 
@@ -41,3 +42,5 @@ pub data Sampled { lot: Int, files: List<Text> }
 pub data Passed { lot: Int, round: Int, file: Text, by: Text }
 
 pub data Failed { lot: Int, file: Text, by: Text, reason: Text }
+
+pub data Changed { lot: Int, file: Text, change: Change }

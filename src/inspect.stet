@@ -1,4 +1,5 @@
 // The inspectors' commands: drawing a sample, and recording verdicts on it.
+import ./audit
 import ./events { Failed, Passed, Sampled }
 import ./folders { Job }
 import ./ledger { Ledger }
@@ -24,20 +25,34 @@ pub SampleName is FromText {
 
 // Shows the lot's saved sample, and draws one first if it needs one.
 pub fn show_sample(job: Job, number: Int) -> Outcome {
-  var ledger = Ledger.open(job)
+  var ledger = Ledger.open(job), result = Outcome.new()
   turn = ledger.take_turn()
+  _ = audit.check_lot(edit ledger, turn, job.open_trees(), number, edit result)
   if ledger.book.lot(number).needs_sample() {
     files = ledger.book.sampling_plan(number).draw()
     ledger.record(turn, :sampled(Sampled { lot: number, files }))
     ledger.commit(turn)
   }
 
-  reports.list_sample(job, ledger.book, number)
+  reports.list_sample(job, ledger.book, number, edit result)
+  result
 }
 
 pub fn pass_file(job: Job, sample: SampleName, file: Str, by: Str) -> Outcome {
-  var ledger = Ledger.open(job)
+  var ledger = Ledger.open(job), result = Outcome.new()
   turn = ledger.take_turn()
+  if ledger.book.lot(sample.lot).stands_for(file)
+      and not audit.check_files(
+        edit ledger,
+        turn,
+        job.open_trees(),
+        sample.lot,
+        [file],
+        edit result,
+      ) {
+    result.warn("the pass wasn't recorded")
+    return result
+  }
 
   // Someone who didn't see the answer may give the same verdict again.
   lot = ledger.book.lot(sample.lot)

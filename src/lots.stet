@@ -1,4 +1,5 @@
 // One lot: files of one layout, converted by one version, which are accepted or rejected together.
+import json { Json }
 import ./refusals { Refusal }
 
 // The SHA-256 of a file's contents, in hex, as sha256sum prints it.
@@ -14,7 +15,11 @@ pub type Stage =
   | held(Hold)            // Its verdicts so far no longer count, and it needs a new sample.
   | rejected              // This is final. Its files are to be converted again.
 
-pub type Hold = related_failure(lot: Int)
+pub type Hold = related_failure(lot: Int) | files_changed
+
+// How a member's files have been found to differ from the ledger.
+pub type Change = output_changed(Digest) | output_gone | original_changed | original_gone
+pub Change is Json
 
 pub type Lot {
   pub readonly layout: Text,
@@ -39,7 +44,12 @@ pub fn Lot.admit(edit self, name: Str, original: Digest, output: Digest) {
   @members[name] = Member { original, output }
 }
 
-pub fn Lot.needs_sample(self) -> Bool { @stage is :unsampled | :held(_) }
+// Whether the file's replacement is the one that this lot has.
+pub fn Lot.stands_for(self, name: Str) -> Bool { @members.has(name) and @stage is not :rejected }
+
+pub fn Lot.needs_sample(self) -> Bool {
+  @stage is :unsampled | :held(_) and not @members.is_empty()
+}
 
 pub fn Lot.begin_inspection(edit self, sample: [Text]) {
   if not @needs_sample() { fail Refusal.already_sampled }
@@ -72,4 +82,16 @@ pub fn Lot.hold(edit self, reason: Hold) {
     @stage = :held(reason)
     @passed.clear()
   }
+}
+
+// An output that has changed stays, to be inspected. After any other change, the file leaves.
+pub fn Lot.note_change(edit self, name: Str, change: Change) {
+  edit member = @members.get(name) else fail Refusal.not_a_member
+  if change is :output_changed(digest) {
+    member.output = digest
+  } else {
+    @members.swap_remove(name)
+  }
+
+  @hold(:files_changed)
 }

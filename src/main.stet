@@ -5,6 +5,7 @@ import cli
 import error
 import io
 import system
+import ./audit
 import ./convert { Workers }
 import ./converter { Programs }
 import ./folders { Job }
@@ -32,6 +33,7 @@ type Action =
   | sample(lot: Int)  // show a lot's sample, and draw it if there's none
   | pass(sample: SampleName, file: Text, Pass)  // record that a sampled file's output is right
   | fail(lot: Int, file: Text, Fail)  // record that an output is wrong, sampled or not
+  | check  // compare the files with the ledger, and reopen the lots that have changed
   | lots  // list each lot's stage
   | ledger  // list each file's position
 
@@ -121,6 +123,7 @@ fn run(job: Job, action: Action) -> Outcome {
     :sample(lot) => inspect.show_sample(job, lot)
     :pass(sample, file, options) => inspect.pass_file(job, sample, file, options.by)
     :fail(lot, file, options) => inspect.fail_file(job, lot, file, options.by, options.reason)
+    :check => audit.check_all(job)
     :lots => reports.list_lots(Ledger.open(job).book)
     :ledger => reports.list_files(Ledger.open(job).book)
   }

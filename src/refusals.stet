@@ -14,5 +14,6 @@ pub table Refusal    | message: LogLine {
   sample_not_open    | "that sample isn't open for verdicts"
   not_in_sample      | "the file isn't in that sample"
   not_in_lot         | "the file has never been in that lot"
+  not_a_member       | "the file isn't in that lot"
   rejected_before    | "this version's lot for it was rejected, so it needs another version"
 }

@@ -22,7 +22,11 @@ pub fn list_files(state: Book) -> Outcome {
 fn why_waiting(state: Book, file: File) -> Text {
   if file.problem is some(problem) { return problem }
   number = file.lots.last() else return ""
-  if state.lot(number).stage is :rejected { "lot {number} was rejected" } else { "" }
+  if state.lot(number).stage is :rejected {
+    "lot {number} was rejected"
+  } else {
+    "its files changed in lot {number}"
+  }
 }
 
 // Returns the columns for the file's position and its detail.
@@ -41,9 +45,9 @@ pub fn list_lots(state: Book) -> Outcome {
   listing
 }
 
-pub fn list_sample(job: Job, state: Book, number: Int) -> Outcome {
+pub fn list_sample(job: Job, state: Book, number: Int, edit listing: Outcome) {
   lot = state.lot(number)
-  var listing = Outcome.of("sample\tfile\tverdict\toriginal\toutput")
+  listing.say("sample\tfile\tverdict\toriginal\toutput")
   for name in lot.sample {
     original = printable("{job.originals.display()}/{name}")
     output = printable("{job.outputs.display()}/{state.policy.output_of(name)}")
@@ -51,8 +55,6 @@ pub fn list_sample(job: Job, state: Book, number: Int) -> Outcome {
       "{number}.{lot.round}\t{printable(name)}\t{verdict_on(lot, name)}\t{original}\t{output}"
     )
   }
-
-  listing
 }
 
 pub fn describe_lot(state: Book, number: Int) -> Text {
@@ -67,6 +69,7 @@ fn verdict_on(lot: Lot, name: Str) -> Str {
 }
 
 fn stage_word(lot: Lot) -> Str {
+  if lot.members.is_empty() { return "empty" }
   match lot.stage {
     :unsampled => "converted"
     :inspecting => "inspecting"
@@ -77,12 +80,14 @@ fn stage_word(lot: Lot) -> Str {
 }
 
 fn stage_detail(state: Book, lot: Lot) -> Text {
+  if lot.members.is_empty() { return "all of its files have left" }
   need = if state.is_tightened(lot) { "needs a tightened sample" } else { "needs a sample" }
   match lot.stage {
     :unsampled => need
     :inspecting => "{lot.passed.size} of {lot.sample.size} passed"
     :accepted(at) => "may be retired from {at + state.policy.wait}"
     :held(:related_failure(number)) => "{need}, since lot {number} failed"
+    :held(:files_changed) => "{need}, since its files changed"
     :rejected => "{lot.failed.size.with_noun("file", "files")} failed"
   }
 }

@@ -1,0 +1,81 @@
+// Compares the files on the disk with what the ledger says, and reopens the lots that differ.
+import io
+import ./book { Book }
+import ./digests
+import ./events { Changed }
+import ./folders { Job, Trees }
+import ./journal { Turn }
+import ./ledger { Ledger }
+import ./lots { Change }
+import ./outcome { Outcome }
+
+pub fn check_all(job: Job) -> Outcome {
+  var ledger = Ledger.open(job), result = Outcome.new(), unchanged = 0
+  trees = job.open_trees()
+  lot_count = ledger.book.lots.size
+  for number in 1..=lot_count {
+    turn = ledger.take_turn()
+    if check_lot(edit ledger, turn, trees, number, edit result) { unchanged += 1 }
+  }
+
+  result.say("{unchanged} of {lot_count.with_noun("lot", "lots")} unchanged")
+  result
+}
+
+// Returns true if all of the lot's files are as the ledger had them.
+pub fn check_lot(
+  edit ledger: Ledger,
+  turn: Turn,
+  trees: Trees,
+  number: Int,
+  edit result: Outcome,
+) -> Bool {
+  check_files(edit ledger, turn, trees, number, ledger.book.current_files(number), edit result)
+}
+
+// Like `check_lot`, for some of a lot's files. It saves and reports each change that it finds.
+pub fn check_files(
+  edit ledger: Ledger,
+  turn: Turn,
+  trees: Trees,
+  number: Int,
+  names: [Text],
+  edit result: Outcome,
+) -> Bool {
+  var are_intact = true
+  for name in names {
+    // A file that can't be read may be fine, so that changes nothing in the ledger.
+    found = find_change(trees, ledger.book, number, name) catch io.Error(e) {
+      result.warn("lot {number}: {name} can't be checked: {e}")
+      are_intact = false
+      continue
+    }
+
+    change = found else continue
+    ledger.record(turn, :changed(Changed { lot: number, file: name, change }))
+    result.warn("lot {number}: {name}: {describe(change)}")
+    are_intact = false
+  }
+
+  ledger.commit(turn)
+  are_intact
+}
+
+fn find_change(trees: Trees, state: Book, number: Int, name: Str) -> Change? {
+  member = state.lot(number).members[name]
+  original = digests.find(trees.originals, name) else return :original_gone
+  if original != member.original { return :original_changed }
+
+  output = digests.find(trees.outputs, state.policy.output_of(name)) else return :output_gone
+  if output != member.output { return :output_changed(output) }
+  none
+}
+
+fn describe(change: Change) -> LogLine {
+  match change {
+    :output_changed(_) => "its output has changed, and has to be inspected"
+    :output_gone => "its output is gone, so it has to be converted again"
+    :original_changed => "the original has changed, so it has to be converted again"
+    :original_gone => "the original is gone, so it has left the lot"
+  }
+}
