@@ -75,6 +75,7 @@ fn describe(change: Change) -> LogLine {
   match change {
     :output_changed(_) => "its output has changed, and has to be inspected"
     :output_gone => "its output is gone, so it has to be converted again"
+    :output_restored => "its output has been restored"
     :original_changed => "the original has changed, so it has to be converted again"
     :original_gone => "the original is gone, so it has left the lot"
   }

@@ -3,7 +3,7 @@
 // Every change goes through `Book.apply`, both when it's first made and when the ledger is read
 // again, so an event that breaks a rule is never saved.
 import ./events {
-  Added, Changed, Converted, Converter, Event, Failed, NotConverted, Passed, Sampled,
+  Added, Changed, Converted, Converter, Event, Failed, NotConverted, Passed, Retired, Sampled,
 }
 import ./lots { Lot }
 import ./policy { Policy }
@@ -16,6 +16,10 @@ pub data File {
   problem: Text? = none,  // why the latest try at converting it failed
 }
 
+// A lot whose originals are being removed. Nothing else happens until it's known which of them
+// went.
+pub data Removal { lot: Int, began: Moment }
+
 pub type Book {
   pub readonly policy: Policy,
   pub readonly files: Map<Text, File> = Map(),
@@ -26,12 +30,14 @@ pub type Book {
   pub readonly unanswered: Set<Text> = Set(),
   pub readonly failed_versions: Set<Text> = Set(),
   pub readonly failed_layouts: Set<Text> = Set(),
+  pub readonly removal: Removal? = none,
 }
 
 pub fn Book.new(policy: Policy) -> Book { Book { policy } }
 
 // An event that's refused changes nothing.
 pub fn Book.apply(edit self, event: Event, now: Moment) {
+  if @removal is not none and event is not :retired(_) { fail Refusal.removal_unsettled }
   match event {
     :added(added) => @add(added)
     :registered(converter) => @register(converter)
@@ -41,6 +47,8 @@ pub fn Book.apply(edit self, event: Event, now: Moment) {
     :passed(verdict) => @pass(verdict, now)
     :failed(verdict) => @fail_file(verdict)
     :changed(changed) => @note_change(changed)
+    :retiring(retiring) => @begin_removal(retiring.lot, now)
+    :retired(retired) => @end_removal(retired)
   }
 }
 
@@ -133,7 +141,7 @@ pub fn Book.is_tightened(self, lot: Lot) -> Bool {
 
 pub fn Book.sampling_plan(self, number: Int) -> Plan {
   lot = @lot(number)
-  names = lot.members.keys()
+  names = lot.kept_files()
   Plan {
     required: names.filter(name => @unanswered.has(name)),
     candidates: names.filter(name => not @unanswered.has(name)),
@@ -172,4 +180,23 @@ fn Book.note_change(edit self, changed: Changed) {
 
   // The converter didn't make this output, so a sample of its work says nothing about it.
   if changed.change is :output_changed(_) { @unanswered.add(changed.file) }
+}
+
+pub fn Book.is_due(self, number: Int, now: Moment) -> Bool {
+  @lot(number).retirement_refusal(@policy.wait, now) is none
+}
+
+pub fn Book.is_retired(self, name: Str) -> Bool {
+  @current_lot(name) is some(number) and not @lots[number - 1].keeps(name)
+}
+
+fn Book.begin_removal(edit self, number: Int, now: Moment) {
+  if @lot(number).retirement_refusal(@policy.wait, now) is some(refusal) { fail refusal }
+  @removal = Removal { lot: number, began: now }
+}
+
+fn Book.end_removal(edit self, retired: Retired) {
+  if @removal?.lot != retired.lot { fail Refusal.no_removal }
+  @lots[@index_of(retired.lot)].note_retired(retired.files)
+  @removal = none
 }

@@ -1,4 +1,4 @@
-import ./events { Added, Converted, Converter, Failed, Passed, Sampled }
+import ./events { Added, Converted, Converter, Failed, Passed, Retired, Retiring, Sampled }
 import ./policy { Policy }
 
 const start = Moment.epoch()
@@ -93,4 +93,45 @@ test "a file that failed is in the sample of its next lot" {
 
   for file in ["a1", "a2", "a3"] { _ = state.convert(file, "v2") }
   expect state.sampling_plan(2).required == ["a2"]
+}
+
+// Lot 1 has a1 and a2, and was accepted at the start. Lot 2 has b1, and is related to it.
+fn with_accepted_lot() -> Book {
+  var state = new_book()
+  for file in ["a1", "a2", "b1"] { _ = state.convert(file, "v1") }
+  state.draw(1, ["a1"])
+  state.pass_all(1)
+  state
+}
+
+fn Book.retire(edit self, lot: Int, files: [Text], now: Moment) {
+  @apply(:retiring(Retiring { lot }), now)
+  @apply(:retired(Retired { lot, files: copy files }), now)
+}
+
+test "a lot is retired only after its acceptance and the whole wait" {
+  var state = with_accepted_lot()
+  expect state.retire(2, ["b1"], start + 48h) fails :not_accepted
+  expect state.retire(1, ["a1"], start + each(-48h, 0s, 24h - 1us)) fails :still_waiting
+  expect state.apply(:retired(Retired { lot: 1, files: ["a1"] }), start + 24h) fails :no_removal
+
+  state.retire(1, ["a1", "a2"], start + 24h)
+  state.reject(2, "b1")
+  expect state.lot(1).stage is :accepted(_) and not state.is_due(1, start + 48h)
+}
+
+test "nothing else happens during a removal" {
+  var state = with_accepted_lot()
+  state.apply(:retiring(Retiring { lot: 1 }), start + 24h)
+  expect state.reject(2, "b1") fails :removal_unsettled
+}
+
+test "what's left of a partly retired lot can still be held or rejected" {
+  var state = with_accepted_lot()
+  state.retire(1, ["a1"], start + 24h)
+  state.reject(2, "b1")
+  expect not state.is_due(1, start + 48h) and state.sampling_plan(1).candidates == ["a2"]
+
+  state.reject(1, "a1")
+  expect state.is_retired("a1") and not state.is_waiting("a1") and state.is_waiting("a2")
 }

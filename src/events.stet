@@ -15,6 +15,8 @@ pub type Event =
   | passed(Passed)
   | failed(Failed)
   | changed(Changed)
+  | retiring(Retiring)
+  | retired(Retired)
 
 pub Event is Json { tag = :member("type") }
 
@@ -44,3 +46,9 @@ pub data Passed { lot: Int, round: Int, file: Text, by: Text }
 pub data Failed { lot: Int, file: Text, by: Text, reason: Text }
 
 pub data Changed { lot: Int, file: Text, change: Change }
+
+// This is saved before the first of the lot's originals is removed.
+pub data Retiring { lot: Int }
+
+// This always comes next, from the same run or the first after a crash, with the files that went.
+pub data Retired { lot: Int, files: List<Text> }

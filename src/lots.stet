@@ -6,7 +6,12 @@ import ./refusals { Refusal }
 pub type Digest = Text
 
 // A file in a lot: what was converted, and what came of it.
-pub data Member { original: Digest, output: Digest }
+pub data Member { original: Digest, output: Digest, fate: Fate = :kept }
+
+pub type Fate =
+  | kept     // The original is still there.
+  | retired  // The original has been removed, so the output is the only copy.
+  | damaged  // The original has been removed, and since then the output has changed or gone.
 
 pub type Stage =
   | unsampled             // Files may still join it.
@@ -18,7 +23,13 @@ pub type Stage =
 pub type Hold = related_failure(lot: Int) | files_changed
 
 // How a member's files have been found to differ from the ledger.
-pub type Change = output_changed(Digest) | output_gone | original_changed | original_gone
+pub type Change =
+  | output_changed(Digest)
+  | output_gone
+  | original_changed
+  | original_gone
+  | output_restored
+
 pub Change is Json
 
 pub type Lot {
@@ -45,11 +56,18 @@ pub fn Lot.admit(edit self, name: Str, original: Digest, output: Digest) {
 }
 
 // Whether the file's replacement is the one that this lot has.
-pub fn Lot.stands_for(self, name: Str) -> Bool { @members.has(name) and @stage is not :rejected }
-
-pub fn Lot.needs_sample(self) -> Bool {
-  @stage is :unsampled | :held(_) and not @members.is_empty()
+pub fn Lot.stands_for(self, name: Str) -> Bool {
+  @members.get(name) is some(member) and (@stage is not :rejected or member.fate is not :kept)
 }
+
+pub fn Lot.keeps(self, name: Str) -> Bool { @members.get(name)?.fate == :kept }
+
+// The files whose originals are still there.
+pub fn Lot.kept_files(self) -> List<Text> { @members.keys().filter(name => @keeps(name)) }
+
+pub fn Lot.has_originals(self) -> Bool { @members.any((_, member) => member.fate is :kept) }
+
+pub fn Lot.needs_sample(self) -> Bool { @stage is :unsampled | :held(_) and @has_originals() }
 
 pub fn Lot.begin_inspection(edit self, sample: [Text]) {
   if not @needs_sample() { fail Refusal.already_sampled }
@@ -76,22 +94,39 @@ pub fn Lot.fail_file(edit self, name: Str) {
   @stage = :rejected
 }
 
-// Takes back an acceptance, or an inspection that's under way.
+// Takes back an acceptance, or an inspection that's under way. It's too late for a lot that's
+// been retired.
 pub fn Lot.hold(edit self, reason: Hold) {
-  if @stage is :inspecting | :accepted(_) {
+  if @stage is :inspecting | :accepted(_) and @has_originals() {
     @stage = :held(reason)
     @passed.clear()
   }
 }
 
-// An output that has changed stays, to be inspected. After any other change, the file leaves.
 pub fn Lot.note_change(edit self, name: Str, change: Change) {
   edit member = @members.get(name) else fail Refusal.not_a_member
-  if change is :output_changed(digest) {
+  if member.fate is not :kept {
+    // There's nothing to inspect it against, so only the output that was accepted will do.
+    member.fate = if change is :output_restored { :retired } else { :damaged }
+  } else if change is :output_changed(digest) {
     member.output = digest
   } else {
     @members.swap_remove(name)
   }
 
   @hold(:files_changed)
+}
+
+// Returns why the lot's originals may not be removed now, or none if they may.
+pub fn Lot.retirement_refusal(self, wait: Duration, now: Moment) -> Refusal? {
+  :accepted(at) = @stage else return :not_accepted
+  if now - at < wait { return :still_waiting }
+  if not @has_originals() { return :already_retired }
+  none
+}
+
+pub fn Lot.note_retired(edit self, names: [Text]) {
+  if @stage is not :accepted(_) { fail Refusal.not_accepted }
+  if not names.all(name => @keeps(name)) { fail Refusal.not_a_member }
+  for name in names { @members[name].fate = :retired }
 }

@@ -15,5 +15,10 @@ pub table Refusal    | message: LogLine {
   not_in_sample      | "the file isn't in that sample"
   not_in_lot         | "the file has never been in that lot"
   not_a_member       | "the file isn't in that lot"
+  not_accepted       | "the lot hasn't been accepted"
+  still_waiting      | "the lot's waiting period isn't over"
+  already_retired    | "the lot has been retired already"
+  removal_unsettled  | "a removal is under way"
+  no_removal         | "no removal of that lot is under way"
   rejected_before    | "this version's lot for it was rejected, so it needs another version"
 }
