@@ -6,7 +6,7 @@ import ./events { Changed }
 import ./folders { Job, Trees }
 import ./journal { Turn }
 import ./ledger { Ledger }
-import ./lots { Change }
+import ./lots { Change, Digest, Member }
 import ./outcome { Outcome }
 
 pub fn check_all(job: Job) -> Outcome {
@@ -51,24 +51,45 @@ pub fn check_files(
       continue
     }
 
-    change = found else continue
-    ledger.record(turn, :changed(Changed { lot: number, file: name, change }))
-    result.warn("lot {number}: {name}: {describe(change)}")
-    are_intact = false
+    if found is some(change) {
+      ledger.record(turn, :changed(Changed { lot: number, file: name, change }))
+      are_intact = false
+    }
+
+    // This goes on being reported, since it's the only copy.
+    if ledger.book.lot(number).members.get(name)?.fate == :damaged {
+      result.warn("lot {number}: {name}: it's retired, and its output has to be restored")
+    } else if found is some(change) {
+      result.warn("lot {number}: {name}: {describe(change)}")
+    }
   }
 
   ledger.commit(turn)
   are_intact
 }
 
-fn find_change(trees: Trees, state: Book, number: Int, name: Str) -> Change? {
+pub fn find_change(trees: Trees, state: Book, number: Int, name: Str) -> Change? {
   member = state.lot(number).members[name]
+  output_name = state.policy.output_of(name)
+  if member.fate is not :kept {
+    return change_since_retirement(member, digests.find(trees.outputs, output_name))
+  }
+
   original = digests.find(trees.originals, name) else return :original_gone
   if original != member.original { return :original_changed }
 
-  output = digests.find(trees.outputs, state.policy.output_of(name)) else return :output_gone
+  output = digests.find(trees.outputs, output_name) else return :output_gone
   if output != member.output { return :output_changed(output) }
   none
+}
+
+fn change_since_retirement(member: Member, output: Digest?) -> Change? {
+  if output == member.output {
+    return if member.fate is :damaged { :output_restored } else { none }
+  }
+
+  if member.fate is :damaged { return none }
+  :output_changed(output else return :output_gone)
 }
 
 fn describe(change: Change) -> LogLine {

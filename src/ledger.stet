@@ -3,9 +3,10 @@
 // A command takes a turn, records events, and commits them. It mustn't report or act on an event
 // before that commit has returned, and has to stop if a commit fails.
 import error
+import io
 import json
 import ./book { Book }
-import ./events { Entry, Event }
+import ./events { Entry, Event, Retired }
 import ./folders { Job }
 import ./journal { Damaged, Journal, Turn }
 import ./policy { Policy }
@@ -37,6 +38,13 @@ pub fn Ledger.open(job: Job) -> Ledger {
   Ledger { job, book: take replayed else fail unreadable(), log }
 }
 
+// Like `open`, for a listing. It only takes a turn if it can't otherwise say where the files are.
+pub fn Ledger.open_to_list(job: Job) -> Ledger {
+  var ledger = Ledger.open(job)
+  if ledger.book.removal is not none { _turn = ledger.take_turn() }
+  ledger
+}
+
 fn replay(edit state: Book, line: [u8]) {
   entry = json.decode_saved<Entry>(line) catch _ { fail unreadable() }
   state.apply(entry.event, entry.at) catch Refusal(refusal) {
@@ -49,11 +57,13 @@ fn unreadable() -> Damaged {
 }
 
 // Waits for the other runs, and reads what they've added. They then wait until the Turn is dropped.
+// A removal lasts one turn, so one that's under way by then was interrupted, and is settled first.
 pub fn Ledger.take_turn(edit self) -> Turn {
   require @uncommitted.is_empty()
 
   turn = @log.take_turn()
   @log.read_on(line => replay(edit @book, line))
+  if @book.removal is not none { _ = @settle_removal(turn) }
   turn
 }
 
@@ -68,4 +78,20 @@ pub fn Ledger.commit(edit self, turn: Turn) {
   if @uncommitted.is_empty() { return }
   @log.append(turn, @uncommitted)
   @uncommitted.clear()
+}
+
+// Ends the removal that's under way by looking at which originals are gone, and returns how many.
+// It removes nothing, so the rest stay until a `retire` has checked their lot again.
+pub fn Ledger.settle_removal(edit self, turn: Turn) -> Int {
+  number = @book.removal?.lot else panic("the caller has seen or begun a removal")
+  trees = @job.open_trees()
+  gone = @book.lot(number).kept_files().filter(name => {
+    // A link in place of a folder hides the file, which a check will report.
+    not (trees.originals.exists(name) catch io.Error { reason: :link, .. } { true })
+  })
+
+  folders.sync_with_parents(trees.originals, gone.map(name => Text(folders.parent_of(name))))
+  @record(turn, :retired(Retired { lot: number, files: gone }))
+  @commit(turn)
+  gone.size
 }

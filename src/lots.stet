@@ -65,6 +65,8 @@ pub fn Lot.keeps(self, name: Str) -> Bool { @members.get(name)?.fate == :kept }
 // The files whose originals are still there.
 pub fn Lot.kept_files(self) -> List<Text> { @members.keys().filter(name => @keeps(name)) }
 
+pub fn Lot.retired_count(self) -> Int { @members.count((_, member) => member.fate is not :kept) }
+
 pub fn Lot.has_originals(self) -> Bool { @members.any((_, member) => member.fate is :kept) }
 
 pub fn Lot.needs_sample(self) -> Bool { @stage is :unsampled | :held(_) and @has_originals() }

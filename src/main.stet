@@ -16,6 +16,7 @@ import ./outcome { Outcome }
 import ./policy { Count, Policy, Suffix }
 import ./refusals { Refusal }
 import ./reports
+import ./retire
 import ./setup
 
 // Converts records in lots, and removes the originals of those that pass a random inspection.
@@ -34,6 +35,7 @@ type Action =
   | pass(sample: SampleName, file: Text, Pass)  // record that a sampled file's output is right
   | fail(lot: Int, file: Text, Fail)  // record that an output is wrong, sampled or not
   | check  // compare the files with the ledger, and reopen the lots that have changed
+  | retire(Retire)  // remove the originals of the accepted lots whose wait is over
   | lots  // list each lot's stage
   | ledger  // list each file's position
 
@@ -96,6 +98,12 @@ Fail is cli.Cli {
   reason as "--reason TEXT"
 }
 
+data Retire {
+  dry_run: Bool,  // only list the lots that are due
+}
+
+Retire is cli.Cli
+
 fn run(job: Job, action: Action) -> Outcome {
   match action {
     :init(Init { suffix, lot_size, sample, tightened_sample, wait }) => {
@@ -124,8 +132,9 @@ fn run(job: Job, action: Action) -> Outcome {
     :pass(sample, file, options) => inspect.pass_file(job, sample, file, options.by)
     :fail(lot, file, options) => inspect.fail_file(job, lot, file, options.by, options.reason)
     :check => audit.check_all(job)
-    :lots => reports.list_lots(Ledger.open(job).book)
-    :ledger => reports.list_files(Ledger.open(job).book)
+    :retire(options) => retire.retire_due_lots(job, options.dry_run)
+    :lots => reports.list_lots(Ledger.open_to_list(job).book)
+    :ledger => reports.list_files(Ledger.open_to_list(job).book)
   }
 }
 

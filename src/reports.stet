@@ -31,14 +31,21 @@ fn why_waiting(state: Book, file: File) -> Text {
 
 // Returns the columns for the file's position and its detail.
 fn position_in(lot: Lot, name: Str) -> Text {
+  match lot.members[name].fate {
+    :retired =>
+      return "retired\t{if lot.stage is :rejected { "its lot was rejected afterward" } else { "" }}"
+    :damaged => return "damaged\tit's retired, and its output has to be restored"
+    :kept => {}
+  }
+
   detail = if lot.sample.has(name) { "in the sample: {verdict_on(lot, name)}" } else { "" }
   "{stage_word(lot)}\t{detail}"
 }
 
 pub fn list_lots(state: Book) -> Outcome {
-  var listing = Outcome.of("lot\tlayout\tversion\tfiles\tstage\tdetail")
+  var listing = Outcome.of("lot\tlayout\tversion\tfiles\tretired\tstage\tdetail")
   for at, lot in state.lots {
-    contents = "{lot.layout}\t{lot.version}\t{lot.members.size}"
+    contents = "{lot.layout}\t{lot.version}\t{lot.members.size}\t{lot.retired_count()}"
     listing.say("{at + 1}\t{contents}\t{stage_word(lot)}\t{stage_detail(state, lot)}")
   }
 
@@ -68,8 +75,11 @@ fn verdict_on(lot: Lot, name: Str) -> Str {
   if lot.stage is :inspecting { "pending" } else { "closed" }
 }
 
+fn is_retired(lot: Lot) -> Bool { not lot.has_originals() and lot.stage is not :rejected }
+
 fn stage_word(lot: Lot) -> Str {
   if lot.members.is_empty() { return "empty" }
+  if is_retired(lot) { return "retired" }
   match lot.stage {
     :unsampled => "converted"
     :inspecting => "inspecting"
@@ -81,6 +91,7 @@ fn stage_word(lot: Lot) -> Str {
 
 fn stage_detail(state: Book, lot: Lot) -> Text {
   if lot.members.is_empty() { return "all of its files have left" }
+  if is_retired(lot) { return "all of its originals are gone" }
   need = if state.is_tightened(lot) { "needs a tightened sample" } else { "needs a sample" }
   match lot.stage {
     :unsampled => need

@@ -33,6 +33,12 @@ pub fn add_files(job: Job, layout: Str, pattern: Str, moves: Bool) -> Outcome {
   found = find_originals(job, pattern, edit result)
 
   turn = ledger.take_turn()
+  for name in found {
+    if ledger.book.is_retired(name) {
+      result.warn("{name} was left out, since a file of that name has been retired")
+    }
+  }
+
   names = found.filter(name => {
     known = ledger.book.files.get(name) else return true
     moves and known.layout != layout and ledger.book.is_waiting(name)

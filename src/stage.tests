@@ -110,7 +110,7 @@ pub fn accept(lot: Int) {
   for row in rows("sample {lot}") { _ = ok("pass {row[0]} {row[1]} --by ann") }
 }
 
-pub fn stages() -> Text { rows("lots").map(row => row[4]).join(" ") }
+pub fn stages() -> Text { rows("lots").map(row => row[5]).join(" ") }
 
 pub fn fail_command(lot: Int, file: Str) -> Text {
   "fail {lot} {file} --by ann --reason 'wrong total'"

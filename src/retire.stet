@@ -1,0 +1,82 @@
+// The retire command, which is the only code that removes an original.
+import file_changes
+import file_details
+import io
+import ./audit
+import ./events { Retiring }
+import ./folders { Job, Trees }
+import ./journal { Turn }
+import ./ledger { Ledger }
+import ./outcome { Outcome }
+
+pub fn retire_due_lots(job: Job, is_dry_run: Bool) -> Outcome {
+  var ledger = Ledger.open(job), result = Outcome.new()
+  trees = job.open_trees()
+  for number in 1..=ledger.book.lots.size {
+    // Each lot has a turn of its own, so a failure that's reported meanwhile saves the later ones.
+    turn = ledger.take_turn()
+    if not ledger.book.is_due(number, Clock.now()) { continue }
+
+    names = ledger.book.lot(number).kept_files()
+    if is_dry_run {
+      result.say("lot {number} is due: {names.size.with_noun("original", "originals")}")
+    } else if audit.check_lot(edit ledger, turn, trees, number, edit result) {
+      retire_lot(edit ledger, turn, trees, number, names, edit result)
+    }
+  }
+
+  if result.text.is_empty() and result.problems.is_empty() { result.say("no lot is due") }
+  result
+}
+
+fn retire_lot(
+  edit ledger: Ledger,
+  turn: Turn,
+  trees: Trees,
+  number: Int,
+  names: [Text],
+  edit result: Outcome,
+) {
+  // The outputs were synced when they were made, but may have been restored or moved since.
+  folders.sync_with_parents(trees.outputs, names.map(name => ledger.book.policy.output_of(name)))
+  ledger.record(turn, :retiring(Retiring { lot: number }))
+  ledger.commit(turn)
+
+  var has_changed = false
+  for name in names {
+    match remove_original(ledger, trees, number, name) {
+      :removed => {}
+      :kept(cause) => result.warn("lot {number}: {name} wasn't removed: {cause}")
+      :changed => {
+        has_changed = true
+        break
+      }
+    }
+  }
+
+  removed = ledger.settle_removal(turn)
+  result.say("lot {number}: retired {removed} of {names.size.with_noun("original", "originals")}")
+  if has_changed {
+    result.warn("lot {number}: its files changed while it was being retired")
+    _ = audit.check_lot(edit ledger, turn, trees, number, edit result)
+  }
+}
+
+type Attempt = removed | kept(LogLine) | changed
+
+// Both files are read again, since checking a whole lot takes long enough for one to change.
+fn remove_original(ledger: Ledger, trees: Trees, number: Int, name: Str) -> Attempt {
+  {
+    seen = file_details.metadata_in(trees.originals, name) else return :changed
+    if audit.find_change(trees, ledger.book, number, name) is not none { return :changed }
+    if trees.originals.is_open_for_writing(name) == true {
+      return :kept("a program is writing to it")
+    }
+
+    // Settling the removal syncs the folders.
+    file_changes.remove_if_same_in(trees.originals, name, seen, durable: false)
+    Attempt.removed
+  } catch io.Error(cause) {
+    :kept("{cause}")
+  }
+}
