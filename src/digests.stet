@@ -15,7 +15,8 @@ pub fn find(tree: io.Folder, name: Str) -> Digest? {
     fail e
   }
 
-  of_file(file)
+  // A file that was written to during the read is read again, so that the change is recorded.
+  of_file(file) catch io.Error { reason: :changed | :busy, .. } { of_file(file) }
 }
 
 // Returns the digest of exactly the bytes that were copied.

@@ -1,4 +1,7 @@
-import server/scenarios { move_clock, read_file, remove_file, write_file }
+import io
+import sim
+import tasks
+import server/scenarios { main_host, move_clock, power_loss, read_file, remove_file, write_file }
 import ./stage { accept, fail_command, letgo, ok, positions, refused, rows, stages, with_lots }
 
 with scenarios
@@ -89,5 +92,92 @@ test "a fault that's found in a retired lot still holds the others" {
     _ = ok(fail_command(2, "b/1"))
     expect stages() == "held rejected"
     expect rows("ledger")[4] == ["b/1", "b", "2", "retired", "its lot was rejected afterward"]
+  })
+}
+
+// Each of lot 2's files is listed as retired just if its original is gone, and then has its output.
+fn expect_true_ledger() {
+  for (row, output) in [(rows("ledger")[4], "FIVE"), (rows("ledger")[5], "SIX")] {
+    expect (row[3] == "retired") == not has_original(row[0])
+    expect has_original(row[0]) or read_file("job/outputs/{row[0]}.up") == output
+  }
+}
+
+test "whatever fails, the ledger says which originals are gone, and a rerun finishes" {
+  with_due_lot(() => {
+    _ = simulate(() => letgo("retire"))
+    expect_true_ledger()
+    power_loss()
+    expect_true_ledger()
+
+    _ = ok("retire")
+    power_loss()
+    expect positions().ends_with("2:retired 2:retired")
+    expect_true_ledger()
+  })
+}
+
+test "a failure that's reported after an interrupted retire saves what's left" {
+  with_due_lot(() => {
+    _ = simulate(only: [:crash, :power_loss], () => letgo("retire"))
+    _ = ok(fail_command(1, "a/1"))
+    left = ["b/1", "b/2"].filter(name => has_original(name))
+    expect ok("retire") == "no lot is due\n" and left.all(name => has_original(name))
+    expect_true_ledger()
+  })
+}
+
+test "an output that was put back without a sync is made durable before its original goes" {
+  with_due_lot(() => {
+    remove_file("job/outputs/b/1.up")
+    main_host().run_function(() => {
+      io.save("job/outputs/b/1.up", "FIVE", durable: false) catch e { panic("{e}") }
+    })
+
+    _ = ok("retire")
+    power_loss()
+    expect_true_ledger()
+  })
+}
+
+test "no original goes once a related failure has been acknowledged" {
+  with_due_lot(() => {
+    (_, _, left) = simulate(
+      only: [],
+      () => tasks.all(
+        () => ok("retire"),
+        () => ok("retire"),
+        () => {
+          _ = ok(fail_command(1, "a/1"))
+          ["b/1", "b/2"].filter(name => has_original(name))
+        },
+      ),
+    )
+
+    expect left.all(name => has_original(name))
+    expect stages() == if left.is_empty() { "rejected retired" } else { "rejected held" }
+  })
+}
+
+test "a file that changes at any moment before its own turn keeps its original" {
+  with_due_lot(() => {
+    path = each("job/outputs/b/2.up", "job/originals/b/2")
+    operation = each(1..=180)
+    (result, was_edited) = sim.pause_at_file_operation(
+      operation,
+      1m,
+      () => letgo("retire"),
+      _ => {
+        is_early = has_original("b/1")
+        if is_early { write_file(path, "edited") }
+        is_early
+      },
+    )
+
+    if operation == 180 { expect was_edited != true }  // So no moment was left out.
+    if was_edited == true {
+      expect result.exit_code == 1 and has_original("b/2")
+      expect rows("ledger")[5][3] is "held" | "waiting"
+    }
   })
 }
