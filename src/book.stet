@@ -30,6 +30,7 @@ pub type Book {
   pub readonly unanswered: Set<Text> = Set(),
   pub readonly failed_versions: Set<Text> = Set(),
   pub readonly failed_layouts: Set<Text> = Set(),
+  pub readonly recalled_versions: Set<Text> = Set(),
   pub readonly removal: Removal? = none,
 }
 
@@ -46,6 +47,7 @@ pub fn Book.apply(edit self, event: Event, now: Moment) {
     :sampled(sampled) => @begin_inspection(sampled)
     :passed(verdict) => @pass(verdict, now)
     :failed(verdict) => @fail_file(verdict)
+    :recalled(recalled) => @recall(recalled.version)
     :changed(changed) => @note_change(changed)
     :retiring(retiring) => @begin_removal(retiring.lot, now)
     :retired(retired) => @end_removal(retired)
@@ -95,6 +97,7 @@ fn Book.register(edit self, converter: Converter) {
 pub fn Book.conversion_refusal(self, name: Str, layout: Str, version: Str) -> Refusal? {
   file = @files.get(name) else return :unknown_file
   if not @converters.has(version) { return :unknown_version }
+  if @recalled_versions.has(version) { return :recalled }
   if file.layout != layout { return :other_layout }
   if not @is_waiting(name) { return :already_converted }
 
@@ -172,6 +175,18 @@ fn Book.fail_file(edit self, verdict: Failed) {
   @failed_layouts.add(@lots[at].layout)
   for edit lot in @lots {
     if lot.version == version { lot.hold(:related_failure(verdict.lot)) }
+  }
+}
+
+fn Book.recall(edit self, version: Str) {
+  if not @converters.has(version) { fail Refusal.unknown_version }
+
+  @recalled_versions.add(version)
+  for edit lot in @lots {
+    if lot.version == version {
+      lot.reject()
+      @failed_layouts.add(lot.layout)
+    }
   }
 }
 

@@ -11,6 +11,7 @@ import ./folders { Job, Trees, own_folder }
 import ./journal { Turn }
 import ./ledger { Ledger }
 import ./outcome { Outcome }
+import ./refusals { Refusal }
 
 const work_folder = "{own_folder}/work"
 const superseded_folder = "{own_folder}/superseded"
@@ -54,6 +55,7 @@ fn Run.begin(edit self) -> List<Text> {
     fail error.other("no files have the layout {@layout}")
   }
 
+  if @ledger.book.recalled_versions.has(identity.version) { fail Refusal.recalled }
   if @ledger.book.converters.get(identity.version) != identity {
     @ledger.record(turn, :registered(identity))
     @ledger.commit(turn)
@@ -84,6 +86,8 @@ fn Run.convert_batch(edit self, names: [Text]) {
   }
 
   turn = @ledger.take_turn()
+  if @ledger.book.recalled_versions.has(@programs.version) { fail Refusal.recalled }
+
   var placed = List<Text>()
   for at, name in names {
     // Another command may have had a turn since these files were chosen.

@@ -67,6 +67,16 @@ test "a second convert is refused, and a converter that's swapped during a run i
   })
 }
 
+test "a recall doesn't wait for a running convert, and stops it" {
+  with_job(() => {
+    running = start_command("job convert b --version v1 --run ./stuck --timeout 1m")
+    wait(10s)
+    _ = ok("recall v1 --by ann --reason notice")
+    expect running.exit_code() is none
+    expect running.wait_for_exit(5m) == 1 and running.stderr().contains("recalled")
+  })
+}
+
 test "what's in an output's way is never overwritten" {
   with_job(() => {
     write_file("job/outputs/b/1.up", "earlier")

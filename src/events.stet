@@ -14,6 +14,7 @@ pub type Event =
   | sampled(Sampled)
   | passed(Passed)
   | failed(Failed)
+  | recalled(Recalled)
   | changed(Changed)
   | retiring(Retiring)
   | retired(Retired)
@@ -44,6 +45,8 @@ pub data Sampled { lot: Int, files: List<Text> }
 pub data Passed { lot: Int, round: Int, file: Text, by: Text }
 
 pub data Failed { lot: Int, file: Text, by: Text, reason: Text }
+
+pub data Recalled { version: Text, by: Text, reason: Text }
 
 pub data Changed { lot: Int, file: Text, change: Change }
 

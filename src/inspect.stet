@@ -1,6 +1,7 @@
 // The inspectors' commands: drawing a sample, and recording verdicts on it.
 import ./audit
-import ./events { Failed, Passed, Sampled }
+import ./book { Book }
+import ./events { Failed, Passed, Recalled, Sampled }
 import ./folders { Job }
 import ./ledger { Ledger }
 import ./outcome { Outcome }
@@ -82,5 +83,31 @@ pub fn fail_file(job: Job, number: Int, file: Str, by: Str, reason: Str) -> Outc
     }
   }
 
+  mention_retired(ledger.book, ledger.book.lot(number).version, edit result)
   result
+}
+
+// Rejects all of a version's lots, for a fault that's known without inspecting each of them.
+pub fn recall_version(job: Job, version: Str, by: Str, reason: Str) -> Outcome {
+  var ledger = Ledger.open(job), result = Outcome.new()
+  turn = ledger.take_turn()
+  if not ledger.book.recalled_versions.has(version) {
+    ledger.record(turn, :recalled(Recalled { version, by, reason }))
+    ledger.commit(turn)
+  }
+
+  for at, lot in ledger.book.lots {
+    if lot.version == version { result.say(reports.describe_lot(ledger.book, at + 1)) }
+  }
+
+  mention_retired(ledger.book, version, edit result)
+  result
+}
+
+// Those files can't be converted again, so whoever has found a fault needs to hear of them.
+fn mention_retired(state: Book, version: Str, edit result: Outcome) {
+  count = state.lots.sum(lot => if lot.version == version { lot.retired_count() } else { 0 })
+  if count > 0 {
+    result.say("retired already: {count.with_noun("file", "files")} from {version}")
+  }
 }

@@ -138,3 +138,16 @@ test "a failure isn't lost to a last pass that comes at the same time" {
     expect stages() == "converted rejected"
   })
 }
+
+test "a recall sends a version's files back, and tightens the samples of their next lots" {
+  with_lots(() => {
+    accept(1)
+    expect refused("recall v9 --by ann --reason notice") == "there's no such converter version"
+    expect ok("recall v1 --by ann --reason notice").lines()
+      == ["lot 1 rejected: v1 was recalled", "lot 2 rejected: v1 was recalled"]
+    expect refused("convert a --version v1 --run ./good") == "that version has been recalled"
+
+    expect ok("convert a --version v2 --run ./good") == "converted 4 of 4 files\n"
+    expect sampled_files(3).size == 3
+  })
+}

@@ -93,8 +93,10 @@ pub fn Lot.pass(edit self, round: Int, name: Str, now: Moment) {
 // One bad file rejects the lot, whether or not it was drawn, and whatever has been decided before.
 pub fn Lot.fail_file(edit self, name: Str) {
   @failed.add(name)
-  @stage = :rejected
+  @reject()
 }
+
+pub fn Lot.reject(edit self) { @stage = :rejected }
 
 // Takes back an acceptance, or an inspection that's under way. It's too late for a lot that's
 // been retired.

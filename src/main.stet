@@ -34,6 +34,7 @@ type Action =
   | sample(lot: Int)  // show a lot's sample, and draw it if there's none
   | pass(sample: SampleName, file: Text, Pass)  // record that a sampled file's output is right
   | fail(lot: Int, file: Text, Fail)  // record that an output is wrong, sampled or not
+  | recall(version: Label, Fail)  // reject all of a faulty converter's lots
   | check  // compare the files with the ledger, and reopen the lots that have changed
   | retire(Retire)  // remove the originals of the accepted lots whose wait is over
   | lots  // list each lot's stage
@@ -90,7 +91,7 @@ Pass is cli.Cli { by as "--by NAME" }
 
 data Fail {
   by: Words,      // the inspector
-  reason: Words,  // what's wrong with the output
+  reason: Words,  // what's wrong
 }
 
 Fail is cli.Cli {
@@ -131,6 +132,7 @@ fn run(job: Job, action: Action) -> Outcome {
     :sample(lot) => inspect.show_sample(job, lot)
     :pass(sample, file, options) => inspect.pass_file(job, sample, file, options.by)
     :fail(lot, file, options) => inspect.fail_file(job, lot, file, options.by, options.reason)
+    :recall(version, options) => inspect.recall_version(job, version, options.by, options.reason)
     :check => audit.check_all(job)
     :retire(options) => retire.retire_due_lots(job, options.dry_run)
     :lots => reports.list_lots(Ledger.open_to_list(job).book)

@@ -99,6 +99,7 @@ fn stage_detail(state: Book, lot: Lot) -> Text {
     :accepted(at) => "may be retired from {at + state.policy.wait}"
     :held(:related_failure(number)) => "{need}, since lot {number} failed"
     :held(:files_changed) => "{need}, since its files changed"
+    :rejected if lot.failed.is_empty() => "{lot.version} was recalled"
     :rejected => "{lot.failed.size.with_noun("file", "files")} failed"
   }
 }

@@ -89,7 +89,7 @@ test "a fault that's found in a retired lot still holds the others" {
   with_due_lot(() => {
     _ = ok("retire")
     accept(1)
-    _ = ok(fail_command(2, "b/1"))
+    expect ok(fail_command(2, "b/1")).ends_with("retired already: 2 files from v1\n")
     expect stages() == "held rejected"
     expect rows("ledger")[4] == ["b/1", "b", "2", "retired", "its lot was rejected afterward"]
   })
