@@ -35,7 +35,7 @@ type Run {
 
 pub fn convert_layout(job: Job, layout: Str, programs: Programs, workers: Workers) -> Outcome {
   var run = Run { ledger: Ledger.open(job), trees: job.open_trees(), layout, programs, workers }
-  _lock = io.lock("{job.ledger}/convert.lock", 0s) catch io.Error { reason: :busy, .. } {
+  _lock = folders.lock("{job.ledger}/convert.lock", 0s) catch io.Error { reason: :busy, .. } {
     fail error.other("another convert is running")
   }
 

@@ -32,6 +32,14 @@ pub fn make_if_missing(folder: Path) {
   io.sync_parent(folder)
 }
 
+// Holds the lock until the result is dropped. `io.lock` would make a file that only this user can
+// open, which would shut out the other inspectors.
+pub fn lock(path: Path, wait: Duration = forever) -> io.File {
+  file = io.open_to_write(path, durable: false)
+  file.lock(wait)
+  file
+}
+
 // Marks the originals and the outputs as this job's. It's safe to repeat after a crash.
 pub fn Job.mark_trees(self) {
   trees = @open_unmarked()

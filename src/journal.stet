@@ -8,6 +8,7 @@ import codec
 import io
 import json { Json }
 import sha256 { Sha256 }
+import ./folders
 
 pub data Damaged { reason: LogLine }
 
@@ -22,7 +23,7 @@ Head is Json { is_saved = true }
 pub type Journal { folder: Path, size: Size = 0, hash: Sha256 = Sha256.new() }
 
 // The right to append, which one run has at a time.
-pub type Turn { lock: io.Lock }
+pub type Turn { lock: io.File }
 
 pub fn Journal.new(folder: Path) -> Journal { Journal { folder } }
 
@@ -47,8 +48,8 @@ pub fn Journal.create(edit self, turn: Turn, first_line: Str) {
 pub fn Journal.take_turn(self) -> Turn {
   // Locks aren't fair, so a run that takes many turns could keep an urgent verdict waiting. Whoever
   // is next holds the gate, which keeps the current run from going again first.
-  _gate = io.lock("{@folder}/gate.lock")
-  Turn { lock: io.lock("{@folder}/turn.lock") }
+  _gate = folders.lock("{@folder}/gate.lock")
+  Turn { lock: folders.lock("{@folder}/turn.lock") }
 }
 
 // Passes on each committed line that this run hasn't seen. Those never change, so it needs no turn.

@@ -1,5 +1,4 @@
 // The retire command, which is the only code that removes an original.
-import file_changes
 import file_details
 import io
 import ./audit
@@ -73,8 +72,15 @@ fn remove_original(ledger: Ledger, trees: Trees, number: Int, name: Str) -> Atte
       return :kept("a program is writing to it")
     }
 
-    // Settling the removal syncs the folders.
-    file_changes.remove_if_same_in(trees.originals, name, seen, durable: false)
+    // `file_changes.remove_if_same_in` would leave a hidden file among the originals after a kill.
+    latest = file_details.metadata_in(trees.originals, name) else return :changed
+    if not latest.is_same_file(seen)
+        or (latest.size, latest.modified, latest.changed)
+          != (seen.size, seen.modified, seen.changed) {
+      return :changed
+    }
+
+    trees.originals.remove(name, durable: false)  // Settling the removal syncs the folders.
     Attempt.removed
   } catch io.Error(cause) {
     :kept("{cause}")

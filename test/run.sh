@@ -23,6 +23,8 @@ program upper 'tr a-z A-Z < "$1" > "$2"'
 program linker 'ln -s "$1" "$2"'
 program lingerer 'cp "$1" "$2"; (sleep 30; echo late >> "$2") & exit 3'
 
+umask 002
+
 # The folders are links, as they are when the files are on other disks.
 mkdir -p job archive/2009 converted
 ln -s ../archive job/originals
@@ -39,3 +41,31 @@ letgo convert old --version v1 --run ./upper
 test "$(cat "converted/$latin1.up")" = STATEMENT
 test "$(stat -c %a converted/2009/private.up)" = 600
 test ! -e converted/.letgo/work
+
+# Inspectors who share a group can all take turns at the ledger.
+test "$(stat -c %a job/ledger/* | sort -u)" = 664
+
+# A name that isn't UTF-8 is printed in a form that can be passed back.
+tab=$(printf '\t')
+letgo sample 1 | tail -n +2 | while IFS=$tab read -r sample file _; do
+  letgo pass "$sample" "$file" --by ann
+done
+
+# An output that's been swapped for a link to its original is no replacement.
+mv converted/2009/private.up aside
+ln -s "$PWD/archive/2009/private" converted/2009/private.up
+refuses 'its output is gone' retire
+test -f "archive/$latin1"
+letgo sample 1 | tail -n +2 | while IFS=$tab read -r sample file _; do
+  letgo pass "$sample" "$file" --by ann
+done
+
+# An original that's open for writing stays until it's closed.
+exec 3>> 'archive/2009/-a b'
+refuses 'a program is writing to it' retire
+exec 3>&-
+letgo retire
+test "$(ls -A archive/2009)" = private
+
+# The head's digest can be checked without this program.
+grep -q "$(sha256sum < job/ledger/events.jsonl | cut -d ' ' -f 1)" job/ledger/head.json

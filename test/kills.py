@@ -1,0 +1,62 @@
+#!/usr/bin/env python3
+"""Takes 3,000 real files through a whole job, and kills convert and retire again and again."""
+import os
+import subprocess
+import time
+from pathlib import Path
+
+PROGRAM = os.environ["PROGRAM"]
+NAMES = [f"{year}/{number}.txt" for year in range(2000, 2006) for number in range(500)]
+
+
+def letgo(*arguments):
+    run = subprocess.run([PROGRAM, "job", *arguments], check=True, stdout=subprocess.PIPE, text=True)
+    return run.stdout
+
+
+def rows(*arguments):
+    return [line.split("\t") for line in letgo(*arguments).splitlines()[1:]]
+
+
+def expect_true_ledger():
+    listed = rows("ledger")
+    assert sorted(row[0] for row in listed) == sorted(NAMES)
+    for name, _, _, position, _ in listed:
+        assert Path("job/originals", name).exists() == (position != "retired"), (name, position)
+        if position != "waiting":
+            assert Path("job/outputs", name).read_text() == name, (name, position)
+
+
+def finish_despite_kills(*arguments):
+    """Gives each run longer than the last, so that one finishes however slow the machine is."""
+    lifetime = 0.005
+    while True:
+        run = subprocess.Popen([PROGRAM, "job", *arguments], stdout=subprocess.DEVNULL)
+        time.sleep(lifetime)
+        run.kill()
+        code = run.wait()
+        expect_true_ledger()
+        if code != -9:
+            assert code == 0, code
+            return
+        lifetime *= 1.5
+
+
+for name in NAMES:
+    path = Path("job/originals", name)
+    path.parent.mkdir(parents=True, exist_ok=True)
+    path.write_text(name)
+
+letgo("init", "--sample", "2", "--wait", "0s")
+letgo("add", "plain", "**")
+finish_despite_kills("convert", "plain", "--version", "v1", "--run", "/bin/cp")
+assert [row[3] for row in rows("lots")] == ["500"] * 6
+
+for lot, *_ in rows("lots"):
+    for sample, name, *_ in rows("sample", lot):
+        letgo("pass", sample, name, "--by", "ann")
+
+finish_despite_kills("retire")
+assert {row[3] for row in rows("ledger")} == {"retired"}
+left = [path.name for path in Path("job/originals").rglob("*") if path.is_file()]
+assert left == ["job"], left
