@@ -8,6 +8,7 @@ import ./events {
 import ./lots { Lot }
 import ./policy { Policy }
 import ./refusals { Refusal }
+import ./rules
 import ./sampling { Plan }
 
 pub data File {
@@ -33,11 +34,48 @@ pub type Book {
   pub readonly recalled_versions: Set<Text> = Set(),
   pub readonly removal: Removal? = none,
 }
+  // Originals are only being removed from a lot that's accepted, and whose wait was over first.
+  claim if @removal is some(removal) {
+    1 <= removal.lot <= @lots.size
+      and @lots[removal.lot - 1].stage is :accepted(at)
+      and removal.began - at >= @policy.wait
+  }
 
 pub fn Book.new(policy: Policy) -> Book { Book { policy } }
 
-// An event that's refused changes nothing.
 pub fn Book.apply(edit self, event: Event, now: Moment) {
+  claim if fails { identical(self, old self) }
+  claim @policy == old @policy and @lots.size >= old @lots.size
+
+  // What any event may do to a lot that was there before it.
+  claim every at in 0..old @lots.size {
+    rules.keeps_failures((old @lots)[at], @lots[at])
+      and rules.keeps_sample((old @lots)[at], @lots[at])
+      and rules.earns_acceptance((old @lots)[at], @lots[at], at + 1, event, now)
+      and rules.vouches_for_same_outputs((old @lots)[at], @lots[at])
+  }
+
+  // A new lot starts with no verdicts.
+  claim every at in old @lots.size..@lots.size { @lots[at].stage is :unsampled }
+
+  // Sampling never relaxes.
+  claim every version in old @failed_versions { @failed_versions.has(version) }
+  claim every layout in old @failed_layouts { @failed_layouts.has(layout) }
+
+  claim if succeeds and event is :failed(verdict) { rules.has_taken_effect(self, verdict) }
+  claim if succeeds and event is :changed(changed) {
+    1 <= changed.lot <= @lots.size and rules.is_reopened(@lots[changed.lot - 1])
+  }
+
+  // A failure is never refused, if the file has been in that lot and no removal is under way.
+  claim if event is :failed(verdict)
+      and old @removal is none
+      and 1 <= verdict.lot <= old @lots.size
+      and (old @files).get(verdict.file) is some(file)
+      and file.lots.has(verdict.lot) {
+    succeeds
+  }
+
   if @removal is not none and event is not :retired(_) { fail Refusal.removal_unsettled }
   match event {
     :added(added) => @add(added)
@@ -143,6 +181,12 @@ pub fn Book.is_tightened(self, lot: Lot) -> Bool {
 }
 
 pub fn Book.sampling_plan(self, number: Int) -> Plan {
+  claim if succeeds
+      and (@failed_versions.has(@lots[number - 1].version)
+        or @failed_layouts.has(@lots[number - 1].layout)) {
+    result.count == @policy.tightened_sample and result.count > @policy.normal_sample
+  }
+
   lot = @lot(number)
   names = lot.kept_files()
   Plan {
@@ -164,6 +208,8 @@ fn Book.pass(edit self, verdict: Passed, now: Moment) {
 }
 
 fn Book.fail_file(edit self, verdict: Failed) {
+  proved require @removal is none
+
   at = @index_of(verdict.lot)
   file = @files.get(verdict.file) else fail Refusal.unknown_file
   if not file.lots.has(verdict.lot) { fail Refusal.not_in_lot }
@@ -173,12 +219,18 @@ fn Book.fail_file(edit self, verdict: Failed) {
   @unanswered.add(verdict.file)
   @failed_versions.add(version)
   @failed_layouts.add(@lots[at].layout)
-  for edit lot in @lots {
-    if lot.version == version { lot.hold(:related_failure(verdict.lot)) }
+  for other in 0..@lots.size {
+    invariant every done in 0..other {
+      @lots[done].version != version or rules.is_reopened(@lots[done])
+    }
+
+    if @lots[other].version == version { @lots[other].hold(:related_failure(verdict.lot)) }
   }
 }
 
 fn Book.recall(edit self, version: Str) {
+  proved require @removal is none
+
   if not @converters.has(version) { fail Refusal.unknown_version }
 
   @recalled_versions.add(version)
@@ -191,6 +243,8 @@ fn Book.recall(edit self, version: Str) {
 }
 
 fn Book.note_change(edit self, changed: Changed) {
+  proved require @removal is none
+
   @lots[@index_of(changed.lot)].note_change(changed.file, changed.change)
 
   // The converter didn't make this output, so a sample of its work says nothing about it.

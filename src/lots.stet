@@ -47,6 +47,9 @@ pub type Lot {
     @sample.size > 0 and every name in @sample { @passed.has(name) }
   }
 
+  // A lot in which a file has failed is rejected.
+  claim @failed.is_empty() or @stage is :rejected
+
 pub fn Lot.new(layout: Str, version: Str) -> Lot { Lot { layout, version } }
 
 pub fn Lot.admit(edit self, name: Str, original: Digest, output: Digest) {
@@ -92,8 +95,8 @@ pub fn Lot.pass(edit self, round: Int, name: Str, now: Moment) {
 
 // One bad file rejects the lot, whether or not it was drawn, and whatever has been decided before.
 pub fn Lot.fail_file(edit self, name: Str) {
-  @failed.add(name)
   @reject()
+  @failed.add(name)
 }
 
 pub fn Lot.reject(edit self) { @stage = :rejected }

@@ -1,0 +1,72 @@
+// The words in which `Book.apply` states its claims. None of this runs, and it calls none of the
+// code that it describes.
+import ./book { Book }
+import ./events { Event, Failed }
+import ./lots { Lot }
+
+spec fn is_vouched_for(lot: Lot) -> Bool { lot.stage is :inspecting | :accepted(_) }
+
+// None of the lot's originals can go on the strength of the verdicts so far.
+pub spec fn is_reopened(lot: Lot) -> Bool {
+  not is_vouched_for(lot) or every _, member in lot.members { member.fate is not :kept }
+}
+
+pub spec fn keeps_failures(before: Lot, after: Lot) -> Bool {
+  after.layout == before.layout
+    and after.version == before.version
+    and (before.stage is not :rejected or after.stage is :rejected)
+    and every name in before.failed { after.failed.has(name) }
+}
+
+// A lot only gets a new sample if it had none or was on hold, and a new one starts with no passes.
+pub spec fn keeps_sample(before: Lot, after: Lot) -> Bool {
+  if before.stage is :unsampled | :held(_) and after.stage is :inspecting {
+    after.passed.is_empty()
+  } else {
+    after.sample == before.sample
+      and after.round == before.round
+      and (after.stage is not :unsampled or before.stage is :unsampled)
+  }
+}
+
+// Each pass comes from a verdict on that file in that sample, and the wait starts at the last one.
+pub spec fn earns_acceptance(
+  before: Lot,
+  after: Lot,
+  number: Int,
+  event: Event,
+  now: Moment,
+) -> Bool {
+  passes_are_earned = every name in after.passed {
+    before.passed.has(name)
+      or (event is :passed(verdict)
+        and verdict.lot == number
+        and verdict.round == before.round
+        and verdict.file == name)
+  }
+
+  passes_are_earned
+    and if after.stage is :accepted(at) {
+      before.stage == after.stage or (before.stage is :inspecting and at == now)
+    } else {
+      true
+    }
+}
+
+// While verdicts count, every original in the lot has the output that it had when they were given.
+pub spec fn vouches_for_same_outputs(before: Lot, after: Lot) -> Bool {
+  not is_vouched_for(after) or every name, member in after.members {
+    member.fate is not :kept or before.members.get(name) == member
+  }
+}
+
+// The lot is rejected, its version's lots are reopened, and later samples are tightened.
+pub spec fn has_taken_effect(state: Book, verdict: Failed) -> Bool {
+  if not 1 <= verdict.lot <= state.lots.size { return false }
+  failed = state.lots[verdict.lot - 1]
+  failed.stage is :rejected
+    and failed.failed.has(verdict.file)
+    and state.failed_versions.has(failed.version)
+    and state.failed_layouts.has(failed.layout)
+    and every lot in state.lots { lot.version != failed.version or is_reopened(lot) }
+}
