@@ -69,6 +69,21 @@ pub fn check_files(
 }
 
 pub fn find_change(trees: Trees, state: Book, number: Int, name: Str) -> Change? {
+  // A file is only called unchanged if both of its digests were just read, and are the lot's.
+  claim if succeeds
+      and result is none
+      and state.lots[number - 1].members.get(name) is some(member)
+      and member.fate is :kept {
+    any digests.find(tree, path) returned found {
+      tree.name == trees.originals.name and path == name and found == member.original
+    }
+      and any digests.find(tree, path) returned found {
+        tree.name == trees.outputs.name
+          and path == state.policy.output_of(name)
+          and found == member.output
+      }
+  }
+
   member = state.lot(number).members[name]
   output_name = state.policy.output_of(name)
   if member.fate is not :kept {

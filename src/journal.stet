@@ -80,6 +80,9 @@ pub fn Journal.read_on<E>(edit self, handle: fn([u8]) fails E) {
 
 // Commits whole lines, which are durable when this returns. Call `read_on` in this turn first.
 pub fn Journal.append(edit self, _turn: Turn, lines: Str) {
+  claim before io.save(_, _, _) { io.Appender.add returned _ and io.Appender.sync returned _ }
+  claim if succeeds { io.save(durable: true) returned _ }
+
   var file = io.open_appender(@lines_path())
   file.cut_to(@size)
   file.add(lines)

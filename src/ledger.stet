@@ -59,7 +59,7 @@ fn unreadable() -> Damaged {
 // Waits for the other runs, and reads what they've added. They then wait until the Turn is dropped.
 // A removal lasts one turn, so one that's under way by then was interrupted, and is settled first.
 pub fn Ledger.take_turn(edit self) -> Turn {
-  require @uncommitted.is_empty()
+  require @is_committed()
 
   turn = @log.take_turn()
   @log.read_on(line => replay(edit @book, line))
@@ -68,14 +68,22 @@ pub fn Ledger.take_turn(edit self) -> Turn {
 }
 
 pub fn Ledger.record(edit self, _turn: Turn, take event: Event) {
+  claim if succeeds { not @is_committed() }
+
   entry = Entry { at: Clock.now(), event }
   @book.apply(entry.event, entry.at)
   @uncommitted.add("{json.encode(entry)}\n")
 }
 
+// Whether all that's in the book is on the disk.
+pub fn Ledger.is_committed(self) -> Bool { @uncommitted.is_empty() }
+
 // Makes all that was recorded in this turn durable, together.
 pub fn Ledger.commit(edit self, turn: Turn) {
-  if @uncommitted.is_empty() { return }
+  claim if succeeds and not (old self).is_committed() { Journal.append returned _ }
+  claim if succeeds { @is_committed() }
+
+  if @is_committed() { return }
   @log.append(turn, @uncommitted)
   @uncommitted.clear()
 }

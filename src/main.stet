@@ -19,6 +19,10 @@ import ./reports
 import ./retire
 import ./setup
 
+// Only one function removes a single file, and only the work folder is removed as a whole.
+claim never uses io.Folder.remove except [retire.remove_original]
+claim before io.Folder.remove_tree(_, path, _) { path.starts_with(".letgo/work") }
+
 // Converts records in lots, and removes the originals of those that pass a random inspection.
 data Options {
   job: cli.File,  // the folder that holds originals, outputs and ledger

@@ -36,6 +36,8 @@ fn retire_lot(
   names: [Text],
   edit result: Outcome,
 ) {
+  claim before remove_original(_, _, _, _) { folders.sync_with_parents returned _ }
+
   // The outputs were synced when they were made, but may have been restored or moved since.
   folders.sync_with_parents(trees.outputs, names.map(name => ledger.book.policy.output_of(name)))
   ledger.record(turn, :retiring(Retiring { lot: number }))
@@ -65,6 +67,13 @@ type Attempt = removed | kept(LogLine) | changed
 
 // Both files are read again, since checking a whole lot takes long enough for one to change.
 fn remove_original(ledger: Ledger, trees: Trees, number: Int, name: Str) -> Attempt {
+  // The saved ledger has this lot's removal under way, so it's accepted and its wait is over.
+  proved require ledger.is_committed() and ledger.book.removal?.lot == number
+
+  claim before io.Folder.remove(_, removed, _) {
+    removed == name and last audit.find_change(number: number, name: name) returned none
+  }
+
   {
     seen = file_details.metadata_in(trees.originals, name) else return :changed
     if audit.find_change(trees, ledger.book, number, name) is not none { return :changed }
