@@ -18,7 +18,7 @@ pub fn check_all(job: Job) -> Outcome {
     if check_lot(edit ledger, turn, trees, number, edit result) { unchanged += 1 }
   }
 
-  result.say("{unchanged} of {lot_count.with_noun("lot", "lots")} unchanged")
+  result.say("{unchanged.with_commas()} of {lot_count.with_noun("lot", "lots")} unchanged")
   result
 }
 

@@ -43,7 +43,9 @@ pub fn convert_layout(job: Job, layout: Str, programs: Programs, workers: Worker
   for batch in names.chunks(workers * files_per_worker) { run.convert_batch(batch) }
   run.trees.outputs.remove_tree(work_folder)
 
-  run.result.say("converted {run.converted} of {names.size.with_noun("file", "files")}")
+  run.result.say(
+    "converted {run.converted.with_commas()} of {names.size.with_noun("file", "files")}"
+  )
   take run.result
 }
 

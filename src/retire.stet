@@ -56,7 +56,9 @@ fn retire_lot(
   }
 
   removed = ledger.settle_removal(turn)
-  result.say("lot {number}: retired {removed} of {names.size.with_noun("original", "originals")}")
+  result.say(
+    "lot {number}: retired {removed.with_commas()} of {names.size.with_noun("original", "originals")}"
+  )
   if has_changed {
     result.warn("lot {number}: its files changed while it was being retired")
     _ = audit.check_lot(edit ledger, turn, trees, number, edit result)
