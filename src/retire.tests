@@ -1,7 +1,10 @@
 import io
 import sim
 import tasks
-import server/scenarios { main_host, move_clock, power_loss, read_file, remove_file, write_file }
+import server/scenarios {
+  becomes_true, main_host, move_clock, power_loss, read_file, remove_file, set_disk_fault,
+  start_command, write_file,
+}
 import ./stage { accept, fail_command, letgo, ok, positions, refused, rows, stages, with_lots }
 
 with scenarios
@@ -179,5 +182,18 @@ test "a file that changes at any moment before its own turn keeps its original" 
       expect result.exit_code == 1 and has_original("b/2")
       expect rows("ledger")[5][3] is "held" | "waiting"
     }
+  })
+}
+
+test "a failure that's reported during a retire goes ahead of the next lot" {
+  with_due_lot(() => {
+    accept(1)
+    move_clock(24h)
+    set_disk_fault(:slow(1s))
+    running = start_command("job retire")
+    expect becomes_true(5m, () => not has_original("a/1"))
+
+    _ = ok(fail_command(2, "b/1"))
+    expect running.wait_for_exit(5m) == 0 and has_original("b/1") and has_original("b/2")
   })
 }
