@@ -18,3 +18,26 @@
    later samples.
 5. A lot whose outputs change after inspection is inspected again.
 6. After any crash, the ledger shows where each file really is.
+
+## Other rules
+- A drawn file stays in its lot's next sample until it has passed, and so does a file that failed or
+  whose output was edited. That follows it to a new lot, and is on top of the files drawn at random.
+- A hold discards the lot's passes, and the wait starts again at its next acceptance.
+- Any file that has been in a lot can fail, even if it wasn't drawn or has been retired. A failure
+  can't be withdrawn. Repeating a verdict changes nothing.
+- A rejected lot's unretired files wait for another version. The same one may not convert them again.
+- A retired file can't be converted again, and a new file with its name is reported and left alone.
+- A version is tied to the SHA-256 of its converter and its verifier, but not of what those load.
+- A file that can't be converted is tried again by each `convert`. That isn't a failed inspection.
+- A lot takes files until it's full or its first sample is drawn.
+- A file leaves its lot, and waits again, if its output is gone or its original has changed or gone.
+- An output is never overwritten or removed. An earlier one moves to `outputs/.letgo/superseded`.
+- An output has its original's permissions. If `init` makes `outputs` and `ledger`, they're private.
+- Only regular files are originals. No link among them is followed, and emptied folders stay.
+- An original that's open for writing isn't removed, where Linux can tell.
+- Settling an interrupted removal removes nothing. The rest waits for the next `retire`.
+- A failure that's reported during a `retire` waits for the lot in hand, and holds the later ones.
+- `init` marks the originals and the outputs with `.letgo/job`. Without its mark, a folder is taken
+  to be unmounted, and is refused.
+- The waiting period goes by the system's clock, which is trusted.
+- A listing puts JSON's quotes around a name that has a control character or a double quote.
