@@ -6,6 +6,8 @@
 - **Does tightened sampling ever relax?** The spec doesn't say so, so it doesn't. It lasts for the
   job, both for the version that failed and for the layout that it failed on.
 - **How many bad files may a sample have?** None. One failure rejects the lot.
+- **May an output be corrected by hand?** No. Only `convert` verifies an output, so a file whose
+  output has changed is converted again, and the edited one is set aside.
 - **What if an output changes after its original is gone?** There's nothing left to inspect it
   against, so it's reported as damaged until someone restores it.
 
@@ -30,7 +32,9 @@
 - A version is tied to the SHA-256 of its converter and its verifier, but not of what those load.
 - A file that can't be converted is tried again by each `convert`. That isn't a failed inspection.
 - A lot takes files until it's full or its first sample is drawn.
-- A file leaves its lot, and waits again, if its output is gone or its original has changed or gone.
+- A file leaves its lot, and waits again, if its output or its original has changed or gone.
+- An earlier release left an edited output in its lot. Such a file leaves at the lot's next check.
+  If it has been retired already, `ledger` says that its output was never verified.
 - An output is never overwritten or removed. An earlier one moves to `outputs/.letgo/superseded`.
 - An output has its original's permissions. If `init` makes `outputs` and `ledger`, they're private.
 - Only regular files are originals. No link among them is followed, and emptied folders stay.

@@ -50,8 +50,9 @@ disk failed or the ledger is damaged. Inspectors can work while `convert` runs.
 
 The converter is run as `PROGRAM INPUT OUTPUT`, on a copy of the original. An output counts as
 *verified* if the converter exited with 0, left a regular file that isn't empty, and satisfied the
-`--verify` program, if you gave one. Its SHA-256 then goes in the ledger. Both programs run with
-your rights.
+`--verify` program, if you gave one. Its SHA-256 then goes in the ledger. An output that changes
+after that is no longer verified, so its lot is held and the file has to be converted again. Both
+programs run with your rights.
 
 `ledger/events.jsonl` is the full history, with who gave each verdict and when, and
 `ledger/head.json` has its SHA-256. Back up the whole folder. Restoring an older copy of it forgets

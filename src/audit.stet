@@ -69,14 +69,16 @@ pub fn check_files(
 }
 
 pub fn find_change(trees: Trees, state: Book, number: Int, name: Str) -> Change? {
-  // A file is only called unchanged if both of its digests were just read, and are the lot's.
+  // A file is only called unchanged if both of its digests were just read, and are the verified
+  // ones.
   claim if succeeds
       and result is none
       and state.lots[number - 1].members.get(name) is some(member)
       and member.fate is :kept {
-    any digests.find(tree, path) returned found {
-      tree.name == trees.originals.name and path == name and found == member.original
-    }
+    member.is_verified
+      and any digests.find(tree, path) returned found {
+        tree.name == trees.originals.name and path == name and found == member.original
+      }
       and any digests.find(tree, path) returned found {
         tree.name == trees.outputs.name
           and path == state.policy.output_of(name)
@@ -94,7 +96,7 @@ pub fn find_change(trees: Trees, state: Book, number: Int, name: Str) -> Change?
   if original != member.original { return :original_changed }
 
   output = digests.find(trees.outputs, output_name) else return :output_gone
-  if output != member.output { return :output_changed(output) }
+  if output != member.output or not member.is_verified { return :output_edited(output) }
   none
 }
 
@@ -109,7 +111,8 @@ fn change_since_retirement(member: Member, output: Digest?) -> Change? {
 
 fn describe(change: Change) -> LogLine {
   match change {
-    :output_changed(_) => "its output has changed, and has to be inspected"
+    :output_edited(_) | :output_changed(_) =>
+      "its output has changed, so it has to be converted again"
     :output_gone => "its output is gone, so it has to be converted again"
     :output_restored => "its output has been restored"
     :original_changed => "the original has changed, so it has to be converted again"

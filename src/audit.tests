@@ -1,21 +1,102 @@
-import server/scenarios { main_host, read_file, remove_file, write_file }
-import ./stage { accept, letgo, ok, positions, refused, rows, sampled_files, stages, with_lots }
+import server/scenarios { main_host, move_clock, read_file, remove_file, write_file }
+import ./journal { Journal }
+import ./stage {
+  accept, letgo, ok, positions, refused, rows, sampled_files, stages, with_job, with_lots,
+}
 
 with scenarios
 
-test "an output that changes after acceptance reopens its lot, and is in the next sample" {
+test "an output that changes after acceptance reopens its lot, and is made again and inspected" {
   with_lots(() => {
     for lot in 1..=2 { accept(lot) }
     expect ok("check") == "2 of 2 lots unchanged\n"
 
     file = "a/{each(1..=4)}"
     write_file("job/outputs/{file}.up", "edited")
-    expect refused("check") == "lot 1: {file}: its output has changed, and has to be inspected"
+    expect refused("check")
+      == "lot 1: {file}: its output has changed, so it has to be converted again"
     expect stages() == "held accepted"
-    expect sampled_files(1).has(file) and sampled_files(1).size == 3
+    expect not sampled_files(1).has(file) and sampled_files(1).size == 2
 
+    // It joins three new files, and is on top of the two that are drawn from them.
+    for new in 5..=7 { write_file("job/originals/a/{new}", "new") }
+    _ = ok("add a 'a/*'")
+    _ = ok("convert a --version v1 --run ./good")
+    expect sampled_files(3).has(file) and sampled_files(3).size == 3
+    expect read_file("job/outputs/.letgo/superseded/1/{file}.up") == "edited"
+
+    for lot in [1, 3] { accept(lot) }
+    expect ok("check") == "3 of 3 lots unchanged\n" and stages() == "accepted accepted accepted"
+  })
+}
+
+test "no original goes for an output that wasn't verified, whatever the inspectors say" {
+  with_job(() => {
+    convert = "convert b --version v1 --run ./good --verify ./verify"
+    _ = ok(convert)
+    if each(true, false) { accept(1) }
+    write_file("job/outputs/b/1.up", each("", "FOUR"))
+    expect letgo("sample 1").exit_code == 1
     accept(1)
-    expect ok("check") == "2 of 2 lots unchanged\n" and stages() == "accepted accepted"
+    move_clock(24h)
+    expect ok("retire") == "lot 1: retired 1 of 1 original\n"
+    expect read_file("job/originals/b/1") == "five"
+
+    expect ok(convert) == "converted 1 of 1 file\n"
+    expect read_file("job/outputs/b/1.up") == "FIVE"
+  })
+}
+
+// Adds events to the ledger as an earlier release wrote them, on a day before the test began.
+fn append_events(day: Str, events: [Str]) {
+  lines = events.map(event => `{"at":"` + day + `T12:00:00Z","event":` + event + "}\n").join("")
+  main_host().run_function(() => {
+    var log = Journal.new("job/ledger")
+    {
+      turn = log.take_turn()
+      log.read_on(_ => {})
+      log.append(turn, lines)
+    } catch e {
+      panic("{e}")
+    }
+  })
+}
+
+// Runs a scene in which an earlier release accepted lot 2 after b/1's output had been emptied.
+fn with_accepted_edit(scene: fn()) {
+  with_lots(() => {
+    write_file("job/outputs/b/1.up", "")
+    digest = "e3b0c44298fc1c149afbf4c8996fb92427ae41e4649b934ca495991b7852b855"
+    append_events("2027-01-09", [
+      `{"type":"changed","lot":2,"file":"b/1","change":{"output_changed":"` + digest + `"}}`,
+      `{"type":"sampled","lot":2,"files":["b/1","b/2"]}`,
+      `{"type":"passed","lot":2,"round":1,"file":"b/1","by":"ann"}`,
+      `{"type":"passed","lot":2,"round":1,"file":"b/2","by":"ann"}`,
+    ])
+
+    scene()
+  })
+}
+
+test "an edit that an earlier release accepted doesn't replace its original" {
+  with_accepted_edit(() => {
+    expect stages() == "converted accepted"
+    if each(true, false) { write_file("job/outputs/b/1.up", "FIVE") }
+    expect refused("retire").ends_with("it has to be converted again")
+    expect positions().ends_with("-:waiting 2:held") and read_file("job/originals/b/1") == "five"
+  })
+}
+
+test "an edit that an earlier release retired is listed as unverified" {
+  with_accepted_edit(() => {
+    for name in ["b/1", "b/2"] { remove_file("job/originals/{name}") }
+    append_events("2027-01-10", [
+      `{"type":"retiring","lot":2}`,
+      `{"type":"retired","lot":2,"files":["b/1","b/2"]}`,
+    ])
+
+    expect rows("ledger")[4..].map(row => row[4])
+      == ["its output was edited, and never verified", ""]
   })
 }
 
@@ -26,7 +107,8 @@ test "a pass doesn't count for an output that has changed since the sample was d
     write_file("job/outputs/b/2.up", "edited")
     expect refused("pass 2.1 b/2 --by ann").ends_with("the pass wasn't recorded")
 
-    expect rows("sample 2").map(row => "{row[0]} {row[2]}") == ["2.2 pending", "2.2 pending"]
+    expect rows("sample 2").map(row => "{row[0]} {row[2]}") == ["2.2 pending"]
+    expect positions().ends_with("2:inspecting -:waiting")
     expect refused("pass 2.1 b/2 --by ann") == "that sample isn't open for verdicts"
   })
 }

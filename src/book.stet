@@ -247,8 +247,8 @@ fn Book.note_change(edit self, changed: Changed) {
 
   @lots[@index_of(changed.lot)].note_change(changed.file, changed.change)
 
-  // The converter didn't make this output, so a sample of its work says nothing about it.
-  if changed.change is :output_changed(_) { @unanswered.add(changed.file) }
+  // The edit may have been a correction, so someone has to look at what the converter makes of it.
+  if changed.change is :output_edited(_) | :output_changed(_) { @unanswered.add(changed.file) }
 }
 
 pub fn Book.is_due(self, number: Int, now: Moment) -> Bool {

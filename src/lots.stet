@@ -6,7 +6,12 @@ import ./refusals { Refusal }
 pub type Digest = Text
 
 // A file in a lot: what was converted, and what came of it.
-pub data Member { original: Digest, output: Digest, fate: Fate = :kept }
+pub data Member {
+  original: Digest,
+  output: Digest,
+  fate: Fate = :kept,
+  is_verified: Bool = true,  // false if an earlier release left an edited output in the lot
+}
 
 pub type Fate =
   | kept     // The original is still there.
@@ -24,7 +29,8 @@ pub type Hold = related_failure(lot: Int) | files_changed
 
 // How a member's files have been found to differ from the ledger.
 pub type Change =
-  | output_changed(Digest)
+  | output_edited(Digest)   // The original is still there, and has to be converted again.
+  | output_changed(Digest)  // The file is retired, or else an earlier release recorded this.
   | output_gone
   | original_changed
   | original_gone
@@ -116,7 +122,9 @@ pub fn Lot.note_change(edit self, name: Str, change: Change) {
     // There's nothing to inspect it against, so only the output that was accepted will do.
     member.fate = if change is :output_restored { :retired } else { :damaged }
   } else if change is :output_changed(digest) {
+    // The ledger may go on to sample this file, so it stays until a check finds it unverified.
     member.output = digest
+    member.is_verified = false
   } else {
     @members.swap_remove(name)
   }

@@ -39,6 +39,7 @@ fn Model.take_step(edit self, step: Step, step_number: Int) {
       lot = @lot_of[pick] else return
       write_file("job/outputs/{names[pick]}.up", "edit {step_number}")
       @lots[lot - 1].accepted_on = none
+      @lot_of[pick] = none
     }
     :convert_again => @convert_again()
     :check => { _ = letgo("check") }
@@ -69,6 +70,7 @@ fn Model.find_fault(edit self, lot: Int, name: Str) {
 }
 
 fn Model.convert_again(edit self) {
+  _ = letgo("check")  // An edited output only waits once it has been noticed.
   @version += 1
   for layout in ["a", "b"] {
     _ = ok("convert {layout} --version v{@version} --run ./good")

@@ -31,7 +31,10 @@ fn why_waiting(state: Book, file: File) -> Text {
 
 // Returns the columns for the file's position and its detail.
 fn position_in(lot: Lot, name: Str) -> Text {
-  match lot.members[name].fate {
+  member = lot.members[name]
+  match member.fate {
+    :retired if not member.is_verified =>
+      return "retired\tits output was edited, and never verified"
     :retired =>
       return "retired\t{if lot.stage is :rejected { "its lot was rejected afterward" } else { "" }}"
     :damaged => return "damaged\tit's retired, and its output has to be restored"
