@@ -146,3 +146,25 @@ test "an output that can't be read is reported, and its lot is left as it was" {
     expect stages() == "converted accepted"
   })
 }
+
+test "a drawn file can't pass once it has left its lot, even if it was the only one" {
+  with_job(() => {
+    for name in ["a/5", "a/6", "a/7"] { write_file("job/originals/{name}", "new") }
+    _ = ok("add c a/5")
+    _ = ok("convert c --version v1 --run ./good")
+    expect sampled_files(1) == ["a/5"]
+    if each(true, false) {
+      write_file("job/outputs/a/5.up", "edited")
+    } else {
+      remove_file("job/outputs/a/5.up")
+    }
+
+    expect letgo("check").exit_code == 1
+    expect refused("pass 1.1 a/5 --by ann") == "that sample isn't open for verdicts"
+    expect rows("sample 1")[0][2] == "closed"
+
+    _ = ok("add c 'a/[67]'")
+    _ = ok("convert c --version v1 --run ./good")
+    expect sampled_files(2) == ["a/5", "a/6", "a/7"]
+  })
+}

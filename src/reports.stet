@@ -75,7 +75,7 @@ pub fn describe_lot(state: Book, number: Int) -> Text {
 fn verdict_on(lot: Lot, name: Str) -> Str {
   if lot.failed.has(name) { return "failed" }
   if lot.passed.has(name) { return "passed" }
-  if lot.stage is :inspecting { "pending" } else { "closed" }
+  if lot.stage is :inspecting and lot.keeps(name) { "pending" } else { "closed" }
 }
 
 fn is_retired(lot: Lot) -> Bool { not lot.has_originals() and lot.stage is not :rejected }
