@@ -55,6 +55,13 @@ pub fn Book.apply(edit self, event: Event, now: Moment) {
       and rules.vouches_for_same_outputs((old @lots)[at], @lots[at])
   }
 
+  // Only a failure, a recall or a changed file undoes an inspection, so nothing else leads to a
+  // new draw.
+  claim every at in 0..old @lots.size {
+    rules.moves_for_cause((old @lots)[at], @lots[at], at + 1, event, old @lots)
+      and rules.keeps_passes((old @lots)[at], @lots[at])
+  }
+
   // A new lot starts with no verdicts.
   claim every at in old @lots.size..@lots.size { @lots[at].stage is :unsampled }
 

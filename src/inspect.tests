@@ -151,3 +151,23 @@ test "a recall sends a version's files back, and tightens the samples of their n
     expect sampled_files(3).size == 3
   })
 }
+
+test "work on other files leaves a saved sample and its passes alone" {
+  with_job(() => {
+    _ = ok("convert a --version v1 --run ./good")
+    _ = ok("pass 1.1 {sampled_files(1)[0]} --by ann")
+    shown = ok("sample 1")
+    for command in [
+      "add c 'b/*' --move",
+      "convert c --version v2 --run ./good",
+      "sample 2",
+      "check",
+      "retire",
+      fail_command(2, "b/1"),
+      "recall v2 --by ann --reason notice",
+    ] {
+      _ = ok(command)
+      expect ok("sample 1") == shown
+    }
+  })
+}

@@ -29,6 +29,34 @@ pub spec fn keeps_sample(before: Lot, after: Lot) -> Bool {
   }
 }
 
+// The event that a lot's move to each stage takes. `lots` is all of the job's.
+pub spec fn moves_for_cause(
+  before: Lot,
+  after: Lot,
+  number: Int,
+  event: Event,
+  lots: [Lot],
+) -> Bool {
+  after.stage == before.stage or match after.stage {
+    :unsampled => false
+    :inspecting =>
+      event is :sampled(sampled) and sampled.lot == number and after.sample == sampled.files
+    :accepted(_) => event is :passed(verdict) and verdict.lot == number
+    :held(:files_changed) => event is :changed(changed) and changed.lot == number
+    :held(:related_failure(failed)) => event is :failed(verdict)
+      and verdict.lot == failed
+      and lots.get(failed - 1)?.version == before.version
+    :rejected => (event is :failed(verdict) and verdict.lot == number)
+      or (event is :recalled(recalled) and recalled.version == before.version)
+  }
+}
+
+pub spec fn keeps_passes(before: Lot, after: Lot) -> Bool {
+  not is_vouched_for(before)
+    or not is_vouched_for(after)
+    or every name in before.passed { after.passed.has(name) }
+}
+
 // Each pass comes from a verdict on that file in that sample, and the wait starts at the last one.
 pub spec fn earns_acceptance(
   before: Lot,
