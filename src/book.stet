@@ -41,6 +41,11 @@ pub type Book {
       and removal.began - at >= @policy.wait
   }
 
+  // A recalled version has only rejected lots, so none can be sampled, accepted or retired.
+  claim every lot in @lots {
+    not @recalled_versions.has(lot.version) or lot.stage is :rejected
+  }
+
 pub fn Book.new(policy: Policy) -> Book { Book { policy } }
 
 pub fn Book.apply(edit self, event: Event, now: Moment) {
@@ -81,6 +86,13 @@ pub fn Book.apply(edit self, event: Event, now: Moment) {
       and (old @files).get(verdict.file) is some(file)
       and file.lots.has(verdict.lot) {
     succeeds
+  }
+
+  // A recall is final, and is never refused if the version is known and no removal is under way.
+  claim every version in old @recalled_versions { @recalled_versions.has(version) }
+  claim if event is :recalled(recalled) {
+    succeeds == (old @removal is none and (old @converters).has(recalled.version))
+      and (fails or rules.is_recalled(self, recalled.version))
   }
 
   if @removal is not none and event is not :retired(_) { fail Refusal.removal_unsettled }

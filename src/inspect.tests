@@ -1,5 +1,5 @@
 import tasks
-import server/scenarios { check_all_or_nothing, check_concurrent, power_loss, write_file }
+import server/scenarios { check_all_or_nothing, move_clock, power_loss, write_file }
 import ./stage {
   accept, fail_command, with_job, ledger_files, letgo, ok, refused, rows, sampled_files, stages,
   with_lots,
@@ -169,5 +169,32 @@ test "work on other files leaves a saved sample and its passes alone" {
       _ = ok(command)
       expect ok("sample 1") == shown
     }
+  })
+}
+
+test "a recall keeps a lot's originals, whatever stage it had reached" {
+  with_lots(() => {
+    stage = each("converted", "inspecting", "accepted", "held")
+    if stage == "inspecting" { _ = ok("sample 2") }
+    if stage is "accepted" | "held" { accept(2) }
+    if stage == "held" { _ = ok(fail_command(1, "a/1")) }
+    expect stages().ends_with(stage)
+
+    _ = ok("recall v1 --by ann --reason notice")
+    power_loss()
+    expect rows("sample 2").all(row => row[0] == "2.1" and row[2] != "pending")
+    move_clock(24h)
+    expect ok("retire") == "no lot is due\n" and stages() == "rejected rejected"
+  })
+}
+
+test "whatever fails, a recall rejects all of its lots or none" {
+  with_lots(() => {
+    accept(1)
+    check_all_or_nothing(
+      "job recall v1 --by ann --reason notice",
+      reads: ["job ledger"],
+      ignored_files: ledger_files,
+    )
   })
 }

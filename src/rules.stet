@@ -98,3 +98,10 @@ pub spec fn has_taken_effect(state: Book, verdict: Failed) -> Bool {
     and state.failed_layouts.has(failed.layout)
     and every lot in state.lots { lot.version != failed.version or is_reopened(lot) }
 }
+
+// All of the version's lots are rejected, and later samples of their layouts are tightened.
+pub spec fn is_recalled(state: Book, version: Text) -> Bool {
+  state.recalled_versions.has(version) and every lot in state.lots {
+    lot.version != version or (lot.stage is :rejected and state.failed_layouts.has(lot.layout))
+  }
+}
