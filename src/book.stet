@@ -95,6 +95,20 @@ pub fn Book.apply(edit self, event: Event, now: Moment) {
       and (fails or rules.is_recalled(self, recalled.version))
   }
 
+  // A file that's drawn, fails or is edited is owed an inspection, and only its own pass ends that.
+  claim if succeeds { rules.owes_inspections(self, event) }
+  claim every name in old @unanswered {
+    @unanswered.has(name) or rules.is_pass_for(old self, event, name)
+  }
+
+  // A sample has each of its lot's files that's owed one, and its full number of others besides.
+  claim if succeeds and event is :sampled(sampled) {
+    1 <= sampled.lot <= old @lots.size
+      and @lots[sampled.lot - 1].sample == sampled.files
+      and rules.has_owed_files(old self, (old @lots)[sampled.lot - 1], sampled.files)
+      and rules.has_enough_others(old self, (old @lots)[sampled.lot - 1], sampled.files)
+  }
+
   if @removal is not none and event is not :retired(_) { fail Refusal.removal_unsettled }
   match event {
     :added(added) => @add(added)
@@ -206,6 +220,15 @@ pub fn Book.sampling_plan(self, number: Int) -> Plan {
     result.count == @policy.tightened_sample and result.count > @policy.normal_sample
   }
 
+  // No owed file is left out, and any other may be drawn.
+  claim if succeeds {
+    rules.has_owed_files(self, @lots[number - 1], result.required)
+  }
+
+  claim if succeeds {
+    result.candidates == rules.other_files(self, @lots[number - 1])
+  }
+
   lot = @lot(number)
   names = lot.kept_files()
   Plan {
@@ -216,6 +239,10 @@ pub fn Book.sampling_plan(self, number: Int) -> Plan {
 }
 
 fn Book.begin_inspection(edit self, sampled: Sampled) {
+  claim if succeeds {
+    rules.has_enough_others(old self, (old @lots)[sampled.lot - 1], sampled.files)
+  }
+
   if not @sampling_plan(sampled.lot).is_met_by(sampled.files) { fail Refusal.wrong_sample }
   @lots[@index_of(sampled.lot)].begin_inspection(sampled.files)
   @unanswered.extend(sampled.files)

@@ -105,3 +105,50 @@ pub spec fn is_recalled(state: Book, version: Text) -> Bool {
     lot.version != version or (lot.stage is :rejected and state.failed_layouts.has(lot.layout))
   }
 }
+
+pub spec fn owes_inspections(state: Book, event: Event) -> Bool {
+  match event {
+    :sampled(sampled) => every name in sampled.files { state.unanswered.has(name) }
+    :failed(verdict) => state.unanswered.has(verdict.file)
+    :changed(changed) => changed.change is not :output_edited(_) | :output_changed(_)
+      or state.unanswered.has(changed.file)
+    else => true
+  }
+}
+
+// The event passes this file in a sample that's open, and that has it.
+pub spec fn is_pass_for(state: Book, event: Event, name: Text) -> Bool {
+  event is :passed(verdict)
+    and verdict.file == name
+    and state.lots.get(verdict.lot - 1) is some(lot)
+    and lot.stage is :inspecting
+    and lot.round == verdict.round
+    and lot.sample.has(name)
+}
+
+spec fn has_original(lot: Lot, name: Text) -> Bool {
+  lot.members.get(name) is some(member) and member.fate is :kept
+}
+
+pub spec fn has_owed_files(state: Book, lot: Lot, sample: [Text]) -> Bool {
+  every name in state.unanswered { not has_original(lot, name) or sample.has(name) }
+}
+
+// It has the policy's number of the lot's other files, or all of them if there are fewer.
+pub spec fn has_enough_others(state: Book, lot: Lot, sample: [Text]) -> Bool {
+  wanted = if state.failed_versions.has(lot.version) or state.failed_layouts.has(lot.layout) {
+    state.policy.tightened_sample
+  } else {
+    state.policy.normal_sample
+  }
+
+  others = other_files(state, lot)
+  others.count(name => sample.has(name)) == min(wanted, others.size)
+}
+
+// The files that still have originals, and aren't owed an inspection.
+pub spec fn other_files(state: Book, lot: Lot) -> [Text] {
+  lot.members.keys()
+    .filter(name => has_original(lot, name))
+    .filter(name => not state.unanswered.has(name))
+}

@@ -12,6 +12,14 @@ pub fn Plan.draw(self) -> List<Text> {
 }
 
 pub fn Plan.is_met_by(self, sample: [Text]) -> Bool {
+  claim if result {
+    every name in @required { sample.has(name) }
+  }
+
+  claim if result {
+    @candidates.count(name => sample.has(name)) == min(@count, @candidates.size)
+  }
+
   drawn = Set.of(sample)
   at_random = @candidates.count(name => drawn.has(name))
   @required.all(name => drawn.has(name))
