@@ -67,8 +67,29 @@ pub fn Book.apply(edit self, event: Event, now: Moment) {
       and rules.keeps_passes((old @lots)[at], @lots[at])
   }
 
-  // A new lot starts with no verdicts.
-  claim every at in old @lots.size..@lots.size { @lots[at].stage is :unsampled }
+  // A file only becomes retired through its lot's removal, and then stays retired.
+  claim every at in 0..old @lots.size {
+    rules.retires_by_removal((old @lots)[at], @lots[at], at + 1, event, old @removal)
+      and rules.keeps_retired((old @lots)[at], @lots[at])
+  }
+
+  // A removal begins now or not at all, and its end retires each file that it names.
+  claim if @removal is some(removal) and @removal != old @removal {
+    event is :retiring(retiring) and retiring.lot == removal.lot and removal.began == now
+  }
+
+  claim if succeeds and event is :retired(retired) { rules.has_ended_removal(self, retired) }
+
+  // Digests only count as verified if a conversion recorded them.
+  claim every at in 0..old @lots.size {
+    rules.verifies_by_conversion((old @lots)[at], @lots[at], event)
+  }
+
+  // A new lot starts with no verdicts, and just the file that was converted.
+  claim every at in old @lots.size..@lots.size {
+    @lots[at].stage is :unsampled
+      and every name, member in @lots[at].members { rules.is_conversion_of(event, name, member) }
+  }
 
   // Sampling never relaxes.
   claim every version in old @failed_versions { @failed_versions.has(version) }
@@ -276,6 +297,8 @@ fn Book.fail_file(edit self, verdict: Failed) {
 
 fn Book.recall(edit self, version: Str) {
   proved require @removal is none
+
+  claim if succeeds { rules.is_recalled(self, version) }
 
   if not @converters.has(version) { fail Refusal.unknown_version }
 

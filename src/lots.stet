@@ -56,6 +56,11 @@ pub type Lot {
   // A lot in which a file has failed is rejected.
   claim @failed.is_empty() or @stage is :rejected
 
+  // A lot that files can still join has retired none, so a newcomer never takes the place of one.
+  claim if @stage is :unsampled {
+    every _, member in @members { member.fate is :kept }
+  }
+
 pub fn Lot.new(layout: Str, version: Str) -> Lot { Lot { layout, version } }
 
 pub fn Lot.admit(edit self, name: Str, original: Digest, output: Digest) {

@@ -1,8 +1,8 @@
 // The words in which `Book.apply` states its claims. None of this runs, and it calls none of the
 // code that it describes.
-import ./book { Book }
-import ./events { Event, Failed }
-import ./lots { Lot }
+import ./book { Book, Removal }
+import ./events { Event, Failed, Retired }
+import ./lots { Lot, Member }
 
 spec fn is_vouched_for(lot: Lot) -> Bool { lot.stage is :inspecting | :accepted(_) }
 
@@ -100,7 +100,7 @@ pub spec fn has_taken_effect(state: Book, verdict: Failed) -> Bool {
 }
 
 // All of the version's lots are rejected, and later samples of their layouts are tightened.
-pub spec fn is_recalled(state: Book, version: Text) -> Bool {
+pub spec fn is_recalled(state: Book, version: Str) -> Bool {
   state.recalled_versions.has(version) and every lot in state.lots {
     lot.version != version or (lot.stage is :rejected and state.failed_layouts.has(lot.layout))
   }
@@ -151,4 +151,58 @@ pub spec fn other_files(state: Book, lot: Lot) -> [Text] {
   lot.members.keys()
     .filter(name => has_original(lot, name))
     .filter(name => not state.unanswered.has(name))
+}
+
+spec fn has_retired(lot: Lot, name: Text) -> Bool {
+  lot.members.get(name) is some(member) and member.fate is not :kept
+}
+
+pub spec fn retires_by_removal(
+  before: Lot,
+  after: Lot,
+  number: Int,
+  event: Event,
+  under_way: Removal?,
+) -> Bool {
+  every name, member in after.members {
+    member.fate is :kept
+      or has_retired(before, name)
+      or (event is :retired(retired)
+        and retired.lot == number
+        and retired.files.has(name)
+        and under_way?.lot == number)
+  }
+}
+
+// The output is the only copy, so the digest that it's checked against never changes.
+pub spec fn keeps_retired(before: Lot, after: Lot) -> Bool {
+  every name, member in before.members {
+    member.fate is :kept
+      or (has_retired(after, name) and after.members[name].output == member.output)
+  }
+}
+
+pub spec fn has_ended_removal(state: Book, retired: Retired) -> Bool {
+  state.removal is none
+    and state.lots.get(retired.lot - 1) is some(lot)
+    and every name in retired.files { has_retired(lot, name) }
+}
+
+pub spec fn is_conversion_of(event: Event, name: Text, member: Member) -> Bool {
+  event is :converted(converted)
+    and converted.file == name
+    and member.original == converted.original
+    and member.output == converted.output
+    and member.fate is :kept
+}
+
+pub spec fn verifies_by_conversion(before: Lot, after: Lot, event: Event) -> Bool {
+  every name, member in after.members {
+    not member.is_verified
+      or is_conversion_of(event, name, member)
+      or (before.members.get(name) is some(earlier)
+        and earlier.is_verified
+        and earlier.original == member.original
+        and earlier.output == member.output)
+  }
 }
