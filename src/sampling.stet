@@ -1,4 +1,5 @@
 // Which files a sample has to have, and how they're drawn.
+import ./fairness
 
 // A sample is all of `required`, and `count` of the candidates, or all of them if there are fewer.
 pub data Plan { required: List<Text>, candidates: List<Text>, count: Int }
@@ -6,9 +7,37 @@ pub data Plan { required: List<Text>, candidates: List<Text>, count: Int }
 // Every choice of candidates is equally likely. The numbers come from the system, and not from a
 // seed, so nobody can know beforehand which files will be looked at.
 pub fn Plan.draw(self) -> List<Text> {
-  var left = copy @candidates, sample = copy @required
-  for _ in 0..min(@count, left.size) { sample.push(left.swap_remove(Random.below(left.size))) }
-  sample.sorted()
+  claim Random.below.calls.size == max(min(@count, @candidates.size), 0)
+  claim before Random.below(limit) { limit == @candidates.size - Random.below.calls.size }
+  claim is_permutation(
+    result,
+    @required + fairness.picks(@candidates, Random.below.calls.map(call => call.result else 0)),
+  )
+
+  var rolls = List<Int>()
+  for done in 0..min(@count, @candidates.size) {
+    invariant rolls == Random.below.calls.map(call => call.result else 0)
+    invariant rolls.size == done and fairness.are_rolls(rolls, @candidates.size)
+
+    rolls.push(Random.below(@candidates.size - done))
+  }
+
+  (@required + pick(@candidates, rolls)).sorted()
+}
+
+fn pick(candidates: [Text], rolls: [Int]) -> List<Text> {
+  proved require fairness.are_rolls(rolls, candidates.size)
+  claim result == fairness.picks(candidates, rolls)
+
+  var left = copy candidates, picked = List<Text>()
+  for done, roll in rolls {
+    invariant left.size == candidates.size - done
+    invariant picked + fairness.picks(left, rolls[done..]) == fairness.picks(candidates, rolls)
+
+    picked.push(left.swap_remove(roll))
+  }
+
+  picked
 }
 
 pub fn Plan.is_met_by(self, sample: [Text]) -> Bool {

@@ -29,3 +29,15 @@ test "each pair of four files is drawn about as often as any other" {
   for _ in 0..6000 { times.increment(plan_for(4, 2).draw()) }
   expect times.size == 6 and times.all((_, count) => 850 < count < 1150)
 }
+
+test "each file of a full lot is drawn about as often as any other" {
+  count = each(20, 50)
+  plan = plan_for(500, count)
+  var times = Map<Text, Int>()
+  for _ in 0..100_000 / count {
+    for name in plan.draw() { times.increment(name) }
+  }
+
+  // Each is expected 200 times, and these bounds are five standard deviations from that.
+  expect times.size == 500 and times.all((_, drawn) => 130 < drawn < 270)
+}
