@@ -11,8 +11,13 @@ import ./lots { Digest }
 // Each program is run as `PROGRAM INPUT OUTPUT`, and exits with 0 if all is well.
 pub data Programs { version: Text, converter: Path, verifier: Path?, timeout: Duration }
 
-// A verified output that's still in the work folder, at `path` below the outputs.
-pub data Draft { path: Text, original: Digest, output: Digest }
+// A verified output that's still in the work folder, at `path` below the outputs. Other modules
+// can't make one.
+pub type Draft {
+  pub readonly path: Text,
+  pub readonly original: Digest,
+  pub readonly output: Digest,
+}
 
 // This file can't be converted, though others may be.
 pub data Unconvertible { reason: Text }
@@ -31,6 +36,14 @@ pub fn Programs.identify(self) -> Converter {
 
 // Converts the original called `name`. `scratch` is an unused name below the outputs.
 pub fn Programs.make_draft(self, trees: Trees, name: Str, suffix: Str, scratch: Str) -> Draft {
+  // The output is only taken once the converter, and then any verifier, have succeeded.
+  claim if succeeds { copy_output returned result.output }
+  claim before copy_output(_, _, _, _) {
+    Programs.run(role: "the converter") returned _
+      and (@verifier is none
+        or last Programs.run(_, _, role, _, _) returned _ and role == "the verifier")
+  }
+
   // Converters often go by a file's name, so both files have their real ones.
   file_name = name.cut_last('/').1 else name
   input = "{scratch}/in/{file_name}"
@@ -79,6 +92,10 @@ fn unreadable(role: Str, cause: io.Error) -> Unconvertible {
 
 // The draft is a new file, so it isn't a link to anything, and has the original's permissions.
 fn copy_output(trees: Trees, name: Str, output: Str, draft: Str) -> Digest {
+  claim if succeeds {
+    any io.File.size(_) returned size { size != 0 }
+  }
+
   source = trees.outputs.open(output) catch e { fail unreadable("output", e) }
   if source.size() == 0 { fail Unconvertible { reason: "the output is empty" } }
   target = trees.outputs.create_new(draft, replacing: name, replacing_in: trees.originals)
@@ -86,6 +103,11 @@ fn copy_output(trees: Trees, name: Str, output: Str, draft: Str) -> Digest {
 }
 
 fn Programs.run(self, program: Path, role: Str, input: Path, output: Path) {
+  claim if succeeds {
+    any exec.run returned run { run.status == :exited(0) and run.complete }
+      or any exec.run failed e { e.result.status == :exited(0) and e.result.complete }
+  }
+
   // A tree ends whatever the program leaves running, which could otherwise go on writing.
   options = exec.Start { output: :discard, error: :inherit, group: :tree(0s) }
   command: Command = "{program} {exec.any_argument(input)} {exec.any_argument(output)}"

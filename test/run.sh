@@ -22,6 +22,9 @@ program() { printf '#!/bin/sh\n%s\n' "$2" > "$1"; chmod +x "$1"; }
 program upper 'tr a-z A-Z < "$1" > "$2"'
 program linker 'ln -s "$1" "$2"'
 program lingerer 'cp "$1" "$2"; (sleep 30; echo late >> "$2") & exit 3'
+program starter 'cp "$1" "$2"; (sleep 30; echo late >> "$2") & exit 0'
+program crasher 'echo half > "$2"; kill -9 $$'
+program amender 'cp "$1" "$2"; for file in archive/2009/*; do echo more >> "$file"; done'
 
 umask 002
 
@@ -37,6 +40,13 @@ letgo init --suffix .up --sample 3 --tightened-sample 4 --wait 0s
 letgo add old '2009/*'
 refuses "the output can't be read" convert old --version link --run ./linker
 refuses 'exited with 3' convert old --version linger --run ./lingerer
+refuses 'left a process running' convert old --version start --run ./starter
+refuses 'converter was killed by signal 9' convert old --version crash --run ./crasher
+refuses 'verifier was killed by signal 9' convert old --version crash2 --run ./upper --verify ./crasher
+refuses 'the original changed' convert old --version amend --run ./amender --verify /bin/true --jobs 1
+test "$(letgo lots | wc -l)" = 1
+
+for name in archive/2009/*; do echo statement > "$name"; done
 letgo convert old --version v1 --run ./upper
 test "$(cat "converted/$latin1.up")" = STATEMENT
 test "$(stat -c %a converted/2009/private.up)" = 600
