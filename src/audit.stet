@@ -40,13 +40,25 @@ pub fn check_files(
   trees: Trees,
   number: Int,
   names: [Text],
-  edit result: Outcome,
+  edit report: Outcome,
 ) -> Bool {
+  // A lot is only held for a change that was just found.
+  claim before Ledger.record(_, _, event) {
+    event is :changed(changed)
+      and changed.lot == number
+      and last find_change(number: number, name: changed.file) returned some(changed.change)
+  }
+
+  // They're only intact if each one was read, and was unchanged.
+  claim if succeeds and result {
+    every name in names { find_change(number: number, name: name) returned none }
+  }
+
   var are_intact = true
   for name in names {
     // A file that can't be read may be fine, so that changes nothing in the ledger.
     found = find_change(trees, ledger.book, number, name) catch io.Error(e) {
-      result.warn("lot {number}: {name} can't be checked: {e}")
+      report.warn("lot {number}: {name} can't be checked: {e}")
       are_intact = false
       continue
     }
@@ -58,9 +70,9 @@ pub fn check_files(
 
     // This goes on being reported, since it's the only copy.
     if ledger.book.lot(number).members.get(name)?.fate == :damaged {
-      result.warn("lot {number}: {name}: it's retired, and its output has to be restored")
+      report.warn("lot {number}: {name}: it's retired, and its output has to be restored")
     } else if found is some(change) {
-      result.warn("lot {number}: {name}: {describe(change)}")
+      report.warn("lot {number}: {name}: {describe(change)}")
     }
   }
 

@@ -9,6 +9,10 @@ import ./ledger { Ledger }
 import ./outcome { Outcome }
 
 pub fn retire_due_lots(job: Job, is_dry_run: Bool) -> Outcome {
+  claim before retire_lot(_, _, _, number, _, _) {
+    not is_dry_run and last audit.check_lot(number: number) returned true
+  }
+
   var ledger = Ledger.open(job), result = Outcome.new()
   trees = job.open_trees()
   for number in 1..=ledger.book.lots.size {
@@ -74,6 +78,16 @@ fn remove_original(ledger: Ledger, trees: Trees, number: Int, name: Str) -> Atte
 
   claim before io.Folder.remove(_, removed, _) {
     removed == name and last audit.find_change(number: number, name: name) returned none
+  }
+
+  // The original is looked at before and after those reads, so a write during them is noticed.
+  claim before audit.find_change(_, _, _, _) { file_details.metadata_in called }
+  claim before io.Folder.remove(_, _, _) {
+    after audit.find_change returned _ { file_details.metadata_in called }
+      and last file_details.metadata_in returned some(latest)
+      and every file_details.metadata_in returned seen {
+        seen?.size == latest.size and seen?.changed == latest.changed
+      }
   }
 
   {

@@ -57,6 +57,17 @@ test "a change to one of a lot's files keeps all of its originals" {
   })
 }
 
+test "one file that can't be read keeps all of its lot's originals" {
+  with_due_lot(() => {
+    path = each("job/outputs/b/2.up", "job/originals/b/2")
+    main_host().edit_disk(disk => disk.denied = [path])
+    expect refused("retire").contains("can't be checked") and has_original("b/1")
+
+    main_host().edit_disk(disk => disk.denied = [])
+    expect ok("retire") == "lot 2: retired 2 of 2 originals\n"
+  })
+}
+
 test "a retired file's output is watched until it's restored" {
   with_due_lot(() => {
     _ = ok("retire")
