@@ -1,7 +1,7 @@
 import server/scenarios { main_host, move_clock, read_file, remove_file, write_file }
-import ./journal { Journal }
 import ./stage {
-  accept, letgo, ok, positions, refused, rows, sampled_files, stages, with_job, with_lots,
+  accept, append_events, letgo, ok, positions, refused, rows, sampled_files, stages, with_job,
+  with_lots,
 }
 
 with scenarios
@@ -44,21 +44,6 @@ test "no original goes for an output that wasn't verified, whatever the inspecto
 
     expect ok(convert) == "converted 1 of 1 file\n"
     expect read_file("job/outputs/b/1.up") == "FIVE"
-  })
-}
-
-// Adds events to the ledger as an earlier release wrote them, on a day before the test began.
-fn append_events(day: Str, events: [Str]) {
-  lines = events.map(event => `{"at":"` + day + `T12:00:00Z","event":` + event + "}\n").join("")
-  main_host().run_function(() => {
-    var log = Journal.new("job/ledger")
-    {
-      turn = log.take_turn()
-      log.read_on(_ => {})
-      log.append(turn, lines)
-    } catch e {
-      panic("{e}")
-    }
   })
 }
 

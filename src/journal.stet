@@ -55,6 +55,9 @@ pub fn Journal.take_turn(self) -> Turn {
 // Passes on each committed line that this run hasn't seen. Those never change, so it needs no turn.
 // Damage is only found at the end, so don't act on the lines before this returns.
 pub fn Journal.read_on<E>(edit self, handle: fn([u8]) fails E) {
+  // Whatever is read is durable, so nothing that's shown is lost to a power failure.
+  claim if succeeds and @size != old @size { io.sync returned _ }
+
   head = json.decode_saved<Head>(io.read(@head_path())) catch json.Error(_) {
     fail Damaged { reason: "head.json can't be read" }
   }

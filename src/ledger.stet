@@ -46,6 +46,9 @@ pub fn Ledger.open_to_list(job: Job) -> Ledger {
 }
 
 fn replay(edit state: Book, line: [u8]) {
+  // No line is skipped, since it might be a failed inspection.
+  claim if succeeds { Book.apply returned _ }
+
   entry = json.decode_saved<Entry>(line) catch _ { fail unreadable() }
   state.apply(entry.event, entry.at) catch Refusal(refusal) {
     fail Damaged { reason: "an event breaks the rules: {refusal.message}" }
@@ -69,6 +72,7 @@ pub fn Ledger.take_turn(edit self) -> Turn {
 
 pub fn Ledger.record(edit self, _turn: Turn, take event: Event) {
   claim if succeeds { not @is_committed() }
+  claim before Book.apply(_, _, now) { last Clock.now returned now }
 
   entry = Entry { at: Clock.now(), event }
   @book.apply(entry.event, entry.at)
@@ -91,6 +95,12 @@ pub fn Ledger.commit(edit self, turn: Turn) {
 // Ends the removal that's under way by looking at which originals are gone, and returns how many.
 // It removes nothing, so the rest stay until a `retire` has checked their lot again.
 pub fn Ledger.settle_removal(edit self, turn: Turn) -> Int {
+  // A file is only recorded as retired if its original was seen to be gone.
+  claim before Ledger.record(_, _, event) {
+    event is :retired(retired)
+      and every name in retired.files { io.Folder.exists(path: name) returned false }
+  }
+
   number = @book.removal?.lot else panic("the caller has seen or begun a removal")
   trees = @job.open_trees()
   gone = @book.lot(number).kept_files().filter(name => {

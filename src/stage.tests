@@ -2,7 +2,8 @@
 import io
 import system
 import tasks
-import server/scenarios { CommandResult, run_command }
+import server/scenarios { CommandResult, main_host, run_command }
+import ./journal { Journal }
 import ./main
 
 // Plays the converters and the verifier. A good conversion is the original in capitals.
@@ -114,4 +115,19 @@ pub fn stages() -> Text { rows("lots").map(row => row[5]).join(" ") }
 
 pub fn fail_command(lot: Int, file: Str) -> Text {
   "fail {lot} {file} --by ann --reason 'wrong total'"
+}
+
+// Adds events to the ledger without asking the rules. A test begins on 2027-03-01.
+pub fn append_events(day: Str, events: [Str]) {
+  lines = events.map(event => `{"at":"` + day + `T12:00:00Z","event":` + event + "}\n").join("")
+  main_host().run_function(() => {
+    var log = Journal.new("job/ledger")
+    {
+      turn = log.take_turn()
+      log.read_on(_ => {})
+      log.append(turn, lines)
+    } catch e {
+      panic("{e}")
+    }
+  })
 }
