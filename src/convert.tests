@@ -88,6 +88,20 @@ test "what's in an output's way is never overwritten" {
   })
 }
 
+test "each output that's set aside is kept" {
+  with_job(() => {
+    for copies in 1..=3 {
+      write_file("job/outputs/b/1.up", "edit {copies}")
+      _ = letgo("check")
+      _ = ok("convert b --version v1 --run ./good")
+    }
+
+    for copies in 1..=3 {
+      expect read_file("job/outputs/.letgo/superseded/{copies}/b/1.up") == "edit {copies}"
+    }
+  })
+}
+
 test "whatever fails, a file that's listed as converted has its output, and a rerun finishes" {
   with_job(() => {
     _ = simulate(() => letgo("convert b --version v1 --run ./good"))

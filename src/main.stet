@@ -8,6 +8,7 @@ import system
 import ./audit
 import ./convert { Workers }
 import ./converter { Programs }
+import ./digests
 import ./folders { Job }
 import ./inspect { SampleName }
 import ./journal { Damaged }
@@ -22,6 +23,27 @@ import ./setup
 // Only one function removes a single file, and only the work folder is removed as a whole.
 claim never uses io.Folder.remove except [retire.remove_original]
 claim before io.Folder.remove_tree(_, path, _) { path.starts_with(".letgo/work") }
+
+// Nothing else changes a file, and the one function that moves any never replaces another.
+claim never uses io.Folder.rename_new except [convert.move_into_place]
+
+claim never uses files except [
+  files.read,
+  io.Folder.create_new,
+  io.Folder.make_folders,
+  io.Folder.open_to_edit,
+  io.Folder.remove,
+  io.Folder.remove_tree,
+  io.Folder.rename_new,
+  io.Folder.sync_all,
+  io.sync,
+  converter.Programs.run,
+  digests.copy_file,
+  folders.Job.mark_trees,
+  folders.lock,
+  folders.make_if_missing,
+  journal.Journal.append,
+]
 
 // Converts records in lots, and removes the originals of those that pass a random inspection.
 data Options {

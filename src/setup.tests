@@ -82,7 +82,8 @@ test "a link isn't an original, and a pattern that finds nothing is reported" {
 test "a folder that isn't the job's own is refused" {
   with_archive(() => {
     _ = ok("init")
-    remove_file("job/{each("originals", "outputs")}/.letgo/job")
+    marker = "job/{each("originals", "outputs")}/.letgo/job"
+    if each(true, false) { remove_file(marker) } else { write_file(marker, "another job's") }
     expect refused("add new '**'").ends_with("Is it mounted?")
   })
 }
