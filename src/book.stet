@@ -46,6 +46,9 @@ pub type Book {
     not @recalled_versions.has(lot.version) or lot.stage is :rejected
   }
 
+  // Only a file's latest lot can answer for it, so no other lot's acceptance removes its original.
+  claim every at in 0..@lots.size { rules.is_latest_for_its_files(@lots[at], at + 1, @files) }
+
 pub fn Book.new(policy: Policy) -> Book { Book { policy } }
 
 pub fn Book.apply(edit self, event: Event, now: Moment) {

@@ -135,3 +135,9 @@ test "what's left of a partly retired lot can still be held or rejected" {
   state.reject(1, "a1")
   expect state.is_retired("a1") and not state.is_waiting("a1") and state.is_waiting("a2")
 }
+
+test "a version never gets another try at a file, however many lots it has been through since" {
+  var state = new_book()
+  for version in ["v1", "v2"] { state.reject(state.convert("a1", version), "a1") }
+  expect state.convert("a1", each("v1", "v2")) fails :rejected_before
+}

@@ -1,6 +1,6 @@
 // The words in which `Book.apply` states its claims. None of this runs, and it calls none of the
 // code that it describes.
-import ./book { Book, Removal }
+import ./book { Book, File, Removal }
 import ./events { Event, Failed, Retired }
 import ./lots { Lot, Member }
 
@@ -204,5 +204,13 @@ pub spec fn verifies_by_conversion(before: Lot, after: Lot, event: Event) -> Boo
         and earlier.is_verified
         and earlier.original == member.original
         and earlier.output == member.output)
+  }
+}
+
+// A rejected lot has given up its files, except for those that it retired first.
+pub spec fn is_latest_for_its_files(lot: Lot, number: Int, files: Map<Text, File>) -> Bool {
+  every name, member in lot.members {
+    (lot.stage is :rejected and member.fate is :kept)
+      or (files.get(name) is some(file) and file.lots.last() == number)
   }
 }
