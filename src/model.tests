@@ -1,7 +1,8 @@
 // Plays generated stories against the real program, beside a plain model of when an original may
-// go. The model is written from the spec, and learns from the program only which lot a file is in.
-import server/scenarios { move_clock, power_loss, read_file, write_file }
-import ./stage { accept, fail_command, letgo, ok, rows, with_lots }
+// go. The model is written from the spec, and learns from the program only which lot a file is in
+// and which files were drawn.
+import server/scenarios { move_clock, power_loss, read_file, remove_file, write_file }
+import ./stage { accept, fail_command, letgo, ok, rows, sampled_files, with_lots }
 
 with scenarios
 
@@ -11,9 +12,13 @@ const names: List<Text> = ["a/1", "a/2", "a/3", "a/4", "b/1", "b/2"]
 type Pick = Int where 0 <= it < 6
 
 type Step =
+  | draw(Pick)
   | inspect(Pick)
   | find_fault(Pick)
+  | recall(Pick)
   | edit_output(Pick)
+  | lose_output(Pick)
+  | amend_original(Pick)
   | convert_again
   | check
   | next_day
@@ -21,11 +26,15 @@ type Step =
 
 type Steps = List<Step> where it.size <= 14
 
-data ModelLot { version: Int, accepted_on: Int? = none }
+data ModelLot { version: Int, sample: List<Text>? = none, accepted_on: Int? = none }
+
+fn ModelLot.reopen(edit self) { self = ModelLot { version: @version } }
 
 type Model {
   lots: List<ModelLot> = [ModelLot { version: 1 }, ModelLot { version: 1 }],
   lot_of: List<Int?> = [1, 1, 1, 1, 2, 2],  // none once the file has been sent back or retired
+  originals: List<Text> = ["one", "two", "three", "four", "five", "six"],
+  owed: Set<Text> = Set(),  // drawn or failed, and not passed since
   version: Int = 1,
   day: Int = 0,
   retired: Set<Text> = Set(),
@@ -33,13 +42,17 @@ type Model {
 
 fn Model.take_step(edit self, step: Step, step_number: Int) {
   match step {
+    :draw(pick) => { _ = @draw(@lot_of[pick] else return) }
     :inspect(pick) => @inspect(@lot_of[pick] else return)
     :find_fault(pick) => @find_fault(@lot_of[pick] else return, names[pick])
-    :edit_output(pick) => {
-      lot = @lot_of[pick] else return
+    :recall(pick) => @recall(@lots[(@lot_of[pick] else return) - 1].version)
+    :edit_output(pick) => if @send_back(pick) {
       write_file("job/outputs/{names[pick]}.up", "edit {step_number}")
-      @lots[lot - 1].accepted_on = none
-      @lot_of[pick] = none
+    }
+    :lose_output(pick) => if @send_back(pick) { remove_file("job/outputs/{names[pick]}.up") }
+    :amend_original(pick) => if @send_back(pick) {
+      @originals[pick] = "amendment {step_number}"
+      write_file("job/originals/{names[pick]}", @originals[pick])
     }
     :convert_again => @convert_again()
     :check => { _ = letgo("check") }
@@ -51,17 +64,54 @@ fn Model.take_step(edit self, step: Step, step_number: Int) {
   }
 }
 
-fn Model.inspect(edit self, lot: Int) {
+// Returns false if the file isn't in a lot.
+fn Model.send_back(edit self, pick: Pick) -> Bool {
+  lot = @lot_of[pick] else return false
+  @lots[lot - 1].reopen()
+  @lot_of[pick] = none
+  true
+}
+
+fn Model.draw(edit self, lot: Int) -> List<Text> {
   _ = letgo("sample {lot}")  // This reports any edits.
+  shown = sampled_files(lot)
+  if @lots[lot - 1].sample is some(saved) {
+    expect shown == saved
+  } else {
+    for at, name in names {
+      if @lot_of[at] != lot {
+        expect not shown.has(name)
+      } else if @owed.has(name) {
+        expect shown.has(name)
+      }
+    }
+
+    @lots[lot - 1].sample = shown
+    @owed.extend(shown)
+  }
+
+  shown
+}
+
+fn Model.inspect(edit self, lot: Int) {
+  for name in @draw(lot) { @owed.swap_remove(name) }
   accept(lot)
   @lots[lot - 1].accepted_on = @lots[lot - 1].accepted_on else @day
 }
 
+fn Model.recall(edit self, version: Int) {
+  _ = ok("recall v{version} --by ann --reason notice")
+  for edit place in @lot_of {
+    if place is some(lot) and @lots[lot - 1].version == version { place = none }
+  }
+}
+
 fn Model.find_fault(edit self, lot: Int, name: Str) {
   _ = ok(fail_command(lot, name))
+  @owed.add(name)
   version = @lots[lot - 1].version
   for edit related in @lots {
-    if related.version == version { related.accepted_on = none }
+    if related.version == version { related.reopen() }
   }
 
   for edit place in @lot_of {
@@ -104,9 +154,12 @@ test "exactly the originals that the model lets go are removed" (steps: Steps) {
     for step_number, step in story {
       model.take_step(step, step_number)
       power_loss()
-      for row in rows("ledger") {
+      for at, row in rows("ledger") {
         is_gone = read_file("job/originals/{row[0]}") is none
         expect is_gone == model.retired.has(row[0]) and is_gone == (row[3] == "retired")
+        if is_gone {
+          expect read_file("job/outputs/{row[0]}.up") == model.originals[at].upper_ascii()
+        }
       }
     }
   })
