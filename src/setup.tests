@@ -1,6 +1,7 @@
 import file_details
 import server/scenarios {
-  check_all_or_nothing, check_concurrent, main_host, remove_file, run_command, write_file,
+  check_all_or_nothing, check_concurrent, main_host, read_file, remove_file, run_command,
+  write_file,
 }
 import ./stage { ledger_files, letgo, ok, refused, rows, with_archive }
 
@@ -14,6 +15,14 @@ test "a job is created once" {
   with_archive(() => {
     expect ok("init") == ""
     expect refused("init --wait 0s") == "this job has been created already"
+  })
+}
+
+test "the default policy is the one in the README" {
+  with_archive(() => {
+    _ = ok("init")
+    expect read_file("job/ledger/events.jsonl")?.trim()
+      == `{"suffix":"","lot_size":500,"normal_sample":20,"tightened_sample":50,"wait":2592000}`
   })
 }
 
