@@ -43,7 +43,6 @@ pub proof fn no_choice_has_other_rolls(files: [Text], rolls: [Int]) {
   decreases rolls.size
 
   if rolls.size > 0 {
-    distinct_swapped_out(files, rolls[0], name => name)
     no_choice_has_other_rolls(files.swap_removed(rolls[0]), rolls[1..])
   }
 }

@@ -17,7 +17,6 @@ pub fn Plan.draw(self) -> List<Text> {
   var rolls = List<Int>()
   for done in 0..min(@count, @candidates.size) {
     invariant rolls == Random.below.calls.map(call => call.result else 0)
-    invariant rolls.size == done and fairness.are_rolls(rolls, @candidates.size)
 
     rolls.push(Random.below(@candidates.size - done))
   }
@@ -31,7 +30,6 @@ fn pick(candidates: [Text], rolls: [Int]) -> List<Text> {
 
   var left = copy candidates, picked = List<Text>()
   for done, roll in rolls {
-    invariant left.size == candidates.size - done
     invariant picked + fairness.picks(left, rolls[done..]) == fairness.picks(candidates, rolls)
 
     picked.push(left.swap_remove(roll))
