@@ -5,6 +5,7 @@
 import ./events {
   Added, Changed, Converted, Converter, Event, Failed, NotConverted, Passed, Retired, Sampled,
 }
+import ./fairness
 import ./lots { Lot }
 import ./policy { Policy }
 import ./refusals { Refusal }
@@ -76,7 +77,8 @@ pub fn Book.apply(edit self, event: Event, now: Moment) {
       and rules.keeps_retired((old @lots)[at], @lots[at])
   }
 
-  // A removal begins now or not at all, and its end retires each file that it names.
+  // A removal begins now or not at all. Only its end can follow, which retires the files it names.
+  claim if old @removal is not none and event is not :retired(_) { fails }
   claim if @removal is some(removal) and @removal != old @removal {
     event is :retiring(retiring) and retiring.lot == removal.lot and removal.began == now
   }
@@ -86,6 +88,15 @@ pub fn Book.apply(edit self, event: Event, now: Moment) {
   // Digests only count as verified if a conversion recorded them.
   claim every at in 0..old @lots.size {
     rules.verifies_by_conversion((old @lots)[at], @lots[at], event)
+  }
+
+  // A file only leaves its lot if it has changed, and one whose output was edited always does.
+  claim every at in 0..old @lots.size {
+    rules.leaves_for_cause((old @lots)[at], @lots[at], at + 1, event)
+  }
+
+  claim if succeeds and event is :changed(changed) and changed.change is :output_edited(_) {
+    1 <= changed.lot <= @lots.size and not rules.has_original(@lots[changed.lot - 1], changed.file)
   }
 
   // A new lot starts with no verdicts, and just the file that was converted.
@@ -251,6 +262,7 @@ pub fn Book.sampling_plan(self, number: Int) -> Plan {
 
   claim if succeeds {
     result.candidates == rules.other_files(self, @lots[number - 1])
+      and fairness.are_distinct(result.candidates)
   }
 
   lot = @lot(number)

@@ -15,7 +15,7 @@ pub spec fn picks(files: [Text], rolls: [Int]) -> [Text] {
   [files[rolls[0]]] + picks(files.swap_removed(rolls[0]), rolls[1..])
 }
 
-spec fn are_distinct(files: [Text]) -> Bool { files.all_distinct(name => name) }
+pub spec fn are_distinct(files: [Text]) -> Bool { files.all_distinct(name => name) }
 
 spec fn rolls_for(files: [Text], choice: [Text]) -> [Int] {
   decreases choice.size

@@ -126,7 +126,7 @@ pub spec fn is_pass_for(state: Book, event: Event, name: Text) -> Bool {
     and lot.sample.has(name)
 }
 
-spec fn has_original(lot: Lot, name: Text) -> Bool {
+pub spec fn has_original(lot: Lot, name: Text) -> Bool {
   lot.members.get(name) is some(member) and member.fate is :kept
 }
 
@@ -204,6 +204,13 @@ pub spec fn verifies_by_conversion(before: Lot, after: Lot, event: Event) -> Boo
         and earlier.is_verified
         and earlier.original == member.original
         and earlier.output == member.output)
+  }
+}
+
+pub spec fn leaves_for_cause(before: Lot, after: Lot, number: Int, event: Event) -> Bool {
+  every name, _ in before.members {
+    after.members.has(name)
+      or (event is :changed(changed) and changed.lot == number and changed.file == name)
   }
 }
 
