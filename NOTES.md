@@ -24,6 +24,8 @@
 ## Other rules
 - A drawn file stays in its lot's next sample until it has passed, and so does a file that failed or
   whose output was edited. That follows it to a new lot, and is on top of the files drawn at random.
+  It can't pass while it's between lots.
+- A late failure in a file's earlier lot doesn't hold its present one, if another version made that.
 - A hold discards the lot's passes, and the wait starts again at its next acceptance.
 - Any file that has been in a lot can fail, even if it wasn't drawn or has been retired. A failure
   can't be withdrawn. Repeating a verdict changes nothing.

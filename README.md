@@ -56,31 +56,64 @@ programs run with your rights.
 
 `ledger/events.jsonl` is the full history, with who gave each verdict and when, and
 `ledger/head.json` has its SHA-256. Back up the whole folder. Restoring an older copy of it forgets
-the verdicts since, and the program can't tell.
+the verdicts since, and the program can't tell. Once the ledger has an `output_edited` change, a
+release from before that was added can't read it.
 
 ## What's proved
-For every event that can be applied to the ledger's state:
-- A lot is accepted only when its sample isn't empty and each file in it has a pass for that sample.
-  The wait runs from the last of those.
-- A lot's sample is replaced only after the lot was put on hold, and the new one starts with no passes.
-- A rejected lot stays rejected, and keeps its failed files. Recording a failure takes back the
-  acceptance or the inspection of each of that version's lots that still has originals. From then
-  on, the plans for that version's and that layout's samples ask for the tightened size.
-- Recording a change to a lot's files does the same to that lot. While a lot stays accepted or under
-  inspection, the digests that it has for its unretired files never change.
+For every event that can be applied to the ledger's state (src/book.stet and src/rules.stet):
+- **Acceptance.** A lot is accepted only when its sample isn't empty and each file in it has a pass
+  for that sample. The wait runs from the last of those.
+- **Saved samples.** A lot's sample is replaced only after the lot was put on hold, and the new one
+  starts with no passes. A lot is only held for a failure in its version or a change to its own
+  files, and only rejected for its own failure or its version's recall.
+- **What a sample has.** A file that was drawn, failed or had its output edited is in every new sample
+  of a lot that keeps its original, until a pass is recorded for it in an open sample. On top of
+  those, a sample has the policy's number of the lot's other files, or all of them if there are fewer.
+  This holds because each sample is checked as it's recorded or read, and a wrong one is refused.
+- **Failures.** A rejected lot stays rejected, and keeps its failed files. Recording a failure takes
+  back the acceptance or the inspection of each of that version's lots that still has originals. From
+  then on, that version's and that layout's samples have the tightened size.
+- **Recalls.** A recall rejects all of its version's lots, whatever their stage, and tightens their
+  layouts' samples. The version never has another lot.
+- **Changes.** Recording a change to a lot's files takes back its acceptance or inspection, if it
+  still has originals. While a lot stays accepted or under inspection, the digests that it has for its
+  unretired files never change. A file only leaves a lot through a change to that file, and does leave
+  for an edited output. Digests only count as verified if a conversion recorded them.
+- **Retirement.** A file only becomes retired at the end of its lot's removal, which only begins once
+  the lot is accepted and has waited. It then stays retired, with the same output digest, and joins
+  no other lot.
 
-For the one function that removes an original:
-- It only runs while the ledger has nothing left to commit, and has a removal under way for a lot
-  that's accepted and has waited. It has just found the file unchanged, which for a file that the
-  lot keeps means that both of its digests were read and match the ledger.
+For the code around that state:
+- **A draw is fair,** for a lot of any size, if the system's random numbers are. It takes one number
+  for each file, from the whole range of those that are left, and each ordered choice of files comes
+  from exactly one list of numbers (src/fairness.stet).
+- **An output is only taken** after the converter, and then any verifier, has exited with 0 and left
+  nothing running.
+- **A check only records a change that it has just found,** and only calls the files that it's given
+  unchanged if it found each one so. For a file that the lot keeps, that means that both digests were
+  just read, and match the verified ones.
+- **One function removes an original.** It only runs while the ledger has nothing left to commit and
+  has that lot's removal under way, and after a check of the lot has passed. It has just found the
+  file unchanged, and the original's size and change time were the same before and after that.
+  Only the work folder is removed as a whole, and no move replaces a file.
+- **A removal only records a file as retired** if its original was seen to be gone.
 
 ## What's only tested
+The proofs of the state say what an event does, and not that a command records the right one. The
+proofs of the code say which calls it makes, and not what the disk then holds. So these are tested:
 - That what's committed survives a crash, that the outputs are durable first, and that the ledger
   then shows where each file is. The tests try kills, power cuts and disk errors on a simulated
   machine, and test/kills.py kills the real program.
-- That a draw is fair and meets its plan. The plan is also checked for every sample, at run time.
-- Running the converter, hashing, finding changes, choosing a lot's files, recalls, the listings,
-  and commands that run at the same time.
+- That each command records what it was told before it answers, and that `pass` refuses a file that
+  has changed or has left its lot.
+- That `sample` saves the draw that it made. test/draws.py has the real program draw from a lot of
+  500 files 800 times.
+- That a digest covers the whole file, and that a check is given all of a lot's files.
+  test/changes.py changes single bytes in full lots.
+- That the converter and the verifier are given the right files, that an empty output is refused, and
+  that the output which is recorded is the one that they saw.
+- Choosing a lot's files, keeping a version from files that it has failed on, the listings, and
+  commands that run at the same time.
 - That exactly the right originals go in a whole story, which src/model.tests compares with a model.
 
 Linux can't compare and remove in one step, so a write to an original or its output in the instant
