@@ -41,7 +41,7 @@ table Fault | options: Str                       | reason: Str {
 test "an output that isn't verified never joins a lot" {
   with_job(() => {
     fault = each(Fault.all)
-    expect letgo("convert b --version v1 {fault.options}").exit_code == 1
+    expect letgo("convert b --version v1 --jobs {each(1, 2, 8)} {fault.options}").exit_code == 1
     expect rows("ledger")[4] == ["b/1", "b", "-", "waiting", "v1: {fault.reason}"]
     expect read_file("job/outputs/b/1.up") is none and read_file("job/originals/b/1") == "five"
   })
