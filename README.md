@@ -93,9 +93,9 @@ For the code around that state:
   unchanged if it found each one so. For a file that the lot keeps, that means that both digests were
   just read, and match the verified ones.
 - **One function removes an original.** It only runs while the ledger has nothing left to commit and
-  has that lot's removal under way, and after a check of the lot has passed. It has just found the
-  file unchanged, and the original's size and change time were the same before and after that.
-  Only the work folder is removed as a whole, and no move replaces a file.
+  has that lot's removal under way. It has just found the file unchanged, and the original's size
+  and change time were the same before and after that. `retire` only starts on a lot whose check has
+  just passed. Only the work folder is removed as a whole, and an output is never moved over a file.
 - **A removal only records a file as retired** if its original was seen to be gone.
 
 ## What's only tested
@@ -110,7 +110,7 @@ proofs of the code say which calls it makes, and not what the disk then holds. S
   500 files 800 times.
 - That a digest covers the whole file, and that a check is given all of a lot's files.
   test/changes.py changes single bytes in full lots.
-- That the converter and the verifier are given the right files, that an empty output is refused, and
+- That the programs which you named are run on the right files, that an empty output is refused, and
   that the output which is recorded is the one that they saw.
 - Choosing a lot's files, keeping a version from files that it has failed on, the listings, and
   commands that run at the same time.
