@@ -36,6 +36,7 @@ table Fault | options: Str                       | reason: Str {
   idle      | "--run ./idle"                     | "the output can't be read: no such file or folder"
   stuck     | "--run ./stuck --timeout 5s"       | "the converter took too long"
   vandal    | "--run ./vandal --verify ./verify" | "the verifier exited with 1"
+  meddler   | "--run ./good --verify ./meddler"  | "the verifier changed the output"
 }
 
 test "an output that isn't verified never joins a lot" {

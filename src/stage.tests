@@ -25,6 +25,10 @@ fn play(program: Str) -> u8 {
       "stuck" => { _ = tasks.sleep(24h) }
       "vandal" => for path in [input, output] { io.save(path, "0") }
       "verify" => if io.read_text(output) != text.upper_ascii() { return 1 }
+      "meddler" => {
+        if io.read_text(output) != text.upper_ascii() { return 1 }
+        io.save(output, "looks fine")
+      }
       else => panic("no such program")
     }
 
@@ -53,6 +57,7 @@ pub fn with_archive(scene: fn()) {
       ("stuck", "5"),
       ("vandal", "6"),
       ("verify", "7"),
+      ("meddler", "8"),
     ],
     other_programs: program => play(program),
     scene,
