@@ -44,6 +44,13 @@ pub fn Programs.make_draft(self, trees: Trees, name: Str, suffix: Str, scratch: 
         or last Programs.run(_, _, role, _, _) returned _ and role == "the verifier")
   }
 
+  // The output had the draft's digest both before and after the verifier ran.
+  claim before Programs.run(_, _, role, _, _) { role != "the verifier" or copy_output returned _ }
+  claim copy_output.calls.size <= 1
+  claim if succeeds and @verifier is not none {
+    after Programs.run returned _ { digests.find returned some(result.output) }
+  }
+
   // Converters often go by a file's name, so both files have their real ones.
   file_name = name.cut_last('/').1 else name
   input = "{scratch}/in/{file_name}"
