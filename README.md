@@ -50,9 +50,9 @@ disk failed or the ledger is damaged. Inspectors can work while `convert` runs.
 
 The converter is run as `PROGRAM INPUT OUTPUT`, on a copy of the original. An output counts as
 *verified* if the converter exited with 0, left a regular file that isn't empty, and satisfied the
-`--verify` program, if you gave one. Its SHA-256 then goes in the ledger. An output that changes
-after that is no longer verified, so its lot is held and the file has to be converted again. Both
-programs run with your rights.
+`--verify` program, if you gave one, which mustn't change it. Its SHA-256 then goes in the ledger.
+An output that changes after that is no longer verified, so its lot is held and the file has to be
+converted again. Both programs run with your rights.
 
 `ledger/events.jsonl` is the full history, with who gave each verdict and when, and
 `ledger/head.json` has its SHA-256. Back up the whole folder. Restoring an older copy of it forgets
@@ -88,7 +88,7 @@ For the code around that state:
   for each file, from the whole range of those that are left, and each ordered choice of files comes
   from exactly one list of numbers (src/fairness.stet).
 - **An output is only taken** after the converter, and then any verifier, has exited with 0 and left
-  nothing running.
+  nothing running. Its digest is read before and after the verifier, and has to be the same.
 - **A check only records a change that it has just found,** and only calls the files that it's given
   unchanged if it found each one so. For a file that the lot keeps, that means that both digests were
   just read, and match the verified ones.

@@ -38,10 +38,9 @@ pub fn Programs.identify(self) -> Converter {
 pub fn Programs.make_draft(self, trees: Trees, name: Str, suffix: Str, scratch: Str) -> Draft {
   // The output is only taken once the converter, and then any verifier, have succeeded.
   claim if succeeds { copy_output returned result.output }
-  claim before copy_output(_, _, _, _) {
-    Programs.run(role: "the converter") returned _
-      and (@verifier is none
-        or last Programs.run(_, _, role, _, _) returned _ and role == "the verifier")
+  claim before copy_output(_, _, _, _) { Programs.run(role: "the converter") returned _ }
+  claim if succeeds and @verifier is not none {
+    last Programs.run(_, _, role, _, _) returned _ and role == "the verifier"
   }
 
   // The output had the draft's digest both before and after the verifier ran.
@@ -59,6 +58,12 @@ pub fn Programs.make_draft(self, trees: Trees, name: Str, suffix: Str, scratch: 
 
   original = copy_original(trees, name, "{scratch}/in", input)
   @run(@converter, "the converter", trees.path_to(input), trees.path_to(output))
+  draft = Draft {
+    path: "{scratch}/draft",
+    original,
+    output: copy_output(trees, name, output, "{scratch}/draft"),
+  }
+
   if @verifier is some(verifier) {
     // The converter may have changed its copy.
     if copy_original(trees, name, "{scratch}/in", input) != original {
@@ -66,12 +71,12 @@ pub fn Programs.make_draft(self, trees: Trees, name: Str, suffix: Str, scratch: 
     }
 
     @run(verifier, "the verifier", trees.path_to(input), trees.path_to(output))
-  }
 
-  draft = Draft {
-    path: "{scratch}/draft",
-    original,
-    output: copy_output(trees, name, output, "{scratch}/draft"),
+    // Otherwise there's no telling which bytes it was satisfied with.
+    left = digests.find(trees.outputs, output) catch e { fail unreadable("output", e) }
+    if left != draft.output {
+      fail Unconvertible { reason: "the verifier changed the output" }
+    }
   }
 
   for used in ["in", "out"] {
