@@ -5,7 +5,10 @@ import server/scenarios {
   becomes_true, main_host, move_clock, power_loss, read_file, remove_file, set_disk_fault,
   start_command, write_file,
 }
-import ./stage { accept, fail_command, letgo, ok, positions, refused, rows, stages, with_lots }
+import ./stage {
+  accept, append_events, fail_command, letgo, ok, positions, refused, rows, sampled_files, stages,
+  with_lots,
+}
 
 with scenarios
 
@@ -106,6 +109,51 @@ test "a fault that's found in a retired lot still holds the others" {
     expect ok(fail_command(2, "b/1")).ends_with("retired already: 2 files from v1\n")
     expect stages() == "held rejected"
     expect rows("ledger")[4] == ["b/1", "b", "2", "retired", "its lot was rejected afterward"]
+  })
+}
+
+// Runs a scene in which lot 1 was rejected, and v2 made its files into lot 3, which has a sample.
+// The scene is given the one file that isn't in that.
+fn with_second_lot(scene: fn(Str)) {
+  with_lots(() => {
+    _ = ok("recall v1 --by ann --reason notice")
+    _ = ok("convert a --version v2 --run ./good")
+    drawn = sampled_files(3)
+    scene(
+      ["a/1", "a/2", "a/3", "a/4"].first_where(name => not drawn.has(name)) else panic("3 of 4")
+    )
+  })
+}
+
+test "a late failure in a file's earlier lot keeps its original until it has passed" {
+  with_second_lot(file => {
+    if each(true, false) { accept(3) }
+    expect ok(fail_command(1, file)).lines() == [
+      "lot 1 rejected: 1 file failed",
+      "lot 3 held: needs a tightened sample, since lot 1 failed",
+    ]
+    power_loss()
+    move_clock(24h)
+    expect ok("retire") == "no lot is due\n" and sampled_files(3).has(file)
+
+    accept(3)
+    _ = ok(fail_command(1, file))
+    move_clock(24h)
+    expect ok("retire") == "lot 3: retired 4 of 4 originals\n"
+  })
+}
+
+test "so does a late failure that an earlier release recorded" {
+  with_second_lot(file => {
+    append_events("2027-03-01", [
+      `{"type":"failed","lot":1,"file":"` + file + `","by":"ann","reason":"wrong total"}`,
+    ])
+
+    accept(3)
+    move_clock(24h)
+    expect refused("retire").ends_with("it failed in lot 1, so this lot needs a new sample")
+    expect has_original(file) and stages() == "rejected rejected held"
+    expect sampled_files(3).has(file)
   })
 }
 
