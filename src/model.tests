@@ -7,6 +7,7 @@ import ./stage { accept, fail_command, letgo, ok, rows, sampled_files, with_lots
 with scenarios
 
 const names: List<Text> = ["a/1", "a/2", "a/3", "a/4", "b/1", "b/2"]
+const first_lots: List<Int> = [1, 1, 1, 1, 2, 2]
 
 // A step picks a file, and acts on it or on its lot.
 type Pick = Int where 0 <= it < 6
@@ -15,6 +16,7 @@ type Step =
   | draw(Pick)
   | inspect(Pick)
   | find_fault(Pick)
+  | find_fault_in_first_lot(Pick)
   | recall(Pick)
   | edit_output(Pick)
   | lose_output(Pick)
@@ -34,7 +36,8 @@ type Model {
   lots: List<ModelLot> = [ModelLot { version: 1 }, ModelLot { version: 1 }],
   lot_of: List<Int?> = [1, 1, 1, 1, 2, 2],  // none once the file has been sent back or retired
   originals: List<Text> = ["one", "two", "three", "four", "five", "six"],
-  owed: Set<Text> = Set(),  // drawn or failed, and not passed since
+  owed: Set<Text> = Set(),           // drawn or failed, and not passed since
+  faults: Set<(Int, Pick)> = Set(),  // each lot and file that has failed
   version: Int = 1,
   day: Int = 0,
   retired: Set<Text> = Set(),
@@ -44,7 +47,8 @@ fn Model.take_step(edit self, step: Step, step_number: Int) {
   match step {
     :draw(pick) => { _ = @draw(@lot_of[pick] else return) }
     :inspect(pick) => @inspect(@lot_of[pick] else return)
-    :find_fault(pick) => @find_fault(@lot_of[pick] else return, names[pick])
+    :find_fault(pick) => @find_fault(@lot_of[pick] else return, pick)
+    :find_fault_in_first_lot(pick) => @find_fault(first_lots[pick], pick)
     :recall(pick) => @recall(@lots[(@lot_of[pick] else return) - 1].version)
     :edit_output(pick) => if @send_back(pick) {
       write_file("job/outputs/{names[pick]}.up", "edit {step_number}")
@@ -106,9 +110,12 @@ fn Model.recall(edit self, version: Int) {
   }
 }
 
-fn Model.find_fault(edit self, lot: Int, name: Str) {
-  _ = ok(fail_command(lot, name))
-  @owed.add(name)
+fn Model.find_fault(edit self, lot: Int, pick: Pick) {
+  _ = ok(fail_command(lot, names[pick]))
+  if not @faults.add((lot, pick)) { return }
+
+  @owed.add(names[pick])
+  if @lot_of[pick] is some(present) { @lots[present - 1].reopen() }
   version = @lots[lot - 1].version
   for edit related in @lots {
     if related.version == version { related.reopen() }
