@@ -2,7 +2,7 @@
 
 ## Open questions
 - **Which lots are related?** We take every lot made by the same converter version, whatever its
-  layout. A lot of the same layout from another version isn't held.
+  layout, and the lot that has the failed file now. Any other lot of the same layout isn't held.
 - **Does tightened sampling ever relax?** The spec doesn't say so, so it doesn't. It lasts for the
   job, both for the version that failed and for the layout that it failed on.
 - **How many bad files may a sample have?** None. One failure rejects the lot.
@@ -25,7 +25,8 @@
 - A drawn file stays in its lot's next sample until it has passed, and so does a file that failed or
   whose output was edited. That follows it to a new lot, and is on top of the files drawn at random.
   It can't pass while it's between lots.
-- A late failure in a file's earlier lot doesn't hold its present one, if another version made that.
+- A late failure in a file's earlier lot also holds its present one, whichever version made that. If
+  an earlier release recorded the failure, `retire` holds the lot when it's due.
 - A hold discards the lot's passes, and the wait starts again at its next acceptance.
 - Any file that has been in a lot can fail, even if it wasn't drawn or has been retired. A failure
   can't be withdrawn. Repeating a verdict changes nothing.

@@ -38,7 +38,7 @@ Each begins with `letgo JOB`, and `--help` lists its options.
 | `convert LAYOUT` | Converts the layout's waiting files, and groups them into lots by layout and version |
 | `sample LOT` | Shows the lot's sample, and draws one if the lot has none or is on hold |
 | `pass SAMPLE FILE` | Records a good verdict. `2.1` is lot 2's first sample. The last pass accepts the lot |
-| `fail LOT FILE` | Rejects the lot, holds its version's other unretired lots, and tightens later samples |
+| `fail LOT FILE` | Rejects the lot, holds its version's other unretired lots and any that has the file now, and tightens later samples |
 | `recall VERSION` | Rejects all of a version's lots, and stops it from being used |
 | `check` | Compares every converted file with the ledger, and holds the lots that have changed |
 | `retire` | Checks each lot that's due, and removes its originals |
@@ -56,16 +56,16 @@ converted again. Both programs run with your rights.
 
 `ledger/events.jsonl` is the full history, with who gave each verdict and when, and
 `ledger/head.json` has its SHA-256. Back up the whole folder. Restoring an older copy of it forgets
-the verdicts since, and the program can't tell. Once the ledger has an `output_edited` change, a
-release from before that was added can't read it.
+the verdicts since, and the program can't tell. Once the ledger has an `output_edited` change or a
+`reopened` event, a release from before that was added can't read it.
 
 ## What's proved
 For every event that can be applied to the ledger's state (src/book.stet and src/rules.stet):
 - **Acceptance.** A lot is accepted only when its sample isn't empty and each file in it has a pass
   for that sample. The wait runs from the last of those.
 - **Saved samples.** A lot's sample is replaced only after the lot was put on hold, and the new one
-  starts with no passes. A lot is only held for a failure in its version or a change to its own
-  files, and only rejected for its own failure or its version's recall.
+  starts with no passes. A lot is only held for a failure in its version or of one of its files, or
+  for a change to its files. It's only rejected for its own failure or its version's recall.
 - **What a sample has.** A file that was drawn, failed or had its output edited is in every new sample
   of a lot that keeps its original, until a pass is recorded for it in an open sample. On top of
   those, a sample has the policy's number of the lot's other files, or all of them if there are fewer.
@@ -93,9 +93,10 @@ For the code around that state:
   unchanged if it found each one so. For a file that the lot keeps, that means that both digests were
   just read, and match the verified ones.
 - **One function removes an original.** It only runs while the ledger has nothing left to commit and
-  has that lot's removal under way. It has just found the file unchanged, and the original's size
-  and change time were the same before and after that. `retire` only starts on a lot whose check has
-  just passed. Only the work folder is removed as a whole, and an output is never moved over a file.
+  has that lot's removal under way, and never for a file that was drawn, failed or edited and hasn't
+  passed since. It has just found the file unchanged, and the original's size and change time were
+  the same before and after that. `retire` only starts on a lot whose check has just passed. Only
+  the work folder is removed as a whole, and an output is never moved over a file.
 - **A removal only records a file as retired** if its original was seen to be gone.
 
 ## What's only tested

@@ -3,7 +3,8 @@
 // Every change goes through `Book.apply`, both when it's first made and when the ledger is read
 // again, so an event that breaks a rule is never saved.
 import ./events {
-  Added, Changed, Converted, Converter, Event, Failed, NotConverted, Passed, Retired, Sampled,
+  Added, Changed, Converted, Converter, Event, Failed, NotConverted, Passed, Reopened, Retired,
+  Sampled,
 }
 import ./fairness
 import ./lots { Lot }
@@ -114,6 +115,10 @@ pub fn Book.apply(edit self, event: Event, now: Moment) {
     1 <= changed.lot <= @lots.size and rules.is_reopened(@lots[changed.lot - 1])
   }
 
+  claim if succeeds and event is :reopened(reopened) {
+    1 <= reopened.lot <= @lots.size and rules.is_reopened(@lots[reopened.lot - 1])
+  }
+
   // A failure is never refused, if the file has been in that lot and no removal is under way.
   claim if event is :failed(verdict)
       and old @removal is none
@@ -136,6 +141,8 @@ pub fn Book.apply(edit self, event: Event, now: Moment) {
     @unanswered.has(name) or rules.is_pass_for(old self, event, name)
   }
 
+  claim if event is :retiring(_) { @unanswered == old @unanswered }
+
   // A sample has each of its lot's files that's owed one, and its full number of others besides.
   claim if succeeds and event is :sampled(sampled) {
     1 <= sampled.lot <= old @lots.size
@@ -153,6 +160,7 @@ pub fn Book.apply(edit self, event: Event, now: Moment) {
     :sampled(sampled) => @begin_inspection(sampled)
     :passed(verdict) => @pass(verdict, now)
     :failed(verdict) => @fail_file(verdict)
+    :reopened(reopened) => @reopen(reopened)
     :recalled(recalled) => @recall(recalled.version)
     :changed(changed) => @note_change(changed)
     :retiring(retiring) => @begin_removal(retiring.lot, now)
@@ -308,6 +316,20 @@ fn Book.fail_file(edit self, verdict: Failed) {
 
     if @lots[other].version == version { @lots[other].hold(:related_failure(verdict.lot)) }
   }
+}
+
+fn Book.reopen(edit self, reopened: Reopened) {
+  proved require @removal is none
+
+  Reopened { lot: number, file: name, failed_lot } = reopened
+  if not @lot(failed_lot).failed.has(name) or not @unanswered.has(name) { fail Refusal.no_failure }
+  if not @lot(number).keeps(name) { fail Refusal.not_a_member }
+  @lots[@index_of(number)].hold(:related_failure(failed_lot))
+}
+
+// Returns the number of the latest lot in which the file has failed.
+pub fn Book.last_failure(self, name: Str) -> Int? {
+  (try @lots.find_last_where(lot => lot.failed.has(name))) + 1
 }
 
 fn Book.recall(edit self, version: Str) {

@@ -18,6 +18,7 @@ pub type Event =
   | changed(Changed)
   | retiring(Retiring)
   | retired(Retired)
+  | reopened(Reopened)
 
 pub Event is Json { tag = :member("type") }
 
@@ -45,6 +46,9 @@ pub data Sampled { lot: Int, files: List<Text> }
 pub data Passed { lot: Int, round: Int, file: Text, by: Text }
 
 pub data Failed { lot: Int, file: Text, by: Text, reason: Text }
+
+// The lot has a file that failed in an earlier one, which another version made. It's held for that.
+pub data Reopened { lot: Int, file: Text, failed_lot: Int }
 
 pub data Recalled { version: Text, by: Text, reason: Text }
 

@@ -76,6 +76,11 @@ pub fn Lot.stands_for(self, name: Str) -> Bool {
 
 pub fn Lot.keeps(self, name: Str) -> Bool { @members.get(name)?.fate == :kept }
 
+// Whether the lot's present sample is all that the file's original is waiting for.
+pub fn Lot.vouches_for(self, name: Str) -> Bool {
+  @stage is :inspecting | :accepted(_) and @keeps(name)
+}
+
 // The files whose originals are still there.
 pub fn Lot.kept_files(self) -> List<Text> { @members.keys().filter(name => @keeps(name)) }
 

@@ -15,6 +15,7 @@ pub table Refusal    | message: LogLine {
   not_in_sample      | "the file isn't in that sample"
   not_in_lot         | "the file has never been in that lot"
   not_a_member       | "the file isn't in that lot"
+  no_failure         | "the file has no such failure to answer"
   recalled           | "that version has been recalled"
   not_accepted       | "the lot hasn't been accepted"
   still_waiting      | "the lot's waiting period isn't over"

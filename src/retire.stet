@@ -2,7 +2,7 @@
 import file_details
 import io
 import ./audit
-import ./events { Retiring }
+import ./events { Reopened, Retiring }
 import ./folders { Job, Trees }
 import ./journal { Turn }
 import ./ledger { Ledger }
@@ -41,6 +41,17 @@ fn retire_lot(
   edit result: Outcome,
 ) {
   claim before remove_original(_, _, _, _) { folders.sync_with_parents returned _ }
+
+  // An earlier release left a lot accepted when one of its files failed in an earlier lot.
+  if names.first_where(name => ledger.book.unanswered.has(name)) is some(file) {
+    failed_lot = ledger.book.last_failure(file) else panic("any other cause holds the file's lot")
+    ledger.record(turn, :reopened(Reopened { lot: number, file, failed_lot }))
+    ledger.commit(turn)
+    result.warn(
+      "lot {number}: {file}: it failed in lot {failed_lot}, so this lot needs a new sample"
+    )
+    return
+  }
 
   // The outputs were synced when they were made, but may have been restored or moved since.
   folders.sync_with_parents(trees.outputs, names.map(name => ledger.book.policy.output_of(name)))

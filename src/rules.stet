@@ -43,9 +43,13 @@ pub spec fn moves_for_cause(
       event is :sampled(sampled) and sampled.lot == number and after.sample == sampled.files
     :accepted(_) => event is :passed(verdict) and verdict.lot == number
     :held(:files_changed) => event is :changed(changed) and changed.lot == number
-    :held(:related_failure(failed)) => event is :failed(verdict)
-      and verdict.lot == failed
-      and lots.get(failed - 1)?.version == before.version
+    :held(:related_failure(failed)) => lots.get(failed - 1) is some(cause) and match event {
+      :failed(verdict) => verdict.lot == failed and cause.version == before.version
+      :reopened(reopened) => reopened.lot == number
+        and has_original(before, reopened.file)
+        and cause.failed.has(reopened.file)
+      else => false
+    }
     :rejected => (event is :failed(verdict) and verdict.lot == number)
       or (event is :recalled(recalled) and recalled.version == before.version)
   }
