@@ -1,9 +1,10 @@
 import file_details
+import io
 import server/scenarios {
   check_all_or_nothing, check_concurrent, main_host, read_file, remove_file, run_command,
   write_file,
 }
-import ./stage { ledger_files, letgo, ok, refused, rows, with_archive }
+import ./stage { accept, ledger_files, letgo, ok, refused, rows, stages, with_archive, with_lots }
 
 with scenarios
 
@@ -94,6 +95,29 @@ test "a folder that isn't the job's own is refused" {
     marker = "job/{each("originals", "outputs")}/.letgo/job"
     if each(true, false) { remove_file(marker) } else { write_file(marker, "another job's") }
     expect refused("add new '**'").ends_with("Is it mounted?")
+  })
+}
+
+fn swap_folders(first: Path, second: Path) {
+  main_host().run_function(() => {
+    {
+      io.rename(first, "aside")
+      io.rename(second, first)
+      io.rename("aside", second)
+    } catch e {
+      panic("{e}")
+    }
+  })
+}
+
+test "the originals and the outputs aren't taken for each other" {
+  with_lots(() => {
+    accept(1)
+    swap_folders("job/originals", "job/outputs")
+    expect refused("check").ends_with("Is it mounted?")
+
+    swap_folders("job/originals", "job/outputs")
+    expect ok("check") == "2 of 2 lots unchanged\n" and stages() == "accepted converted"
   })
 }
 
