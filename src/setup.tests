@@ -121,6 +121,18 @@ test "the originals and the outputs aren't taken for each other" {
   })
 }
 
+test "no folder of any job can stand in for another" {
+  with_archive(() => {
+    write_file("second/originals/1", "one")
+    for job in ["job", "second"] { expect run_command("{job} init").exit_code == 0 }
+
+    tree = each("job/originals", "job/outputs")
+    source = each("job/originals", "job/outputs", "second/originals", "second/outputs")
+    write_file("{tree}/.letgo/job", read_file("{source}/.letgo/job") else panic("init marks it"))
+    expect letgo("check").exit_code == if source == tree { 0 } else { 1 }
+  })
+}
+
 test "whatever fails, all of the files are added or none" {
   with_archive(() => {
     _ = ok("init")
