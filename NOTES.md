@@ -44,7 +44,8 @@
 - An original that's open for writing isn't removed, where Linux can tell.
 - Settling an interrupted removal removes nothing. The rest waits for the next `retire`.
 - A failure that's reported during a `retire` waits for the lot in hand, and holds the later ones.
-- `init` marks the originals and the outputs with `.letgo/job`. Without its mark, a folder is taken
-  to be unmounted, and is refused.
+- `init` marks the originals and the outputs with `.letgo/job`. Without its own mark, a folder is
+  taken to be unmounted, and is refused. An earlier release gave both the same mark, so in a job that
+  it created, one can still be mistaken for the other.
 - The waiting period goes by the system's clock, which is trusted.
 - A listing puts JSON's quotes around a name that has a control character or a double quote.

@@ -57,7 +57,8 @@ converted again. Both programs run with your rights.
 `ledger/events.jsonl` is the full history, with who gave each verdict and when, and
 `ledger/head.json` has its SHA-256. Back up the whole folder. Restoring an older copy of it forgets
 the verdicts since, and the program can't tell. Once the ledger has an `output_edited` change or a
-`reopened` event, a release from before that was added can't read it.
+`reopened` event, a release from before that was added can't read it. Nor can an earlier release open
+the folders of a job that this one created.
 
 ## What's proved
 For every event that can be applied to the ledger's state (src/book.stet and src/rules.stet):

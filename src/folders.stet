@@ -51,30 +51,41 @@ pub fn Job.mark_trees(self) {
   if not io.exists(id_path) { io.save(id_path, codec.hex(Random.bytes(16))) }
   io.sync(@ledger)
   id = io.read_text(id_path)
-  mark(trees.originals, id)
-  mark(trees.outputs, id)
+  mark(trees.originals, id, :originals)
+  mark(trees.outputs, id, :outputs)
 }
 
-fn mark(tree: io.Folder, id: Str) {
-  if tree.exists(marker) and tree.read_text(marker) != id {
+// A mark says which folder it's on, since two disks can be mounted in each other's places.
+type Role = originals | outputs
+
+fn mark_for(id: Str, role: Role) -> Text { "{id} {role.name}" }
+
+fn has_mark(tree: io.Folder, id: Str, role: Role) -> Bool {
+  if not tree.exists(marker) { return false }
+  found = tree.read_text(marker)
+  found == mark_for(id, role) or found == id  // An earlier release wrote just the id on both.
+}
+
+fn mark(tree: io.Folder, id: Str, role: Role) {
+  if tree.exists(marker) and not has_mark(tree, id, role) {
     fail error.other("{tree.name} belongs to another job")
   }
 
   tree.make_folders(own_folder)
-  tree.save(marker, id)
+  tree.save(marker, mark_for(id, role))
 }
 
 // Without the markers, a disk that isn't mounted would look as if all its files had been removed.
 pub fn Job.open_trees(self) -> Trees {
   trees = @open_unmarked()
   id = io.read_text("{@ledger}/id")
-  check_mark(trees.originals, id)
-  check_mark(trees.outputs, id)
+  check_mark(trees.originals, id, :originals)
+  check_mark(trees.outputs, id, :outputs)
   trees
 }
 
-fn check_mark(tree: io.Folder, id: Str) {
-  if not tree.exists(marker) or tree.read_text(marker) != id {
+fn check_mark(tree: io.Folder, id: Str, role: Role) {
+  if not has_mark(tree, id, role) {
     fail error.other("{tree.name} isn't the folder that this job was created with. Is it mounted?")
   }
 }

@@ -133,6 +133,14 @@ test "no folder of any job can stand in for another" {
   })
 }
 
+test "a job that an earlier release marked still opens" {
+  with_lots(() => {
+    id = read_file("job/ledger/id") else panic("init saves it")
+    for tree in ["originals", "outputs"] { write_file("job/{tree}/.letgo/job", id) }
+    expect ok("check") == "2 of 2 lots unchanged\n"
+  })
+}
+
 test "whatever fails, all of the files are added or none" {
   with_archive(() => {
     _ = ok("init")
