@@ -66,6 +66,18 @@ test "two jobs can't share a folder" {
   })
 }
 
+test "the folder of a pilot job isn't taken over by a job for the whole archive" {
+  with_archive(() => {
+    write_file("pilot/readme", "")
+    link("../job/originals/b", "pilot/originals")
+    expect run_command("pilot init").exit_code == 0
+
+    _ = ok("init")
+    expect refused("add new '**'") == "b was left out, since it belongs to another job"
+    expect layouts() == "a/1=new a/2=new a/3=new a/4=new"
+  })
+}
+
 fn layouts() -> Text { rows("ledger").map(row => "{row[0]}={row[1]}").join(" ") }
 
 test "a file keeps its first layout, unless it's moved" {
