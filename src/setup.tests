@@ -12,6 +12,10 @@ fn link(target: Path, at: Path) {
   main_host().run_function(() => file_details.make_symlink(target, at) catch e { panic("{e}") })
 }
 
+fn move_folder(from: Path, to: Path) {
+  main_host().run_function(() => io.rename(from, to) catch e { panic("{e}") })
+}
+
 test "a job is created once" {
   with_archive(() => {
     expect ok("init") == ""
@@ -78,6 +82,23 @@ test "the folder of a pilot job isn't taken over by a job for the whole archive"
   })
 }
 
+test "nothing that another job keeps among the originals is added, and all the rest is" {
+  with_archive(() => {
+    write_file("second/originals/1", "one")
+    for command in ["init", "add new 1", "convert new --version v1 --run ./good"] {
+      expect run_command("second {command}").exit_code == 0
+    }
+
+    place = each("theirs", "a/theirs")
+    among_originals = Path.inside("job/originals", place) else panic("it's a plain path")
+    move_folder("second/{each("originals", "outputs", "ledger")}", among_originals)
+    _ = ok("init")
+    _ = letgo("add new '{each("**", "**/*", "{place}/*", "{place}/.letgo/job")}'")
+    _ = ok("add new '[ab]/[1-4]'")
+    expect layouts() == "a/1=new a/2=new a/3=new a/4=new b/1=new b/2=new"
+  })
+}
+
 fn layouts() -> Text { rows("ledger").map(row => "{row[0]}={row[1]}").join(" ") }
 
 test "a file keeps its first layout, unless it's moved" {
@@ -111,15 +132,9 @@ test "a folder that isn't the job's own is refused" {
 }
 
 fn swap_folders(first: Path, second: Path) {
-  main_host().run_function(() => {
-    {
-      io.rename(first, "aside")
-      io.rename(second, first)
-      io.rename("aside", second)
-    } catch e {
-      panic("{e}")
-    }
-  })
+  move_folder(first, "aside")
+  move_folder(second, first)
+  move_folder("aside", second)
 }
 
 test "the originals and the outputs aren't taken for each other" {
