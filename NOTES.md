@@ -41,6 +41,8 @@
 - An output is never overwritten or removed. An earlier one moves to `outputs/.letgo/superseded`.
 - An output has its original's permissions. If `init` makes `outputs` and `ledger`, they're private.
 - Only regular files are originals. No link among them is followed, and emptied folders stay.
+- `add` reports and leaves out a folder that's another job's originals, outputs or ledger. That goes
+  by the mark, which stays after a job is finished. `init` can't see a job above its own folders.
 - An original that's open for writing isn't removed, where Linux can tell.
 - Settling an interrupted removal removes nothing. The rest waits for the next `retire`.
 - A failure that's reported during a `retire` waits for the lot in hand, and holds the later ones.

@@ -90,6 +90,11 @@ fn check_mark(tree: io.Folder, id: Str, role: Role) {
   }
 }
 
+// Whether a folder below the tree is some job's originals or outputs.
+pub fn is_marked(tree: io.Folder, below: Str) -> Bool {
+  tree.stat("{below}/{own_folder}")?.kind == :folder and tree.exists("{below}/{marker}")
+}
+
 fn Job.open_unmarked(self) -> Trees {
   if overlap(@originals, @outputs) or overlap(@originals, @ledger) or overlap(@outputs, @ledger) {
     fail error.other("none of originals, outputs and ledger may be inside another")

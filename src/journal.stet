@@ -16,6 +16,9 @@ Damaged is Shown {
   fn text(self) -> LogLine { "the ledger is damaged, and has to be restored: {@reason}" }
 }
 
+const lines_name = "events.jsonl"
+const head_name = "head.json"
+
 data Head { size: Size, sha256: Text }
 Head is Json { is_saved = true }
 
@@ -27,8 +30,13 @@ pub type Turn { lock: io.File }
 
 pub fn Journal.new(folder: Path) -> Journal { Journal { folder } }
 
-fn Journal.lines_path(self) -> Path { "{@folder}/events.jsonl" }
-fn Journal.head_path(self) -> Path { "{@folder}/head.json" }
+fn Journal.lines_path(self) -> Path { "{@folder}/{lines_name}" }
+fn Journal.head_path(self) -> Path { "{@folder}/{head_name}" }
+
+// Whether a folder below the tree has a journal in it.
+pub fn is_kept_in(tree: io.Folder, below: Str) -> Bool {
+  tree.exists("{below}/{head_name}") and tree.exists("{below}/{lines_name}")
+}
 
 // If this says that there's a journal, there still is after a power failure.
 pub fn Journal.exists(self) -> Bool {

@@ -59,9 +59,16 @@ fn find_originals(job: Job, pattern: Str, edit result: Outcome) -> List<Text> {
 
   trees = job.open_trees()
   var names = List<Text>()
-  entries = trees.originals.walk(
-    enter: below => below != folders.own_folder and wanted.may_match_inside(below)
-  )
+  entries = trees.originals.walk(enter: below => {
+    if below == folders.own_folder or not wanted.may_match_inside(below) { return false }
+    if folders.is_marked(trees.originals, below) or journal.is_kept_in(trees.originals, below) {
+      result.warn("{below} was left out, since it belongs to another job")
+      return false
+    }
+
+    true
+  })
+
   for entry in entries {
     if entry.stat.kind is :folder or not wanted.matches(entry.name) { continue }
     if entry.stat.kind is :file {

@@ -77,7 +77,7 @@ test "the folder of a pilot job isn't taken over by a job for the whole archive"
     expect run_command("pilot init").exit_code == 0
 
     _ = ok("init")
-    expect refused("add new '**'") == "b was left out, since it belongs to another job"
+    expect refused("add new '**'") == `"b" was left out, since it belongs to another job`
     expect layouts() == "a/1=new a/2=new a/3=new a/4=new"
   })
 }
