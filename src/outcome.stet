@@ -22,6 +22,7 @@ pub fn printable(name: Str) -> Text {
 }
 
 test printable {
-  "2009/a b.txt" => "2009/a b.txt"
-  "a\nb\tc"      => `"a\nb\tc"`
+  "2009/a b.txt"           => "2009/a b.txt"
+  "a\nb\tc"                => `"a\nb\tc"`
+  "a\u{85}b\u{9b}2J\u{7f}" => `"a\u0085b\u009b2J\u007f"`
 }
