@@ -26,3 +26,10 @@ test printable {
   "a\nb\tc"                => `"a\nb\tc"`
   "a\u{85}b\u{9b}2J\u{7f}" => `"a\u0085b\u009b2J\u007f"`
 }
+
+test "no control character is printed, and the name can be read back" (start: Text, end: Text) {
+  name = "{start}{Char(u8(each(0..=0xa0)))}{end}"
+  shown = printable(name)
+  expect not shown.has_controls()
+  expect name == if shown.starts_with(`"`) { json.decode<Text>(shown) } else { shown }
+}
