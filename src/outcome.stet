@@ -18,7 +18,19 @@ pub fn Outcome.warn(edit self, take problem: LogLine) { @problems.push(problem) 
 
 // Quotes a name only if it could break a row of the output, or control a terminal.
 pub fn printable(name: Str) -> Text {
-  if name.bytes.any(byte => byte < ' ' or byte == '"') { json.quote(name) } else { name }
+  if not name.has_controls() and not name.has('"') { return name }
+
+  // JSON doesn't have to escape the controls that come after the space, so `quote` leaves them.
+  var quoted = ""
+  for char in json.quote(name).chars {
+    if 0x7f <= Int(char) <= 0x9f {
+      quoted.add("\\u{Int(char).hex(4)}")
+    } else {
+      quoted.push_char(char)
+    }
+  }
+
+  quoted
 }
 
 test printable {
