@@ -47,7 +47,8 @@ pub fn Programs.make_draft(self, trees: Trees, name: Str, suffix: Str, scratch: 
   claim before Programs.run(_, _, role, _, _) { role != "the verifier" or copy_output returned _ }
   claim copy_output.calls.size <= 1
   claim if succeeds and @verifier is not none {
-    after Programs.run returned _ { digests.find returned some(result.output) }
+    last copy_output(_, _, copied, _) returned _
+      and after Programs.run returned _ { digests.find(name: copied) returned some(result.output) }
   }
 
   // Converters often go by a file's name, so both files have their real ones.

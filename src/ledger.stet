@@ -101,6 +101,13 @@ pub fn Ledger.settle_removal(edit self, turn: Turn) -> Int {
       and every name in retired.files { io.Folder.exists(path: name) returned false }
   }
 
+  // It's the originals that are looked at, and not the outputs.
+  claim before Ledger.record(_, _, _) {
+    every Job.open_trees returned trees {
+      every io.Folder.exists(tree, _) returned found { found or tree.name == trees.originals.name }
+    }
+  }
+
   number = @book.removal?.lot else panic("the caller has seen or begun a removal")
   trees = @job.open_trees()
   gone = @book.lot(number).kept_files().filter(name => {

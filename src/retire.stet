@@ -90,8 +90,10 @@ fn remove_original(ledger: Ledger, trees: Trees, number: Int, name: Str) -> Atte
   // The file has passed since it was last drawn, failed or edited, in whichever lot that was.
   proved require not ledger.book.unanswered.has(name)
 
-  claim before io.Folder.remove(_, removed, _) {
-    removed == name and last audit.find_change(number: number, name: name) returned none
+  claim before io.Folder.remove(tree, removed, _) {
+    tree.name == trees.originals.name
+      and removed == name
+      and last audit.find_change(number: number, name: name) returned none
   }
 
   // The original is looked at before and after those reads, so a write during them is noticed.
