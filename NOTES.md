@@ -10,6 +10,27 @@
   output has changed is converted again, and the edited one is set aside.
 - **What if an output changes after its original is gone?** There's nothing left to inspect it
   against, so it's reported as damaged until someone restores it.
+- **Are two versions related if they run the same program?** No, since that may be a wrapper. So a
+  recall of `v1` doesn't stop `v1-b`, even if only their verifiers differ. The other choice is to
+  go by the converter's SHA-256.
+- **Should an older `head.json` be refused?** It's taken for a crash, so the verdicts after it are
+  forgotten, and the next change cuts them from `events.jsonl`. The other choice is to stop and ask
+  whenever whole events lie beyond the head, as they also can after a real crash.
+- **May a restored original be converted again?** Not once its file is retired, even if its version
+  has been recalled since. It takes another name, or another job.
+- **What if an original is lost before it's retired?** That's reported once. The file then waits, and
+  its output, which may be the only copy, is no longer checked. The other choice is a position of
+  its own, which `check` goes on reporting.
+- **What if a subfolder is away when an interrupted removal is settled?** Its files are recorded as
+  retired, since it looks just as if they had been removed. If it comes back, its originals stay for
+  good, and only `add` mentions them. Marks only cover the top of the originals.
+- **Should a clock that has gone back be refused?** It's trusted, so a lot that's accepted while the
+  clock is slow has its wait cut by as much. The other choice is to refuse a pass that's dated before
+  the ledger's last event, which would let one fast clock block the job.
+- **Should an output's folder be as private as its original's?** Only the file's permissions are
+  copied. That matters if you made `outputs` yourself, and rely on folders to keep people out.
+- **Should `add` go on past a folder that it can't read,** such as `lost+found`? It stops and adds
+  nothing, so the pattern has to avoid that folder.
 
 ## Rules that must always hold
 1. No original is removed until its verified replacement and its lot's acceptance are on the disk,
@@ -31,7 +52,7 @@
 - Any file that has been in a lot can fail, even if it wasn't drawn or has been retired. A failure
   can't be withdrawn. Repeating a verdict changes nothing.
 - A rejected lot's unretired files wait for another version. The same one may not convert them again.
-- A retired file can't be converted again, and a new file with its name is reported and left alone.
+- A new file with a retired file's name is reported and left alone.
 - A version is tied to the SHA-256 of its converter and its verifier, but not of what those load.
 - A file that can't be converted is tried again by each `convert`. That isn't a failed inspection.
 - A lot takes files until it's full or its first sample is drawn.
@@ -49,5 +70,4 @@
 - `init` marks the originals and the outputs with `.letgo/job`. Without its own mark, a folder is
   taken to be unmounted, and is refused. An earlier release gave both the same mark, so in a job that
   it created, one can still be mistaken for the other.
-- The waiting period goes by the system's clock, which is trusted.
 - A listing puts JSON's quotes around a name that has a control character or a double quote.

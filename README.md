@@ -55,10 +55,11 @@ An output that changes after that is no longer verified, so its lot is held and 
 converted again. Both programs run with your rights.
 
 `ledger/events.jsonl` is the full history, with who gave each verdict and when, and
-`ledger/head.json` has its SHA-256. Back up the whole folder. Restoring an older copy of it forgets
-the verdicts since, and the program can't tell. Once the ledger has an `output_edited` change or a
-`reopened` event, a release from before that was added can't read it. Nor can an earlier release open
-the folders of a job that this one created.
+`ledger/head.json` has its SHA-256. Back up the whole folder. Restoring an older copy of it, or of
+`head.json` alone, forgets the verdicts since, and the program can't tell.
+
+An earlier release can't open the folders of a job that this one created. Nor can it read a ledger
+that has a kind of entry which is new to it, such as `output_edited` or `reopened`.
 
 ## What's proved
 For every event that can be applied to the ledger's state (src/book.stet and src/rules.stet):
@@ -116,6 +117,7 @@ proofs of the code say which calls it makes, and not what the disk then holds. S
   that the output which is recorded is the one that they saw.
 - Choosing a lot's files, keeping a version from files that it has failed on, the listings, and
   commands that run at the same time.
+- That a folder which is unmounted, in the wrong place or another job's is left alone.
 - That exactly the right originals go in a whole story, which src/model.tests compares with a model.
 
 Linux can't compare and remove in one step, so a write to an original or its output in the instant
