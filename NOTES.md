@@ -18,15 +18,15 @@
   whenever whole events lie beyond the head, as they also can after a real crash.
 - **May a restored original be converted again?** Not once its file is retired, even if its version
   has been recalled since. It takes another name, or another job.
-- **What if an original is lost before it's retired?** That's reported once. The file then waits, and
-  its output, which may be the only copy, is no longer checked. The other choice is a position of
-  its own, which `check` goes on reporting.
+- **What if an original is lost before it's retired?** That's reported once. The file then waits,
+  and its output, which may be the only copy, is no longer checked. The other choice is a position
+  of its own, which `check` goes on reporting.
 - **What if a subfolder is away when an interrupted removal is settled?** Its files are recorded as
   retired, since it looks just as if they had been removed. If it comes back, its originals stay for
   good, and only `add` mentions them. Marks only cover the top of the originals.
 - **Should a clock that has gone back be refused?** It's trusted, so a lot that's accepted while the
-  clock is slow has its wait cut by as much. The other choice is to refuse a pass that's dated before
-  the ledger's last event, which would let one fast clock block the job.
+  clock is slow has its wait cut by as much. The other choice is to refuse a pass that's dated
+  before the ledger's last event, which would let one fast clock block the job.
 - **Should an output's folder be as private as its original's?** Only the file's permissions are
   copied. That matters if you made `outputs` yourself, and rely on folders to keep people out.
 - **Should `add` go on past a folder that it can't read,** such as `lost+found`? It stops and adds
@@ -68,6 +68,6 @@
 - Settling an interrupted removal removes nothing. The rest waits for the next `retire`.
 - A failure that's reported during a `retire` waits for the lot in hand, and holds the later ones.
 - `init` marks the originals and the outputs with `.letgo/job`. Without its own mark, a folder is
-  taken to be unmounted, and is refused. An earlier release gave both the same mark, so in a job that
-  it created, one can still be mistaken for the other.
+  taken to be unmounted, and is refused. An earlier release gave both the same mark, so in a job
+  that it created, one can still be mistaken for the other.
 - A listing puts JSON's quotes around a name that has a control character or a double quote.
