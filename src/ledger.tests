@@ -1,7 +1,7 @@
 import file_details
 import io
-import server/scenarios { main_host, read_file, remove_file }
-import ./stage { accept, append_events, letgo, ok, positions, with_lots }
+import server/scenarios { main_host, move_clock, read_file, remove_file, write_file }
+import ./stage { accept, append_events, fail_command, letgo, ok, positions, rows, with_lots }
 
 with scenarios
 
@@ -54,5 +54,28 @@ test "an original that's hidden behind a link isn't taken to be retired" {
     })
 
     expect positions().ends_with("2:accepted 2:accepted")
+  })
+}
+
+const head_path = "job/ledger/head.json"
+const events_path = "job/ledger/events.jsonl"
+
+fn saved(path: Str) -> Text { read_file(path) else panic("init saves it") }
+
+test "an older head doesn't forget a failure" {
+  with_lots(() => {
+    accept(1)
+    head = saved(head_path)
+    _ = ok(fail_command(2, "b/1"))
+    events = saved(events_path)
+    write_file(head_path, head)
+    write_file(events_path, events + `{"at":"2027-03-01T09:08:00Z","event":{"type":"samp`)
+
+    move_clock(24h)
+    expect ok("retire") == "no lot is due\n" and saved(events_path).starts_with(events)
+    expect rows("lots") == [
+      ["1", "a", "v1", "4", "0", "held", "needs a tightened sample, since lot 2 failed"],
+      ["2", "b", "v1", "2", "0", "rejected", "1 file failed"],
+    ]
   })
 }
