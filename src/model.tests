@@ -2,7 +2,7 @@
 // go. The model is written from the spec, and learns from the program only which lot a file is in
 // and which files were drawn.
 import server/scenarios { move_clock, power_loss, read_file, remove_file, write_file }
-import ./stage { accept, fail_command, letgo, ok, rows, sampled_files, with_lots }
+import ./stage { accept, fail_command, head_path, letgo, ok, rows, sampled_files, saved, with_lots }
 
 with scenarios
 
@@ -151,16 +151,19 @@ fn Model.retire(edit self) {
   }
 }
 
-test "exactly the originals that the model lets go are removed" (steps: Steps) {
+// After each step, head.json is put back as it was `head_age` steps before, which changes nothing.
+test "exactly the originals that the model lets go are removed" (steps: Steps, head_age: Pick) {
   set_time_limit(120s)
   with_lots(() => {
-    var model = Model {}
+    var model = Model {}, heads: List<Text> = [saved(head_path)]
 
     // Each story starts with something at stake, and ends with a chance to get it wrong.
     story: List<Step> = [Step.inspect(0), Step.inspect(4)] + steps + [Step.next_day, Step.retire]
     for step_number, step in story {
       model.take_step(step, step_number)
       power_loss()
+      heads.push(saved(head_path))
+      write_file(head_path, heads.last_items(head_age + 1)[0])
       for at, row in rows("ledger") {
         is_gone = read_file("job/originals/{row[0]}") is none
         expect is_gone == model.retired.has(row[0]) and is_gone == (row[3] == "retired")

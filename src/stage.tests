@@ -2,7 +2,7 @@
 import io
 import system
 import tasks
-import server/scenarios { CommandResult, main_host, run_command }
+import server/scenarios { CommandResult, main_host, read_file, run_command }
 import ./journal { Journal }
 import ./main
 
@@ -14,7 +14,7 @@ fn play(program: Str) -> u8 {
   {
     text = io.read_text(input)
     match program.trim_prefix("./") {
-      "good" => io.save(output, text.upper_ascii(), durable: false)
+      "good" | "better" => io.save(output, text.upper_ascii(), durable: false)
       "picky" => if text == "two" {
         return 7
       } else {
@@ -58,6 +58,7 @@ pub fn with_archive(scene: fn()) {
       ("vandal", "6"),
       ("verify", "7"),
       ("meddler", "8"),
+      ("better", "9"),
     ],
     other_programs: program => play(program),
     scene,
@@ -85,8 +86,13 @@ pub fn rows(command: Str) -> List<List<Text>> {
   ok(command).lines()[1..].map(line => line.split('\t').map(cell => Text(cell)))
 }
 
+pub const events_path = "job/ledger/events.jsonl"
+pub const head_path = "job/ledger/head.json"
+
 // These hold times, so two runs that did the same thing can still differ in them.
-pub const ledger_files: List<Text> = ["job/ledger/events.jsonl", "job/ledger/head.json"]
+pub const ledger_files: List<Text> = [events_path, head_path]
+
+pub fn saved(path: Str) -> Text { read_file(path) else panic("{path} is missing") }
 
 // Runs a scene on a job whose files have been added as the layouts a and b. Two files are drawn
 // from a lot, or three after a failure, and the wait is a day.
