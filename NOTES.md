@@ -13,9 +13,10 @@
 - **Are two versions related if they run the same program?** No, since that may be a wrapper. So a
   recall of `v1` doesn't stop `v1-b`, even if only their verifiers differ. The other choice is to
   go by the converter's SHA-256.
-- **Should an older `head.json` be refused?** It's taken for a crash, so the verdicts after it are
-  forgotten, and the next change cuts them from `events.jsonl`. The other choice is to stop and ask
-  whenever whole events lie beyond the head, as they also can after a real crash.
+- **What if a line beyond the head is bad, and whole entries follow it?** They stand if a crash could
+  have left them, as parts of one batch. If they include a verdict, a sample, a recall, a removal or
+  a new version, the bad line can't be a crash's, and may have been a failure. So the ledger is
+  refused as damaged, and nothing is erased. The other choice is to skip that line and go on.
 - **May a restored original be converted again?** Not once its file is retired, even if its version
   has been recalled since. It takes another name, or another job.
 - **What if an original is lost before it's retired?** That's reported once. The file then waits,
@@ -41,6 +42,8 @@
    later samples.
 5. A lot whose outputs change after inspection is inspected again.
 6. After any crash, the ledger shows where each file really is.
+7. A failure or a recall that's whole in the ledger's history is never forgotten, however old the
+   head is.
 
 ## Other rules
 - A drawn file stays in its lot's next sample until it has passed, and so does a file that failed or
@@ -71,3 +74,9 @@
   taken to be unmounted, and is refused. An earlier release gave both the same mark, so in a job
   that it created, one can still be mistaken for the other.
 - A listing puts JSON's quotes around a name that has a control character or a double quote.
+- An entry is whole once its line has ended. So a command that's interrupted may have taken effect,
+  or part of it, as with a large `add`. Running it again does the rest.
+- A whole entry beyond the head that breaks a rule is dropped, unless it's a failure or a recall.
+  Then the ledger is refused as damaged.
+- Keeping what's beyond the head takes room for a second copy of `events.jsonl`, and the right to
+  write. `lots` and `ledger` show it without either.

@@ -55,8 +55,9 @@ An output that changes after that is no longer verified, so its lot is held and 
 converted again. Both programs run with your rights.
 
 `ledger/events.jsonl` is the full history, with who gave each verdict and when, and
-`ledger/head.json` has its SHA-256. Back up the whole folder. Restoring an older copy of it, or of
-`head.json` alone, forgets the verdicts since, and the program can't tell.
+`ledger/head.json` has its SHA-256. If the head is older than the history, after a crash or a partial
+restore, the whole, valid entries that follow it stand. Back up the whole folder. Restoring an older
+copy of all of it forgets the verdicts since, and the program can't tell.
 
 An earlier release can't open the folders of a job that this one created. Nor can it read a ledger
 that has a kind of entry which is new to it, such as `output_edited` or `reopened`.
@@ -107,6 +108,7 @@ proofs of the code say which calls it makes, and not what the disk then holds. S
 - That what's committed survives a crash, that the outputs are durable first, and that the ledger
   then shows where each file is. The tests try kills, power cuts and disk errors on a simulated
   machine, and test/kills.py kills the real program.
+- That every command sees what's whole beyond an older head, and keeps it.
 - That each command records what it was told before it answers, and that `pass` refuses a file that
   has changed or has left its lot.
 - That `sample` saves the draw that it made. test/draws.py has the real program draw from a lot of

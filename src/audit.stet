@@ -12,7 +12,7 @@ import ./outcome { Outcome }
 pub fn check_all(job: Job) -> Outcome {
   var ledger = Ledger.open(job), result = Outcome.new(), unchanged = 0
   trees = job.open_trees()
-  lot_count = ledger.book.lots.size
+  lot_count = ledger.count_lots()
   for number in 1..=lot_count {
     turn = ledger.take_turn()
     if check_lot(edit ledger, turn, trees, number, edit result) { unchanged += 1 }

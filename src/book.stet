@@ -318,6 +318,13 @@ fn Book.fail_file(edit self, verdict: Failed) {
   }
 }
 
+// Returns the hold that has to follow this failure, if another version's lot has the file now.
+pub fn Book.reopening_for(self, verdict: Failed) -> Reopened? {
+  present = try @current_lot(verdict.file)
+  if not @lots[present - 1].vouches_for(verdict.file) { return none }
+  Reopened { lot: present, file: verdict.file, failed_lot: verdict.lot }
+}
+
 fn Book.reopen(edit self, reopened: Reopened) {
   proved require @removal is none
 

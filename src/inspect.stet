@@ -1,7 +1,7 @@
 // The inspectors' commands: drawing a sample, and recording verdicts on it.
 import ./audit
 import ./book { Book }
-import ./events { Failed, Passed, Recalled, Reopened, Sampled }
+import ./events { Failed, Passed, Recalled, Sampled }
 import ./folders { Job }
 import ./ledger { Ledger }
 import ./outcome { Outcome }
@@ -78,10 +78,10 @@ pub fn fail_file(job: Job, number: Int, file: Str, by: Str, reason: Str) -> Outc
 
   // A verdict that's repeated is nothing new, so it doesn't hold the related lots a second time.
   if not ledger.book.lot(number).failed.has(file) {
-    ledger.record(turn, :failed(Failed { lot: number, file, by, reason }))
-    if ledger.book.current_lot(file) is some(present)
-        and ledger.book.lot(present).vouches_for(file) {
-      ledger.record(turn, :reopened(Reopened { lot: present, file, failed_lot: number }))
+    verdict = Failed { lot: number, file, by, reason }
+    ledger.record(turn, :failed(verdict))
+    if ledger.book.reopening_for(verdict) is some(reopened) {
+      ledger.record(turn, :reopened(reopened))
     }
 
     ledger.commit(turn)

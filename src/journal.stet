@@ -1,9 +1,9 @@
-// A file of lines that only grows, and gains each batch of lines completely or not at all.
+// A file of lines that only grows, and gains them in batches.
 //
 // A batch is committed by saving a second file, the head, which has the size and the SHA-256 of all
-// the committed lines. Whatever lies beyond that size was left by a crash, and is cut off. Anything
-// wrong before it is damage, and is refused. A checksum on each line couldn't tell those apart at
-// the end of the file, where a failed inspection could then be dropped as a torn write.
+// the committed lines. Anything wrong before that size is damage, and is refused. What lies beyond
+// it is the tail. A crash may have left that, or it may have been committed by a later head than
+// the one that was restored, so the caller says which of its lines stand.
 import codec
 import io
 import json { Json }
@@ -84,22 +84,69 @@ pub fn Journal.read_on<E>(edit self, handle: fn([u8]) fails E) {
     @size = lines.position()
   }
 
-  if @size != head.size or codec.hex(@hash.digest()) != head.sha256 {
+  is_sound = if head.size < @size {
+    // An older head has been restored during this run, so what it has seen must still be there.
+    @head_for_first(head.size) == head and @head_for_first(@size) == @head()
+  } else {
+    @head() == head
+  }
+
+  if not is_sound {
     fail Damaged { reason: "events.jsonl doesn't match head.json" }
   }
 }
 
-// Commits whole lines, which are durable when this returns. Call `read_on` in this turn first.
+fn Journal.head(self) -> Head { Head { size: @size, sha256: codec.hex(@hash.digest()) } }
+
+fn Journal.head_for_first(self, size: Size) -> Head {
+  var hash = Sha256.new()
+  io.open(@lines_path()).read_with(max_bytes: size, piece => hash.add(piece))
+  Head { size, sha256: codec.hex(hash.digest()) }
+}
+
+// Returns all that follows the lines which this run has seen. It needs no turn, and writes nothing.
+pub fn Journal.read_tail(self) -> List<u8> {
+  claim if succeeds and not result.is_empty() { io.File.sync returned _ }
+
+  file = io.open(@lines_path())
+  if file.size() == @size { return [] }
+
+  file.lock(shared: true)  // This waits for a batch that's being written.
+  file.sync()
+  file.reader(at: @size).read_all()
+}
+
+// Commits these lines in place of the tail. A crash leaves either the tail or all of them.
+pub fn Journal.replace_tail(edit self, _turn: Turn, lines: [u8]) {
+  // The file is copied, since a tail whose sync failed can be read, but no later sync saves it.
+  io.save_with(@lines_path(), add => {
+    io.open(@lines_path()).read_with(max_bytes: @size, piece => add(piece))
+    add(lines)
+  })
+
+  @save_head(lines)
+}
+
+// Commits whole lines, which are durable when this returns. It cuts off any tail, so first call
+// `read_on` and `read_tail` in this turn, and `replace_tail` if any of that stands.
 pub fn Journal.append(edit self, _turn: Turn, lines: Str) {
   claim before io.save(_, _, _) { io.Appender.add returned _ and io.Appender.sync returned _ }
   claim if succeeds { io.save(durable: true) returned _ }
 
   var file = io.open_appender(@lines_path())
-  file.cut_to(@size)
+  if file.size != @size {
+    // Without the sync, a crash could mix the old bytes and the new into a line that nobody wrote.
+    file.cut_to(@size)
+    file.sync()
+  }
+
   file.add(lines)
   file.sync()
+  @save_head(lines)
+}
 
-  @hash.add(lines)
-  @size = file.size
-  io.save(@head_path(), json.encode(Head { size: @size, sha256: codec.hex(@hash.digest()) }))
+fn Journal.save_head(edit self, new_lines: [u8]) {
+  @hash.add(new_lines)
+  @size += new_lines.size
+  io.save(@head_path(), json.encode(@head()))
 }

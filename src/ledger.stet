@@ -11,6 +11,7 @@ import ./folders { Job }
 import ./journal { Damaged, Journal, Turn }
 import ./policy { Policy }
 import ./refusals { Refusal }
+import ./tail
 
 pub type Ledger {
   pub readonly job: Job,
@@ -19,7 +20,8 @@ pub type Ledger {
   uncommitted: Text = "",
 }
 
-// Reads the ledger without holding up other runs, which matters since it may be long.
+// Reads the ledger without holding up other runs, which matters since it may be long. That stops at
+// the head, so take a turn before you rely on the book.
 pub fn Ledger.open(job: Job) -> Ledger {
   var log = Journal.new(job.ledger)
   if not log.exists() {
@@ -38,11 +40,16 @@ pub fn Ledger.open(job: Job) -> Ledger {
   Ledger { job, book: take replayed else fail unreadable(), log }
 }
 
-// Like `open`, for a listing. It only takes a turn if it can't otherwise say where the files are.
-pub fn Ledger.open_to_list(job: Job) -> Ledger {
+// For a listing, which only takes a turn, or writes, if it can't otherwise say where the files are.
+pub fn read_book(job: Job) -> Book {
+  Ledger { book: committed, log, .. } = take Ledger.open(job)
+  var state = committed
+  _ = tail.replay(edit state, log.read_tail())
+  if state.removal is none { return state }
+
   var ledger = Ledger.open(job)
-  if ledger.book.removal is not none { _turn = ledger.take_turn() }
-  ledger
+  _turn = ledger.take_turn()
+  take ledger.book
 }
 
 fn replay(edit state: Book, line: [u8]) {
@@ -66,8 +73,15 @@ pub fn Ledger.take_turn(edit self) -> Turn {
 
   turn = @log.take_turn()
   @log.read_on(line => replay(edit @book, line))
+  standing = tail.replay(edit @book, @log.read_tail())
+  if not standing.is_empty() { @log.replace_tail(turn, standing) }
   if @book.removal is not none { _ = @settle_removal(turn) }
   turn
+}
+
+pub fn Ledger.count_lots(edit self) -> Int {
+  _turn = @take_turn()
+  @book.lots.size
 }
 
 pub fn Ledger.record(edit self, _turn: Turn, take event: Event) {

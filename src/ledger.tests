@@ -113,8 +113,9 @@ test "every command sees the whole history, however old the head is" {
 
     move_clock(24h)
     (listings, events) = (ok("ledger") + ok("lots"), saved(events_path))
-    write_file(head_path, heads[each(0..9)])
-    expect ok("ledger") + ok("lots") == listings
+    head = heads[each(0..9)]
+    write_file(head_path, head)
+    expect ok("ledger") + ok("lots") == listings and saved(head_path) == head
 
     question = each(Question.all)
     expect ok(question.command).contains(question.answer)
@@ -223,6 +224,26 @@ test "whatever fails, a failure beyond the head is kept" {
     _ = simulate(() => letgo("check"))
     power_loss()
     expect stages() == "held rejected" and ok("check") == "2 of 2 lots unchanged\n"
+  })
+}
+
+test "a failure whose sync went wrong is saved by the next command that sees it" {
+  with_lots(() => {
+    tail = unsaved_lines(fail_command(2, "b/1")).join("")
+    power_loss()
+    main_host().edit_disk(disk => disk.failing_syncs = 1)
+    main_host().run_function(() => {
+      {
+        var file = io.open_appender("job/ledger/events.jsonl", append_only: true)
+        file.add(tail)
+        file.sync()
+      } catch _ {}
+    })
+
+    main_host().edit_disk(disk => disk.lose_added_bytes())
+    expect ok("check") == "2 of 2 lots unchanged\n"
+    power_loss()
+    expect stages() == "converted rejected"
   })
 }
 

@@ -12,7 +12,7 @@ import ./digests
 import ./folders { Job }
 import ./inspect { SampleName }
 import ./journal { Damaged }
-import ./ledger { Ledger }
+import ./ledger
 import ./outcome { Outcome }
 import ./policy { Count, Policy, Suffix }
 import ./refusals { Refusal }
@@ -29,6 +29,8 @@ claim never uses io.Folder.rename_new except [convert.move_into_place]
 
 claim never uses files except [
   files.read,
+  io.File.lock,
+  io.File.sync,
   io.Folder.create_new,
   io.Folder.make_folders,
   io.Folder.open_to_edit,
@@ -43,6 +45,7 @@ claim never uses files except [
   folders.lock,
   folders.make_if_missing,
   journal.Journal.append,
+  journal.Journal.replace_tail,
 ]
 
 // Converts records in lots, and removes the originals of those that pass a random inspection.
@@ -161,8 +164,8 @@ fn run(job: Job, action: Action) -> Outcome {
     :recall(version, options) => inspect.recall_version(job, version, options.by, options.reason)
     :check => audit.check_all(job)
     :retire(options) => retire.retire_due_lots(job, options.dry_run)
-    :lots => reports.list_lots(Ledger.open_to_list(job).book)
-    :ledger => reports.list_files(Ledger.open_to_list(job).book)
+    :lots => reports.list_lots(ledger.read_book(job))
+    :ledger => reports.list_files(ledger.read_book(job))
   }
 }
 

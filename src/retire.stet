@@ -15,7 +15,7 @@ pub fn retire_due_lots(job: Job, is_dry_run: Bool) -> Outcome {
 
   var ledger = Ledger.open(job), result = Outcome.new()
   trees = job.open_trees()
-  for number in 1..=ledger.book.lots.size {
+  for number in 1..=ledger.count_lots() {
     // Each lot has a turn of its own, so a failure that's reported meanwhile saves the later ones.
     turn = ledger.take_turn()
     if not ledger.book.is_due(number, Clock.now()) { continue }
