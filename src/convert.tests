@@ -1,5 +1,5 @@
 import server/scenarios { power_loss, read_file, remove_file, start_command, wait, write_file }
-import ./stage { letgo, ok, positions, refused, rows, with_job }
+import ./stage { letgo, ok, positions, refused, rows, saved, with_job }
 
 with scenarios
 
@@ -75,6 +75,19 @@ test "a recall doesn't wait for a running convert, and stops it" {
     _ = ok("recall v1 --by ann --reason notice")
     expect running.exit_code() is none
     expect running.wait_for_exit(5m) == 1 and running.stderr().contains("recalled")
+  })
+}
+
+test "a recalled converter doesn't come back under another name" {
+  with_job(() => {
+    _ = ok("convert a --version v1 --run ./good")
+    _ = ok("convert b --version v1b --run ./good --verify ./verify")
+    answer = ok("recall v1 --by Kim --reason 'drops credits'")
+
+    write_file("renamed", saved("good"))
+    result = letgo("convert a --version v2 --run ./renamed")
+    expect result.stdout == "" and result.exit_code == 1 and result.stderr.contains("recalled")
+    expect answer == "lot 1 rejected: v1 was recalled\nsame converter, not recalled: v1b\n"
   })
 }
 

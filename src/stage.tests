@@ -14,7 +14,7 @@ fn play(program: Str) -> u8 {
   {
     text = io.read_text(input)
     match program.trim_prefix("./") {
-      "good" | "better" => io.save(output, text.upper_ascii(), durable: false)
+      "good" | "better" | "renamed" => io.save(output, text.upper_ascii(), durable: false)
       "picky" => if text == "two" {
         return 7
       } else {
