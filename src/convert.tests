@@ -1,5 +1,7 @@
 import server/scenarios { power_loss, read_file, remove_file, start_command, wait, write_file }
-import ./stage { letgo, ok, positions, refused, rows, saved, with_job }
+import ./stage {
+  append_events, events_path, letgo, ok, positions, refused, rows, saved, stages, with_job,
+}
 
 with scenarios
 
@@ -88,6 +90,80 @@ test "a recalled converter doesn't come back under another name" {
     result = letgo("convert a --version v2 --run ./renamed")
     expect result.stdout == "" and result.exit_code == 1 and result.stderr.contains("recalled")
     expect answer == "lot 1 rejected: v1 was recalled\nsame converter, not recalled: v1b\n"
+  })
+}
+
+// Each version runs one of two programs, and they're first used in this order.
+const versions: List<Text> = ["v3", "v1", "v4", "v2"]
+
+type Version = Int where 0 <= it < 4
+type Recalls = List<Version> where it.size <= 3
+
+test "a recall bars just its own program, and names the other versions that run it" (
+  runs_good: [Bool; 4],
+  recalled: Recalls,
+  uses_good: Bool,
+) {
+  with_job(() => {
+    for at, version in versions {
+      program = if runs_good[at] { "good" } else { "better" }
+      write_file("job/originals/{version}", "new")
+      _ = ok("add {version} {version}")
+      _ = ok("convert {version} --version {version} --run ./{program}")
+    }
+
+    for count in 1..=recalled.size {
+      at = recalled[count - 1]
+      mentions = [0, 1, 2, 3]
+        .filter(other => runs_good[other] == runs_good[at] and not recalled[..count].has(other))
+        .map(other => "same converter, not recalled: {versions[other]}\n")
+      expect ok("recall {versions[at]} --by ann --reason notice").cut('\n').1 == mentions.join("")
+    }
+
+    expect stages()
+      == [0, 1, 2, 3].map(at => if recalled.has(at) { "rejected" } else { "converted" }).join(" ")
+
+    write_file("renamed", saved(if uses_good { "good" } else { "better" }))
+    barring = recalled.filter(at => runs_good[at] == uses_good)
+    events = saved(events_path)
+    for name in if barring.is_empty() { ["v5"] } else { versions + ["v5"] } {
+      result = letgo("convert b --version {name} --run ./renamed --verify ./verify")
+      if barring.is_empty() {
+        expect result.stdout == "converted 2 of 2 files\n"
+      } else {
+        expect result.exit_code == 1 and result.stdout == "" and saved(events_path) == events
+        expect result.stderr.contains("recalled")
+        expect barring.any(at => result.stderr.contains(versions[at]))
+      }
+    }
+  })
+}
+
+test "a recall of the same converter stops a run under another name" {
+  with_job(() => {
+    _ = ok("convert a --version v1 --run ./good")
+    write_file("stuck", saved("good"))
+    running = start_command("job convert b --version v1b --run ./stuck --timeout 1m")
+    wait(10s)
+    _ = ok("recall v1 --by ann --reason notice")
+    events = saved(events_path)
+    expect running.wait_for_exit(5m) == 1 and running.stderr().contains("recalled")
+    expect saved(events_path) == events
+  })
+}
+
+test "a ledger in which an earlier release ran a recalled converter still opens" {
+  with_job(() => {
+    append_events("2027-03-01", [
+      `{"type":"registered","version":"v1","program":"00"}`,
+      `{"type":"recalled","version":"v1","by":"ann","reason":"notice"}`,
+      `{"type":"registered","version":"v1b","program":"00"}`,
+      `{"type":"converted","file":"b/1","layout":"b","version":"v1b","lot":1,`
+        + `"original":"01","output":"02"}`,
+    ])
+
+    expect positions().ends_with("1:converted -:waiting")
+    expect ok("recall v1 --by ann --reason notice") == "same converter, not recalled: v1b\n"
   })
 }
 

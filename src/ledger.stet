@@ -11,6 +11,7 @@ import ./folders { Job }
 import ./journal { Damaged, Journal, Turn }
 import ./policy { Policy }
 import ./refusals { Refusal }
+import ./rules
 import ./tail
 
 pub type Ledger {
@@ -85,6 +86,12 @@ pub fn Ledger.count_lots(edit self) -> Int {
 }
 
 pub fn Ledger.record(edit self, _turn: Turn, take event: Event) {
+  // No file is converted by a recalled program. The book can't refuse that, since the ledgers of an
+  // earlier release may have such a conversion.
+  proved require if event is :converted(converted) {
+    not rules.runs_recalled_program(@book, converted.version)
+  }
+
   claim if succeeds { not @is_committed() }
   claim before Book.apply(_, _, now) { last Clock.now returned now }
 

@@ -110,6 +110,13 @@ pub spec fn is_recalled(state: Book, version: Str) -> Bool {
   }
 }
 
+// Some recalled version has this one's converter, byte for byte.
+pub spec fn runs_recalled_program(state: Book, version: Text) -> Bool {
+  state.converters.get(version) is some(own) and any recalled in state.recalled_versions {
+    state.converters.get(recalled) is some(other) and other.program == own.program
+  }
+}
+
 pub spec fn owes_inspections(state: Book, event: Event) -> Bool {
   match event {
     :sampled(sampled) => every name in sampled.files { state.unanswered.has(name) }
