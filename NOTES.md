@@ -10,9 +10,6 @@
   output has changed is converted again, and the edited one is set aside.
 - **What if an output changes after its original is gone?** There's nothing left to inspect it
   against, so it's reported as damaged until someone restores it.
-- **Are two versions related if they run the same program?** No, since that may be a wrapper. So a
-  recall of `v1` doesn't stop `v1-b`, even if only their verifiers differ. The other choice is to
-  go by the converter's SHA-256.
 - **What if a line beyond the head is bad, and whole entries follow it?** They stand if a crash could
   have left them, as parts of one batch. If they include a verdict, a sample, a recall, a removal or
   a new version, the bad line can't be a crash's, and may have been a failure. So the ledger is
@@ -44,6 +41,7 @@
 6. After any crash, the ledger shows where each file really is.
 7. A failure or a recall that's whole in the ledger's history is never forgotten, however old the
    head is.
+8. No file is converted by a program that has been recalled, whatever it's called now.
 
 ## Other rules
 - A drawn file stays in its lot's next sample until it has passed, and so does a file that failed or
@@ -57,6 +55,8 @@
 - A rejected lot's unretired files wait for another version. The same one may not convert them again.
 - A new file with a retired file's name is reported and left alone.
 - A version is tied to the SHA-256 of its converter and its verifier, but not of what those load.
+- A run whose converter is recalled stops at the end of its batch, and records none of that batch.
+- `recall` also names a version with the same converter that has no lots.
 - A file that can't be converted is tried again by each `convert`. That isn't a failed inspection.
 - A lot takes files until it's full or its first sample is drawn.
 - A file leaves its lot, and waits again, if its output or its original has changed or gone.

@@ -39,7 +39,7 @@ Each begins with `letgo JOB`, and `--help` lists its options.
 | `sample LOT` | Shows the lot's sample, and draws one if the lot has none or is on hold |
 | `pass SAMPLE FILE` | Records a good verdict. `2.1` is lot 2's first sample. The last pass accepts the lot |
 | `fail LOT FILE` | Rejects the lot, holds its version's other unretired lots and any that has the file now, and tightens later samples |
-| `recall VERSION` | Rejects all of a version's lots, and stops it from being used |
+| `recall VERSION` | Rejects all of a version's lots, and stops its converter from being used under any name |
 | `check` | Compares every converted file with the ledger, and holds the lots that have changed |
 | `retire` | Checks each lot that's due, and removes its originals |
 | `lots`, `ledger` | List each lot, or each file's position, with tabs between the columns |
@@ -53,6 +53,10 @@ The converter is run as `PROGRAM INPUT OUTPUT`, on a copy of the original. An ou
 `--verify` program, if you gave one, which mustn't change it. Its SHA-256 then goes in the ledger.
 An output that changes after that is no longer verified, so its lot is held and the file has to be
 converted again. Both programs run with your rights.
+
+After a recall, `convert` refuses any converter that's byte for byte the recalled version's. So a
+wrapper has to be edited before it's used again, even if what it runs has been mended. The lots that
+other versions made with it stay as they are, and `recall` names those versions.
 
 `ledger/events.jsonl` is the full history, with who gave each verdict and when, and
 `ledger/head.json` has its SHA-256. If the head is older than the history, after a crash or a partial
@@ -92,6 +96,8 @@ For the code around that state:
   from exactly one list of numbers (src/fairness.stet).
 - **An output is only taken** after the converter, and then any verifier, has exited with 0 and left
   nothing running. Its digest is read before and after the verifier, and has to be the same.
+- **No conversion is recorded for a recalled converter,** which is any that has the same SHA-256 as a
+  recalled version's. That the digest is of the program which ran is only tested.
 - **A check only records a change that it has just found,** and only calls the files that it's given
   unchanged if it found each one so. For a file that the lot keeps, that means that both digests were
   just read, and match the verified ones.

@@ -7,7 +7,7 @@ import ./events {
   Sampled,
 }
 import ./fairness
-import ./lots { Lot }
+import ./lots { Digest, Lot }
 import ./policy { Policy }
 import ./refusals { Refusal }
 import ./rules
@@ -205,6 +205,11 @@ fn Book.register(edit self, converter: Converter) {
   }
 
   @converters[converter.version] = converter
+}
+
+// Returns the versions whose converter has this digest, in order of first use.
+pub fn Book.versions_running(self, program: Digest) -> List<Text> {
+  @converters.keys().filter(version => @converters[version].program == program)
 }
 
 // Returns why this version may not convert this file now, or none if it may.

@@ -5,13 +5,15 @@ import error
 import io
 import system
 import tasks
+import ./book { Book }
 import ./converter { Draft, Programs, Unconvertible }
-import ./events { Converted, NotConverted }
+import ./events { Converted, Converter, NotConverted }
 import ./folders { Job, Trees, own_folder }
 import ./journal { Turn }
 import ./ledger { Ledger }
 import ./outcome { Outcome }
 import ./refusals { Refusal }
+import ./rules
 
 const work_folder = "{own_folder}/work"
 const superseded_folder = "{own_folder}/superseded"
@@ -57,7 +59,7 @@ fn Run.begin(edit self) -> List<Text> {
     fail error.other("no files have the layout {@layout}")
   }
 
-  if @ledger.book.recalled_versions.has(identity.version) { fail Refusal.recalled }
+  refuse_if_recalled(@ledger.book, identity)
   if @ledger.book.converters.get(identity.version) != identity {
     @ledger.record(turn, :registered(identity))
     @ledger.commit(turn)
@@ -81,17 +83,32 @@ fn Run.begin(edit self) -> List<Text> {
   names
 }
 
+// A recall bars the version's name, and also its converter under any other.
+fn refuse_if_recalled(state: Book, identity: Converter) {
+  recalled =
+    state.versions_running(identity.program).filter(version => state.recalled_versions.has(version))
+  if recalled.first() is some(first) {
+    version = if recalled.has(identity.version) { identity.version } else { first }
+    fail error.other("this is the converter of {version}, and that version has been recalled")
+  }
+
+  if state.recalled_versions.has(identity.version) { fail Refusal.recalled }
+}
+
 fn Run.convert_batch(edit self, names: [Text]) {
   attempts = @make_drafts(names)
-  if @ledger.book.converters.get(@programs.version) != @programs.identify() {
+  identity = @programs.identify()
+  turn = @ledger.take_turn()
+  if @ledger.book.converters.get(@programs.version) != identity {
     fail error.other("the converter or the verifier was changed during the run")
   }
 
-  turn = @ledger.take_turn()
-  if @ledger.book.recalled_versions.has(@programs.version) { fail Refusal.recalled }
+  refuse_if_recalled(@ledger.book, identity)
 
   var placed = List<Text>()
   for at, name in names {
+    invariant not rules.runs_recalled_program(@ledger.book, @programs.version)
+
     // Another command may have had a turn since these files were chosen.
     if @ledger.book.conversion_refusal(name, @layout, @programs.version) is some(refusal) {
       @result.warn("{name} wasn't converted: {refusal.message}")
@@ -130,6 +147,10 @@ fn Run.make_drafts(self, names: [Text]) -> List<Attempt> {
 
 // Moves a draft to its place among the outputs. Returns false if that name can't be used.
 fn Run.place(edit self, turn: Turn, name: Str, draft: Draft) -> Bool {
+  proved require not rules.runs_recalled_program(@ledger.book, @programs.version)
+
+  claim rules.keeps_versions(old @ledger.book, @ledger.book)
+
   move_into_place(@trees.outputs, draft.path, @ledger.book.policy.output_of(name)) catch e {
     if e.reason is not :exists | :not_folder | :link | :denied | :invalid { fail e }
     @record_failure(turn, name, "the output's name can't be used: {e.reason}")
@@ -165,6 +186,8 @@ fn move_into_place(outputs: io.Folder, draft: Str, target: Str) {
 }
 
 fn Run.record_failure(edit self, turn: Turn, name: Str, reason: Str) {
+  claim rules.keeps_versions(old @ledger.book, @ledger.book)
+
   @ledger.record(turn, :not_converted(NotConverted {
     file: name,
     version: @programs.version,

@@ -112,6 +112,14 @@ pub fn recall_version(job: Job, version: Str, by: Str, reason: Str) -> Outcome {
   }
 
   mention_retired(ledger.book, version, edit result)
+
+  // Their lots stay as they are, since the program may be a wrapper that ran something else.
+  for other in ledger.book.versions_running(ledger.book.converters[version].program) {
+    if not ledger.book.recalled_versions.has(other) {
+      result.say("same converter, not recalled: {other}")
+    }
+  }
+
   result
 }
 

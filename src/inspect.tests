@@ -145,9 +145,11 @@ test "a recall sends a version's files back, and tightens the samples of their n
     expect refused("recall v9 --by ann --reason notice") == "there's no such converter version"
     expect ok("recall v1 --by ann --reason notice").lines()
       == ["lot 1 rejected: v1 was recalled", "lot 2 rejected: v1 was recalled"]
-    expect refused("convert a --version v1 --run ./good") == "that version has been recalled"
+    expect refused("convert a --version v1 --run ./good")
+      == "this is the converter of v1, and that version has been recalled"
+    expect refused("convert a --version v1 --run ./better") == "that version has been recalled"
 
-    expect ok("convert a --version v2 --run ./good") == "converted 4 of 4 files\n"
+    expect ok("convert a --version v2 --run ./better") == "converted 4 of 4 files\n"
     expect sampled_files(3).size == 3
   })
 }

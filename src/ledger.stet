@@ -92,6 +92,7 @@ pub fn Ledger.record(edit self, _turn: Turn, take event: Event) {
     not rules.runs_recalled_program(@book, converted.version)
   }
 
+  claim event is :registered(_) | :recalled(_) or rules.keeps_versions(old @book, @book)
   claim if succeeds { not @is_committed() }
   claim before Book.apply(_, _, now) { last Clock.now returned now }
 

@@ -129,6 +129,7 @@ fn Model.find_fault(edit self, lot: Int, pick: Pick) {
 fn Model.convert_again(edit self) {
   _ = letgo("check")  // An edited output only waits once it has been noticed.
   @version += 1
+  write_file("good", "release {@version}")  // The last one may have been recalled.
   for layout in ["a", "b"] {
     _ = ok("convert {layout} --version v{@version} --run ./good")
   }

@@ -117,7 +117,7 @@ test "a fault that's found in a retired lot still holds the others" {
 fn with_second_lot(scene: fn(Str)) {
   with_lots(() => {
     _ = ok("recall v1 --by ann --reason notice")
-    _ = ok("convert a --version v2 --run ./good")
+    _ = ok("convert a --version v2 --run ./better")
     drawn = sampled_files(3)
     scene(
       ["a/1", "a/2", "a/3", "a/4"].first_where(name => not drawn.has(name)) else panic("3 of 4")

@@ -117,6 +117,11 @@ pub spec fn runs_recalled_program(state: Book, version: Text) -> Bool {
   }
 }
 
+pub spec fn keeps_versions(before: Book, after: Book) -> Bool {
+  identical(after.converters, before.converters)
+    and identical(after.recalled_versions, before.recalled_versions)
+}
+
 pub spec fn owes_inspections(state: Book, event: Event) -> Bool {
   match event {
     :sampled(sampled) => every name in sampled.files { state.unanswered.has(name) }
