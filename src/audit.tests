@@ -153,3 +153,20 @@ test "a drawn file can't pass once it has left its lot, even if it was the only 
     expect sampled_files(2) == ["a/5", "a/6", "a/7"]
   })
 }
+
+test "a lost original is reported by every check, converted or not" {
+  with_job(() => {
+    _ = ok("convert b --version v1 --run ./good")
+    for name in ["a/1", "b/1"] { remove_file("job/originals/{name}") }
+    for unchanged in [0, 1] {
+      result = letgo("check")
+      expect result.exit_code == 1 and result.stdout == "{unchanged} of 1 lot unchanged\n"
+      expect result.stderr.contains("a/1") and result.stderr.contains("b/1")
+    }
+
+    listed = rows("ledger")
+    expect listed[0] == ["a/1", "a", "-", "lost", "its original is missing"]
+    expect listed[4] == ["b/1", "b", "-", "lost", "its original is missing"]
+    expect listed[5] == ["b/2", "b", "1", "converted", ""]
+  })
+}
