@@ -20,6 +20,10 @@ fn play(program: Str) -> u8 {
       } else {
         io.save(output, text.upper_ascii(), durable: false)
       }
+      "slow" => {
+        _ = tasks.sleep(1m)
+        io.save(output, text.upper_ascii(), durable: false)
+      }
       "blank" => io.save(output, "")
       "idle" => {}
       "stuck" => { _ = tasks.sleep(24h) }
@@ -59,6 +63,7 @@ pub fn with_archive(scene: fn()) {
       ("verify", "7"),
       ("meddler", "8"),
       ("better", "9"),
+      ("slow", "10"),
     ],
     other_programs: program => play(program),
     scene,
