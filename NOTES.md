@@ -16,9 +16,6 @@
   refused as damaged, and nothing is erased. The other choice is to skip that line and go on.
 - **May a restored original be converted again?** Not once its file is retired, even if its version
   has been recalled since. It takes another name, or another job.
-- **What if an original is lost before it's retired?** That's reported once. The file then waits,
-  and its output, which may be the only copy, is no longer checked. The other choice is a position
-  of its own, which `check` goes on reporting.
 - **What if a subfolder is away when an interrupted removal is settled?** Its files are recorded as
   retired, since it looks just as if they had been removed. If it comes back, its originals stay for
   good, and only `add` mentions them. Marks only cover the top of the originals.
@@ -42,6 +39,7 @@
 7. A failure or a recall that's whole in the ledger's history is never forgotten, however old the
    head is.
 8. No file is converted by a program that has been recalled, whatever it's called now.
+9. `check` never exits with 0 while an added file has lost its original without being retired.
 
 ## Other rules
 - A drawn file stays in its lot's next sample until it has passed, and so does a file that failed or
@@ -59,7 +57,15 @@
 - `recall` also names a version with the same converter that has no lots.
 - A file that can't be converted is tried again by each `convert`. That isn't a failed inspection.
 - A lot takes files until it's full or its first sample is drawn.
-- A file leaves its lot, and waits again, if its output or its original has changed or gone.
+- A file leaves its lot, and waits again, if its output has changed or gone or its original has
+  changed. If its original has gone, it leaves and is lost.
+- An original is missing if there's no regular file at its name. One that can't be looked at is
+  reported, and its position stays.
+- `convert` tries its layout's lost files, and looks for the originals of every layout's. An
+  original's return isn't a problem, so it's not reported.
+- A change to a lost file's output is only reported. It doesn't make the file owed an inspection.
+- An original that a running `retire` finds missing is lost. After an interrupted one, there's no
+  telling who removed it, so it's retired.
 - An earlier release left an edited output in its lot. Such a file leaves at the lot's next check.
   If it has been retired already, `ledger` says that its output was never verified.
 - An output is never overwritten or removed. An earlier one moves to `outputs/.letgo/superseded`.

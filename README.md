@@ -40,11 +40,15 @@ Each begins with `letgo JOB`, and `--help` lists its options.
 | `pass SAMPLE FILE` | Records a good verdict. `2.1` is lot 2's first sample. The last pass accepts the lot |
 | `fail LOT FILE` | Rejects the lot, holds its version's other unretired lots and any that has the file now, and tightens later samples |
 | `recall VERSION` | Rejects all of a version's lots, and stops its converter from being used under any name |
-| `check` | Compares every converted file with the ledger, and holds the lots that have changed |
+| `check` | Compares every converted file with the ledger, holds the lots that have changed, and looks for every original |
 | `retire` | Checks each lot that's due, and removes its originals |
 | `lots`, `ledger` | List each lot, or each file's position, with tabs between the columns |
 
-A file's position is `waiting`, `converted`, `inspecting`, `held`, `accepted`, `retired` or `damaged`.
+A file's position is `waiting`, `converted`, `inspecting`, `held`, `accepted`, `retired`, `damaged` or
+`lost`. It's `lost` once any command has found its original missing before it was retired. Every
+`check` then names it, and says if its latest output has changed or gone. When the original is back,
+the next `check` or `convert` makes it `waiting`.
+
 The exit code is 1 if something was refused or needs a look, 2 for a wrong command line, and 3 if a
 disk failed or the ledger is damaged. Inspectors can work while `convert` runs.
 
@@ -64,7 +68,7 @@ restore, the whole, valid entries that follow it stand. Back up the whole folder
 copy of all of it forgets the verdicts since, and the program can't tell.
 
 An earlier release can't open the folders of a job that this one created. Nor can it read a ledger
-that has a kind of entry which is new to it, such as `output_edited` or `reopened`.
+that has a kind of entry which is new to it, such as `output_edited`, `reopened`, `lost` or `found`.
 
 ## What's proved
 For every event that can be applied to the ledger's state (src/book.stet and src/rules.stet):
@@ -86,6 +90,8 @@ For every event that can be applied to the ledger's state (src/book.stet and src
   still has originals. While a lot stays accepted or under inspection, the digests that it has for its
   unretired files never change. A file only leaves a lot through a change to that file, and does leave
   for an edited output. Digests only count as verified if a conversion recorded them.
+- **Losses.** A file whose original is recorded as missing is lost. It stays so until it's recorded
+  as found or converted, and neither excuses it from an inspection.
 - **Retirement.** A file only becomes retired at the end of its lot's removal, which only begins once
   the lot is accepted and has waited. It then stays retired, with the same output digest, and joins
   no other lot.
@@ -115,6 +121,8 @@ proofs of the code say which calls it makes, and not what the disk then holds. S
   then shows where each file is. The tests try kills, power cuts and disk errors on a simulated
   machine, and test/kills.py kills the real program.
 - That every command sees what's whole beyond an older head, and keeps it.
+- That `check` looks for every original and names just the right files, and that the other commands
+  record an original which they find missing. src/originals.tests generates stories for this.
 - That each command records what it was told before it answers, and that `pass` refuses a file that
   has changed or has left its lot.
 - That `sample` saves the draw that it made. test/draws.py has the real program draw from a lot of

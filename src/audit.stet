@@ -2,24 +2,81 @@
 import io
 import ./book { Book }
 import ./digests
-import ./events { Changed }
+import ./events { Changed, Found, Lost }
 import ./folders { Job, Trees }
 import ./journal { Turn }
 import ./ledger { Ledger }
 import ./lots { Change, Digest, Member }
 import ./outcome { Outcome }
+import ./rules
+
+// Other commands wait while a check looks for this many originals.
+const files_per_turn = 500
 
 pub fn check_all(job: Job) -> Outcome {
-  var ledger = Ledger.open(job), result = Outcome.new(), unchanged = 0
+  var ledger = Ledger.open(job), result = Outcome.new(), unchanged = 0, seen = Set<Text>()
   trees = job.open_trees()
   lot_count = ledger.count_lots()
   for number in 1..=lot_count {
     turn = ledger.take_turn()
-    if check_lot(edit ledger, turn, trees, number, edit result) { unchanged += 1 }
+    names = ledger.book.current_files(number)
+    if check_files(edit ledger, turn, trees, number, names, edit result) { unchanged += 1 }
+    seen.extend(names)
+  }
+
+  for names in ledger.book.files.keys().chunks(files_per_turn) {
+    turn = ledger.take_turn()
+    for name in names {
+      if ledger.book.current_lot(name) is some(number) {
+        // A convert has put it in a lot meanwhile.
+        if not seen.has(name) {
+          _ = check_files(edit ledger, turn, trees, number, [name], edit result)
+        }
+      } else {
+        check_waiting(edit ledger, turn, trees, name, edit result) catch io.Error(e) {
+          result.warn("{name} can't be checked: {e}")
+        }
+      }
+    }
+
+    ledger.commit(turn)
   }
 
   result.say("{unchanged.with_commas()} of {lot_count.with_noun("lot", "lots")} unchanged")
   result
+}
+
+// A lost file goes on being reported, and so does its output, which may be the only copy.
+fn check_waiting(edit ledger: Ledger, turn: Turn, trees: Trees, name: Str, edit report: Outcome) {
+  claim if succeeds and report.problems.size == old report.problems.size {
+    look_for_original(name: name) returned true
+  }
+
+  if look_for_original(edit ledger, turn, trees, name) { return }
+  report.warn("{name}: its original is missing")
+
+  latest = ledger.book.files[name].output else return
+  match digests.find(trees.outputs, ledger.book.policy.output_of(name)) {
+    none => report.warn("{name}: its output is gone")
+    some(output) => if output != latest { report.warn("{name}: its output has changed") }
+  }
+}
+
+// Returns whether a file that's in no lot has its original, and records it if that's news.
+pub fn look_for_original(edit ledger: Ledger, turn: Turn, trees: Trees, name: Str) -> Bool {
+  claim if succeeds {
+    any folders.has_file(tree, path) returned found {
+      tree.name == trees.originals.name and path == name and found == result
+    }
+  }
+
+  claim rules.keeps_versions(old ledger.book, ledger.book)
+
+  is_there = folders.has_file(trees.originals, name)
+  was_lost = ledger.book.lost.has(name)
+  if is_there and was_lost { ledger.record(turn, :found(Found { file: name })) }
+  if not is_there and not was_lost { ledger.record(turn, :lost(Lost { file: name })) }
+  is_there
 }
 
 // Returns true if all of the lot's files are as the ledger had them.

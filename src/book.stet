@@ -15,8 +15,9 @@ import ./sampling { Plan }
 
 pub data File {
   layout: Text,
-  lots: List<Int> = [],   // the number of each lot that it has been in, oldest first
-  problem: Text? = none,  // why the latest try at converting it failed
+  lots: List<Int> = [],    // the number of each lot that it has been in, oldest first
+  problem: Text? = none,   // why the latest try at converting it failed
+  output: Digest? = none,  // from its latest conversion, which it keeps if it leaves the lot
 }
 
 // A lot whose originals are being removed. Nothing else happens until it's known which of them
@@ -31,6 +32,8 @@ pub type Book {
   // The files that have been drawn, have failed or have a changed output, and haven't passed since.
   // Each is in the next sample of its lot, so a new sample is never a way around a bad file.
   pub readonly unanswered: Set<Text> = Set(),
+  // The unretired files whose originals were missing when they were last looked for.
+  pub readonly lost: Set<Text> = Set(),
   pub readonly failed_versions: Set<Text> = Set(),
   pub readonly failed_layouts: Set<Text> = Set(),
   pub readonly recalled_versions: Set<Text> = Set(),
@@ -143,6 +146,10 @@ pub fn Book.apply(edit self, event: Event, now: Moment) {
 
   claim if event is :retiring(_) { @unanswered == old @unanswered }
 
+  // A file whose original is missing is lost, and stays so until that's back.
+  claim if succeeds { rules.notes_losses(self, event) }
+  claim every name in old @lost { @lost.has(name) or rules.shows_original(event, name) }
+
   // A sample has each of its lot's files that's owed one, and its full number of others besides.
   claim if succeeds and event is :sampled(sampled) {
     1 <= sampled.lot <= old @lots.size
@@ -163,6 +170,8 @@ pub fn Book.apply(edit self, event: Event, now: Moment) {
     :reopened(reopened) => @reopen(reopened)
     :recalled(recalled) => @recall(recalled.version)
     :changed(changed) => @note_change(changed)
+    :lost(lost) => @note_loss(lost.file)
+    :found(found) => if not @lost.swap_remove(found.file) { fail Refusal.not_lost }
     :retiring(retiring) => @begin_removal(retiring.lot, now)
     :retired(retired) => @end_removal(retired)
   }
@@ -186,7 +195,7 @@ pub fn Book.current_files(self, number: Int) -> List<Text> {
   lot.members.keys().filter(name => lot.stands_for(name))
 }
 
-// Whether the file has yet to be converted, or has to be converted again.
+// Whether the file has yet to be converted, or has to be converted again. It may be lost.
 pub fn Book.is_waiting(self, name: Str) -> Bool { @files.has(name) and @current_lot(name) is none }
 
 fn Book.add(edit self, added: Added) {
@@ -250,6 +259,8 @@ fn Book.admit(edit self, converted: Converted) {
   @lots[number - 1].admit(name, original, output)
   @files[name].lots.push(number)
   @files[name].problem = none
+  @files[name].output = output
+  @lost.swap_remove(name)
 }
 
 fn Book.note_problem(edit self, failure: NotConverted) {
@@ -367,6 +378,13 @@ fn Book.note_change(edit self, changed: Changed) {
 
   // The edit may have been a correction, so someone has to look at what the converter makes of it.
   if changed.change is :output_edited(_) | :output_changed(_) { @unanswered.add(changed.file) }
+  if changed.change is :original_gone { @lost.add(changed.file) }
+}
+
+fn Book.note_loss(edit self, name: Str) {
+  if not @files.has(name) { fail Refusal.unknown_file }
+  if not @is_waiting(name) { fail Refusal.already_converted }
+  @lost.add(name)
 }
 
 pub fn Book.is_due(self, number: Int, now: Moment) -> Bool {

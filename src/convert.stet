@@ -5,6 +5,7 @@ import error
 import io
 import system
 import tasks
+import ./audit
 import ./book { Book }
 import ./converter { Draft, Programs, Unconvertible }
 import ./events { Converted, Converter, NotConverted }
@@ -62,8 +63,14 @@ fn Run.begin(edit self) -> List<Text> {
   refuse_if_recalled(@ledger.book, identity)
   if @ledger.book.converters.get(identity.version) != identity {
     @ledger.record(turn, :registered(identity))
-    @ledger.commit(turn)
   }
+
+  // An original that can't be looked at stays lost, and is for `check` to report.
+  for name in @ledger.book.lost.keys() {
+    _ = audit.look_for_original(edit @ledger, turn, @trees, name) catch io.Error(_) { continue }
+  }
+
+  @ledger.commit(turn)
 
   var names = List<Text>(), barred = 0
   for name, _ in @ledger.book.files {
@@ -105,6 +112,7 @@ fn Run.convert_batch(edit self, names: [Text]) {
 
   refuse_if_recalled(@ledger.book, identity)
 
+  were_lost = names.filter(name => @ledger.book.lost.has(name))
   var placed = List<Text>()
   for at, name in names {
     invariant not rules.runs_recalled_program(@ledger.book, @programs.version)
@@ -127,6 +135,12 @@ fn Run.convert_batch(edit self, names: [Text]) {
   folders.sync_with_parents(@trees.outputs, placed)
   @ledger.commit(turn)
   @converted += placed.size
+
+  // A check may have found an original missing since it was copied.
+  for name in were_lost {
+    number = @ledger.book.current_lot(name) else continue
+    _ = audit.check_files(edit @ledger, turn, @trees, number, [name], edit @result)
+  }
 }
 
 fn Run.make_drafts(self, names: [Text]) -> List<Attempt> {
@@ -188,11 +202,15 @@ fn move_into_place(outputs: io.Folder, draft: Str, target: Str) {
 fn Run.record_failure(edit self, turn: Turn, name: Str, reason: Str) {
   claim rules.keeps_versions(old @ledger.book, @ledger.book)
 
-  @ledger.record(turn, :not_converted(NotConverted {
-    file: name,
-    version: @programs.version,
-    reason,
-  }))
+  // An original that can't be looked at isn't known to be missing.
+  is_there = audit.look_for_original(edit @ledger, turn, @trees, name) catch io.Error(_) { true }
+  if is_there {
+    @ledger.record(turn, :not_converted(NotConverted {
+      file: name,
+      version: @programs.version,
+      reason,
+    }))
+  }
 
   @result.warn("{name} wasn't converted: {system.unquoted_line(reason)}")
 }

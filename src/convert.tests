@@ -20,12 +20,8 @@ test "a file that can't be converted waits, and holds up no other" {
   with_job(() => {
     remove_file("job/originals/a/4")
     expect letgo("convert a --version v1 --run ./picky").exit_code == 1
-    expect rows("ledger")[..4].map(row => row[4]) == [
-      "",
-      "v1: the converter exited with 7",
-      "",
-      "v1: the original can't be read: no such file or folder",
-    ]
+    expect rows("ledger")[..4].map(row => row[4])
+      == ["", "v1: the converter exited with 7", "", "its original is missing"]
 
     write_file("job/originals/a/4", "four")
     _ = ok("convert a --version v2 --run ./good")

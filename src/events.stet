@@ -19,6 +19,8 @@ pub type Event =
   | retiring(Retiring)
   | retired(Retired)
   | reopened(Reopened)
+  | lost(Lost)
+  | found(Found)
 
 pub Event is Json { tag = :member("type") }
 
@@ -53,6 +55,12 @@ pub data Reopened { lot: Int, file: Text, failed_lot: Int }
 pub data Recalled { version: Text, by: Text, reason: Text }
 
 pub data Changed { lot: Int, file: Text, change: Change }
+
+// The original of a file that's in no lot is missing. For one in a lot, that's a Changed.
+pub data Lost { file: Text }
+
+// A lost file's original is back.
+pub data Found { file: Text }
 
 // This is saved before the first of the lot's originals is removed.
 pub data Retiring { lot: Int }

@@ -109,6 +109,11 @@ fn Job.open_unmarked(self) -> Trees {
 
 fn overlap(a: Path, b: Path) -> Bool { io.is_within(a, b) or io.is_within(b, a) }
 
+// Whether there's a regular file at that name, with no link on the way to it.
+pub fn has_file(tree: io.Folder, name: Str) -> Bool {
+  (tree.stat(name)?.kind == :file) catch io.Error { reason: :link, .. } { false }
+}
+
 // Returns "" for a name at the top of its tree.
 pub fn parent_of(name: Str) -> Str { name[..name.find_last('/') else 0] }
 

@@ -76,7 +76,10 @@ pub fn Ledger.take_turn(edit self) -> Turn {
   @log.read_on(line => replay(edit @book, line))
   standing = tail.replay(edit @book, @log.read_tail())
   if not standing.is_empty() { @log.replace_tail(turn, standing) }
-  if @book.removal is not none { _ = @settle_removal(turn) }
+  if @book.removal is some(removal) {
+    _ = @settle_removal(turn, @book.lot(removal.lot).kept_files())
+  }
+
   turn
 }
 
@@ -114,9 +117,10 @@ pub fn Ledger.commit(edit self, turn: Turn) {
   @uncommitted.clear()
 }
 
-// Ends the removal that's under way by looking at which originals are gone, and returns how many.
-// It removes nothing, so the rest stay until a `retire` has checked their lot again.
-pub fn Ledger.settle_removal(edit self, turn: Turn) -> Int {
+// Ends the removal that's under way by looking at which of the originals that it may have removed
+// are gone, and returns how many. It removes nothing, so the rest stay until a `retire` has checked
+// their lot again.
+pub fn Ledger.settle_removal(edit self, turn: Turn, names: [Text]) -> Int {
   // A file is only recorded as retired if its original was seen to be gone.
   claim before Ledger.record(_, _, event) {
     event is :retired(retired)
@@ -132,7 +136,7 @@ pub fn Ledger.settle_removal(edit self, turn: Turn) -> Int {
 
   number = @book.removal?.lot else panic("the caller has seen or begun a removal")
   trees = @job.open_trees()
-  gone = @book.lot(number).kept_files().filter(name => {
+  gone = names.filter(name => {
     // A link in place of a folder hides the file, which a check will report.
     not (trees.originals.exists(name) catch io.Error { reason: :link, .. } { true })
   })

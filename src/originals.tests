@@ -1,4 +1,5 @@
 // Whatever has happened to the originals, `check` and the ledger have to agree with the disk.
+import io
 import sim
 import tasks
 import server/scenarios {
@@ -109,7 +110,11 @@ test "an original that goes missing during a retire, before its own turn, is los
       () => letgo("retire"),
       _ => {
         is_early = has_original("b/1")
-        if is_early { remove_file("job/originals/b/2") }
+        if is_early {
+          // Unlike `remove_file`, this leaves a file that's open readable, as Linux does.
+          main_host().run_function(() => io.remove("job/originals/b/2") catch e { panic("{e}") })
+        }
+
         is_early
       },
     )
@@ -130,14 +135,12 @@ test "a lost file's latest output is watched, whichever way it left its lot" {
     remove_file("job/originals/b/1")
     _ = letgo("check")
 
-    missing = "b/1: its original is missing"
+    (missing, output) = (`"b/1": its original is missing`, `letgo: "b/1": its output`)
     expect refused("check") == missing
     write_file("job/outputs/b/1.up", "FIVE")
-    expect refused("check") == "{missing}\nletgo: b/1: its output has changed"
+    expect refused("check") == "{missing}\n{output} has changed"
     remove_file("job/outputs/b/1.up")
-    for _ in 0..2 {
-      expect refused("check") == "{missing}\nletgo: b/1: its output is gone"
-    }
+    for _ in 0..2 { expect refused("check") == "{missing}\n{output} is gone" }
 
     write_file("job/outputs/b/1.up", "AMENDED")
     expect refused("check") == missing

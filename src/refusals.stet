@@ -16,6 +16,7 @@ pub table Refusal    | message: LogLine {
   not_in_lot         | "the file has never been in that lot"
   not_a_member       | "the file isn't in that lot"
   no_failure         | "the file has no such failure to answer"
+  not_lost           | "the file's original isn't missing"
   recalled           | "that version has been recalled"
   not_accepted       | "the lot hasn't been accepted"
   still_waiting      | "the lot's waiting period isn't over"

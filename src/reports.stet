@@ -9,6 +9,8 @@ pub fn list_files(state: Book) -> Outcome {
   for name, file in state.files {
     place = if state.current_lot(name) is some(number) {
       "{number}\t{position_in(state.lot(number), name)}"
+    } else if state.lost.has(name) {
+      "-\tlost\tits original is missing"
     } else {
       "-\twaiting\t{why_waiting(state, file)}"
     }

@@ -58,23 +58,23 @@ fn retire_lot(
   ledger.record(turn, :retiring(Retiring { lot: number }))
   ledger.commit(turn)
 
-  var has_changed = false
+  // An original that's missing before its own turn is lost, and not retired.
+  var tried = List<Text>()
   for name in names {
     match remove_original(ledger, trees, number, name) {
       :removed => {}
       :kept(cause) => result.warn("lot {number}: {name} wasn't removed: {cause}")
-      :changed => {
-        has_changed = true
-        break
-      }
+      :changed => break
     }
+
+    tried.push(name)
   }
 
-  removed = ledger.settle_removal(turn)
+  removed = ledger.settle_removal(turn, tried)
   result.say(
     "lot {number}: retired {removed.with_commas()} of {names.size.with_noun("original", "originals")}"
   )
-  if has_changed {
+  if tried.size < names.size {
     result.warn("lot {number}: its files changed while it was being retired")
     _ = audit.check_lot(edit ledger, turn, trees, number, edit result)
   }

@@ -132,6 +132,20 @@ pub spec fn owes_inspections(state: Book, event: Event) -> Bool {
   }
 }
 
+pub spec fn notes_losses(after: Book, event: Event) -> Bool {
+  match event {
+    :lost(lost) => after.lost.has(lost.file)
+    :changed(changed) => changed.change is not :original_gone or after.lost.has(changed.file)
+    else => true
+  }
+}
+
+// An earlier release converted a file whose original was back without recording that first.
+pub spec fn shows_original(event: Event, name: Text) -> Bool {
+  (event is :found(found) and found.file == name)
+    or (event is :converted(converted) and converted.file == name)
+}
+
 // The event passes this file in a sample that's open, and that has it.
 pub spec fn is_pass_for(state: Book, event: Event, name: Text) -> Bool {
   event is :passed(verdict)

@@ -49,6 +49,7 @@ fn only_begins_a_batch(event: Event) -> Bool {
     :registered(_) | :sampled(_) | :passed(_) | :failed(_) | :recalled(_) => true
     :retiring(_) | :retired(_) => true
     :added(_) | :converted(_) | :not_converted(_) | :changed(_) | :reopened(_) => false
+    :lost(_) | :found(_) => false
   }
 }
 
