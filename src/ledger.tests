@@ -5,8 +5,8 @@ import server/scenarios {
   main_host, move_clock, power_loss, read_file, remove_file, start_command, wait, write_file,
 }
 import ./stage {
-  accept, append_events, events_path, fail_command, head_path, letgo, ok, positions, rows,
-  sampled_files, saved, stages, with_job, with_lots,
+  accept, append_events, events_path, fail_command, head_path, letgo, move_folder, ok, positions,
+  rows, sampled_files, saved, stages, with_job, with_lots,
 }
 
 with scenarios
@@ -60,6 +60,19 @@ test "an original that's hidden behind a link isn't taken to be retired" {
     })
 
     expect positions().ends_with("2:accepted 2:accepted")
+  })
+}
+
+test "a file that was settled as retired while its folder was away is reported once it's back" {
+  with_interrupted_removal(() => {
+    move_folder("job/originals/b", "away")
+    expect positions().ends_with("2:retired 2:retired")
+
+    move_folder("away", "job/originals/b")
+    result = letgo("check")
+    expect result.exit_code == 1 and result.stderr.contains("b/2")
+    expect result.stdout == "2 of 2 lots unchanged\n" and not result.stderr.contains("b/1")
+    expect positions().ends_with("2:retired 2:retired") and read_file("job/originals/b/2") == "six"
   })
 }
 

@@ -1,19 +1,16 @@
 import file_details
-import io
 import server/scenarios {
   check_all_or_nothing, check_concurrent, main_host, read_file, remove_file, run_command,
   write_file,
 }
-import ./stage { accept, ledger_files, letgo, ok, refused, rows, stages, with_archive, with_lots }
+import ./stage {
+  accept, ledger_files, letgo, move_folder, ok, refused, rows, stages, with_archive, with_lots,
+}
 
 with scenarios
 
 fn link(target: Path, at: Path) {
   main_host().run_function(() => file_details.make_symlink(target, at) catch e { panic("{e}") })
-}
-
-fn move_folder(from: Path, to: Path) {
-  main_host().run_function(() => io.rename(from, to) catch e { panic("{e}") })
 }
 
 test "a job is created once" {

@@ -133,6 +133,10 @@ pub fn fail_command(lot: Int, file: Str) -> Text {
   "fail {lot} {file} --by ann --reason 'wrong total'"
 }
 
+pub fn move_folder(from: Path, to: Path) {
+  main_host().run_function(() => io.rename(from, to) catch e { panic("{e}") })
+}
+
 // Adds events to the ledger without asking the rules. A test begins on 2027-03-01.
 pub fn append_events(day: Str, events: [Str]) {
   lines = events.map(event => `{"at":"` + day + `T12:00:00Z","event":` + event + "}\n").join("")
