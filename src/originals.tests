@@ -36,9 +36,7 @@ fn take_step(step: Step, step_number: Int, edit retired: Set<Text>) {
     :remove_original(pick) => if has_original(names[pick]) {
       remove_file("job/originals/{names[pick]}")
     }
-    :put_back_original(pick) => if not retired.has(names[pick]) {
-      write_file("job/originals/{names[pick]}", "restored")
-    }
+    :put_back_original(pick) => write_file("job/originals/{names[pick]}", "restored")
     :remove_output(pick) => if read_file("job/outputs/{names[pick]}.up") is not none
         and not retired.has(names[pick]) {
       remove_file("job/outputs/{names[pick]}.up")
@@ -58,31 +56,51 @@ fn take_step(step: Step, step_number: Int, edit retired: Set<Text>) {
 
       move_clock(24h)
       _ = letgo("retire")
-      retired.extend(present.filter(name => not has_original(name)))
+      for name in present.filter(name => not has_original(name)) { expect retired.add(name) }
     }
     :check => { _ = letgo("check") }
   }
 }
 
-test "every check names just the files whose originals aren't as they should be" (steps: Steps) {
+test "every check names just the files whose originals aren't as they should be" (
+  steps: Steps,
+  begins_retired: Bool,
+) {
   set_time_limit(120s)
   with_job(() => {
     var retired = Set<Text>()
-    for step_number, step in [Step.convert(0)] + steps {
-      take_step(step, step_number, edit retired)
-    }
+    opening: List<Step> = if begins_retired { [:convert(0), :retire] } else { [:convert(0)] }
+    for step_number, step in opening + steps { take_step(step, step_number, edit retired) }
 
     first = letgo("check")
     power_loss()
     second = letgo("check")
     lost = names.filter(name => not has_original(name) and not retired.has(name))
-    expect lost.all(name => first.exit_code == 1 and first.stderr.contains(name))
-    expect names.filter(name => second.stderr.contains(name)) == lost
-    expect second.exit_code == if lost.is_empty() { 0 } else { 1 }
+    wrong = names.filter(name => has_original(name) == retired.has(name))
+    expect wrong.all(name => first.exit_code == 1 and first.stderr.contains(name))
+    expect names.filter(name => second.stderr.contains(name)) == wrong
+    expect second.exit_code == if wrong.is_empty() { 0 } else { 1 }
     for row in rows("ledger") {
       expect (row[2..] == ["-", "lost", "its original is missing"]) == lost.has(row[0])
       expect (row[3] == "retired") == retired.has(row[0])
     }
+  })
+}
+
+test "a retired file's name among the originals holds up nothing else, even if it's damaged" {
+  with_lots(() => {
+    accept(2)
+    append_events("2027-03-05", [
+      `{"type":"retiring","lot":2}`,
+      `{"type":"retired","lot":2,"files":["b/1"]}`,
+    ])
+
+    move_clock(240h)
+    expect ok("retire") == "lot 2: retired 1 of 1 original\n" and has_original("b/1")
+    remove_file("job/outputs/b/1.up")
+    _ = letgo("check")
+    expect refused("check").ends_with("it's retired, but a file of its name is among the originals")
+    expect positions().ends_with("2:damaged 2:retired") and has_original("b/1")
   })
 }
 
