@@ -16,9 +16,6 @@
   refused as damaged, and nothing is erased. The other choice is to skip that line and go on.
 - **May a restored original be converted again?** Not once its file is retired, even if its version
   has been recalled since. It takes another name, or another job.
-- **What if a subfolder is away when an interrupted removal is settled?** Its files are recorded as
-  retired, since it looks just as if they had been removed. If it comes back, its originals stay for
-  good, and only `add` mentions them. Marks only cover the top of the originals.
 - **Should a clock that has gone back be refused?** It's trusted, so a lot that's accepted while the
   clock is slow has its wait cut by as much. The other choice is to refuse a pass that's dated
   before the ledger's last event, which would let one fast clock block the job.
@@ -51,7 +48,8 @@
 - Any file that has been in a lot can fail, even if it wasn't drawn or has been retired. A failure
   can't be withdrawn. Repeating a verdict changes nothing.
 - A rejected lot's unretired files wait for another version. The same one may not convert them again.
-- A new file with a retired file's name is reported and left alone.
+- A regular file with a retired file's name is reported by `add` and by every `check`, until someone
+  moves it. It's left alone, and the position stays.
 - A version is tied to the SHA-256 of its converter and its verifier, but not of what those load.
 - A run whose converter is recalled stops at the end of its batch, and records none of that batch.
 - `recall` also names a version with the same converter that has no lots.
@@ -65,7 +63,8 @@
   original's return isn't a problem, so it's not reported.
 - A change to a lost file's output is only reported. It doesn't make the file owed an inspection.
 - An original that a running `retire` finds missing is lost. After an interrupted one, there's no
-  telling who removed it, so it's retired.
+  telling who removed it, so it's retired, even if its subfolder was only away. Marks only cover the
+  top of the originals.
 - An earlier release left an edited output in its lot. Such a file leaves at the lot's next check.
   If it has been retired already, `ledger` says that its output was never verified.
 - An output is never overwritten or removed. An earlier one moves to `outputs/.letgo/superseded`.

@@ -47,7 +47,8 @@ Each begins with `letgo JOB`, and `--help` lists its options.
 A file's position is `waiting`, `converted`, `inspecting`, `held`, `accepted`, `retired`, `damaged` or
 `lost`. It's `lost` once any command has found its original missing before it was retired. Every
 `check` then names it, and says if its latest output has changed or gone. When the original is back,
-the next `check` or `convert` makes it `waiting`.
+the next `check` or `convert` makes it `waiting`. Every `check` also names each retired file that has
+a file of its name among the originals, and leaves that file alone.
 
 The exit code is 1 if something was refused or needs a look, 2 for a wrong command line, and 3 if a
 disk failed or the ledger is damaged. Inspectors can work while `convert` runs.

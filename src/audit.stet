@@ -27,15 +27,19 @@ pub fn check_all(job: Job) -> Outcome {
   for names in ledger.book.files.keys().chunks(files_per_turn) {
     turn = ledger.take_turn()
     for name in names {
-      if ledger.book.current_lot(name) is some(number) {
-        // A convert has put it in a lot meanwhile.
-        if not seen.has(name) {
-          _ = check_files(edit ledger, turn, trees, number, [name], edit result)
+      // A convert may have put it in a lot meanwhile.
+      if ledger.book.current_lot(name) is some(number) and not seen.has(name) {
+        _ = check_files(edit ledger, turn, trees, number, [name], edit result)
+      }
+
+      {
+        if ledger.book.is_waiting(name) {
+          check_waiting(edit ledger, turn, trees, name, edit result)
+        } else if ledger.book.is_retired(name) and folders.has_file(trees.originals, name) {
+          result.warn("{name}: it's retired, but a file of its name is among the originals")
         }
-      } else {
-        check_waiting(edit ledger, turn, trees, name, edit result) catch io.Error(e) {
-          result.warn("{name} can't be checked: {e}")
-        }
+      } catch io.Error(e) {
+        result.warn("{name} can't be checked: {e}")
       }
     }
 
