@@ -119,6 +119,21 @@ test "a link isn't an original, and a pattern that finds nothing is reported" {
   })
 }
 
+fn set_mode(path: Path, mode: Int) {
+  main_host().run_function(() => file_details.chmod(path, mode) catch e { panic("{e}") })
+}
+
+test "lost+found doesn't keep the other originals from being added" {
+  with_archive(() => {
+    _ = ok("init")
+    write_file("job/originals/lost+found/#12", "orphan")
+    set_mode("job/originals/lost+found", 0)
+    result = letgo("add new '**'")
+    expect result.exit_code == 1 and result.stderr.contains("lost+found")
+    expect result.stdout == "added 6 files to new\n"
+  })
+}
+
 test "a folder that isn't the job's own is refused" {
   with_archive(() => {
     _ = ok("init")
