@@ -134,6 +134,24 @@ test "lost+found doesn't keep the other originals from being added" {
   })
 }
 
+test "a folder that can't be read is named and left out, and all the rest is added" {
+  with_archive(() => {
+    _ = ok("init")
+    place = each("0", "a/0", "b/z")
+    write_file("job/originals/{place}/inner/1", "hidden")
+    folder = Path.inside("job/originals", place) else panic("it's a plain path")
+    set_mode(folder, each(0, 0o100, 0o400))  // It can't be listed, or entered, or either.
+
+    expect ok("add new '[ab]/1'") == "added 2 files to new\n"
+    expect refused("add new '{each("**", "**/?")}'")
+      == "\"{place}\" was left out, since it can't be read: access is denied"
+    expect layouts() == "a/1=new b/1=new a/2=new a/3=new a/4=new b/2=new"
+
+    set_mode(folder, 0o700)
+    expect ok("add new '**'") == "added 1 file to new\n"
+  })
+}
+
 test "a folder that isn't the job's own is refused" {
   with_archive(() => {
     _ = ok("init")
