@@ -21,8 +21,6 @@
   before the ledger's last event, which would let one fast clock block the job.
 - **Should an output's folder be as private as its original's?** Only the file's permissions are
   copied. That matters if you made `outputs` yourself, and rely on folders to keep people out.
-- **Should `add` go on past a folder that it can't read,** such as `lost+found`? It stops and adds
-  nothing, so the pattern has to avoid that folder.
 
 ## Rules that must always hold
 1. No original is removed until its verified replacement and its lot's acceptance are on the disk,
@@ -72,6 +70,8 @@
 - Only regular files are originals. No link among them is followed, and emptied folders stay.
 - `add` reports and leaves out a folder that's another job's originals, outputs or ledger. That goes
   by the mark, which stays after a job is finished. `init` can't see a job above its own folders.
+- `add` only names an unreadable folder if the pattern could match inside it. A disk error isn't
+  that: it adds nothing, and exits with 3.
 - An original that's open for writing isn't removed, where Linux can tell.
 - Settling an interrupted removal removes nothing. The rest waits for the next `retire`.
 - A failure that's reported during a `retire` waits for the lot in hand, and holds the later ones.

@@ -34,7 +34,7 @@ Each begins with `letgo JOB`, and `--help` lists its options.
 | Command | What it does |
 |-|-|
 | `init` | Fixes the job's policy. By default lots have 500 files, samples 20, tightened samples 50, and the wait is 30 days |
-| `add LAYOUT PATTERN` | Gives a source layout to the originals that match a pattern |
+| `add LAYOUT PATTERN` | Gives a source layout to the originals that match a pattern. It names and leaves out a folder that it can't read |
 | `convert LAYOUT` | Converts the layout's waiting files, and groups them into lots by layout and version |
 | `sample LOT` | Shows the lot's sample, and draws one if the lot has none or is on hold |
 | `pass SAMPLE FILE` | Records a good verdict. `2.1` is lot 2's first sample. The last pass accepts the lot |

@@ -58,17 +58,15 @@ fn find_originals(job: Job, pattern: Str, edit result: Outcome) -> List<Text> {
   }
 
   trees = job.open_trees()
-  var names = List<Text>()
-  entries = trees.originals.walk(enter: below => {
-    if below == folders.own_folder or not wanted.may_match_inside(below) { return false }
-    if folders.is_marked(trees.originals, below) or journal.is_kept_in(trees.originals, below) {
-      result.warn("{below} was left out, since it belongs to another job")
-      return false
-    }
+  var names = List<Text>(), unlisted = List<LogLine>()
+  entries = trees.originals.walk(
+    enter: below => below != folders.own_folder
+      and wanted.may_match_inside(below)
+      and may_enter(trees.originals, below, edit result),
+    on_failure: (below, e) => unlisted.push(unreadable(below, e)),
+  )
 
-    true
-  })
-
+  for problem in take unlisted { result.warn(problem) }
   for entry in entries {
     if entry.stat.kind is :folder or not wanted.matches(entry.name) { continue }
     if entry.stat.kind is :file {
@@ -80,4 +78,25 @@ fn find_originals(job: Job, pattern: Str, edit result: Outcome) -> List<Text> {
 
   if names.is_empty() { result.warn("no originals match {pattern}") }
   names
+}
+
+// Says why, if the folder has to be left out.
+fn may_enter(originals: io.Folder, below: Str, edit result: Outcome) -> Bool {
+  is_theirs = (folders.is_marked(originals, below)
+      or journal.is_kept_in(originals, below)) catch e {
+    result.warn(unreadable(below, e))
+    return false
+  }
+
+  if is_theirs {
+    result.warn("{below} was left out, since it belongs to another job")
+  }
+
+  not is_theirs
+}
+
+// Any other failure may be the disk's, and stops the command.
+fn unreadable(folder: Str, cause: io.Error) -> LogLine {
+  if cause.reason is not :denied | :invalid { fail cause }
+  "{folder} was left out, since it can't be read: {cause.reason}"
 }
