@@ -1,26 +1,10 @@
 # Notes
 
 ## Open questions
-- **Which lots are related?** We take every lot made by the same converter version, whatever its
-  layout, and the lot that has the failed file now. Any other lot of the same layout isn't held.
-- **Does tightened sampling ever relax?** The spec doesn't say so, so it doesn't. It lasts for the
-  job, both for the version that failed and for the layout that it failed on.
-- **How many bad files may a sample have?** None. One failure rejects the lot.
-- **May an output be corrected by hand?** No. Only `convert` verifies an output, so a file whose
-  output has changed is converted again, and the edited one is set aside.
-- **What if an output changes after its original is gone?** There's nothing left to inspect it
-  against, so it's reported as damaged until someone restores it.
 - **What if a line beyond the head is bad, and whole entries follow it?** They stand if a crash could
   have left them, as parts of one batch. If they include a verdict, a sample, a recall, a removal or
   a new version, the bad line can't be a crash's, and may have been a failure. So the ledger is
   refused as damaged, and nothing is erased. The other choice is to skip that line and go on.
-- **May a restored original be converted again?** Not once its file is retired, even if its version
-  has been recalled since. It takes another name, or another job.
-- **Should a clock that has gone back be refused?** It's trusted, so a lot that's accepted while the
-  clock is slow has its wait cut by as much. The other choice is to refuse a pass that's dated
-  before the ledger's last event, which would let one fast clock block the job.
-- **Should an output's folder be as private as its original's?** Only the file's permissions are
-  copied. That matters if you made `outputs` yourself, and rely on folders to keep people out.
 
 ## Rules that must always hold
 1. No original is removed until its verified replacement and its lot's acceptance are on the disk,
@@ -37,11 +21,19 @@
 9. `check` never exits with 0 while an added file has lost its original without being retired.
 
 ## Other rules
+- The related lots are all that the same converter version made, whatever their layout, and the one
+  that has the failed file now. Any other lot of the same layout isn't held.
+- One failure rejects a lot. Tightened sampling then lasts for the job, both for the version that
+  failed and for the layout that it failed on.
+- An output can't be corrected by hand. The edited one is set aside when its file is converted again.
+- A retired file whose output changes or goes is damaged, until someone restores that.
+- A retired file isn't converted again, even if its original is restored and its version has been
+  recalled. That takes another name, or another job.
 - A drawn file stays in its lot's next sample until it has passed, and so does a file that failed or
   whose output was edited. That follows it to a new lot, and is on top of the files drawn at random.
   It can't pass while it's between lots.
-- A late failure in a file's earlier lot also holds its present one, whichever version made that. If
-  an earlier release recorded the failure, `retire` holds the lot when it's due.
+- If an earlier release recorded a failure without holding the file's present lot, `retire` holds
+  that when it's due.
 - A hold discards the lot's passes, and the wait starts again at its next acceptance.
 - Any file that has been in a lot can fail, even if it wasn't drawn or has been retired. A failure
   can't be withdrawn. Repeating a verdict changes nothing.

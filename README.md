@@ -65,11 +65,17 @@ other versions made with it stay as they are, and `recall` names those versions.
 
 `ledger/events.jsonl` is the full history, with who gave each verdict and when, and
 `ledger/head.json` has its SHA-256. If the head is older than the history, after a crash or a partial
-restore, the whole, valid entries that follow it stand. Back up the whole folder. Restoring an older
-copy of all of it forgets the verdicts since, and the program can't tell.
+restore, the whole, valid entries that follow it stand.
 
 An earlier release can't open the folders of a job that this one created. Nor can it read a ledger
 that has a kind of entry which is new to it, such as `output_edited`, `reopened`, `lost` or `found`.
+
+## Limits
+- **The clock is trusted.** A lot that's accepted while it's slow has its wait cut by as much.
+- **Output folders don't copy permissions.** Only each file does. That matters if you made `outputs`
+  yourself, and rely on folders to keep people out.
+- **Restoring the whole `ledger` folder can't be noticed.** Back it up, but an older copy forgets the
+  verdicts and the recalls since.
 
 ## What's proved
 For every event that can be applied to the ledger's state (src/book.stet and src/rules.stet):
