@@ -74,6 +74,11 @@ pub fn look_for_original(edit ledger: Ledger, turn: Turn, trees: Trees, name: St
     }
   }
 
+  claim before Ledger.record(_, _, event) {
+    (event is :lost(lost) and lost.file == name and last folders.has_file returned false)
+      or (event is :found(found) and found.file == name and last folders.has_file returned true)
+  }
+
   claim rules.keeps_versions(old ledger.book, ledger.book)
 
   is_there = folders.has_file(trees.originals, name)

@@ -118,6 +118,9 @@ pub fn Journal.read_tail(self) -> List<u8> {
 
 // Commits these lines in place of the tail. A crash leaves either the tail or all of them.
 pub fn Journal.replace_tail(edit self, _turn: Turn, lines: [u8]) {
+  claim before io.save(_, _, _) { io.save_with(durable: true) returned _ }
+  claim if succeeds { io.save(durable: true) returned _ }
+
   // The file is copied, since a tail whose sync failed can be read, but no later sync saves it.
   io.save_with(@lines_path(), add => {
     io.open(@lines_path()).read_with(max_bytes: @size, piece => add(piece))
@@ -130,7 +133,10 @@ pub fn Journal.replace_tail(edit self, _turn: Turn, lines: [u8]) {
 // Commits whole lines, which are durable when this returns. It cuts off any tail, so first call
 // `read_on` and `read_tail` in this turn, and `replace_tail` if any of that stands.
 pub fn Journal.append(edit self, _turn: Turn, lines: Str) {
-  claim before io.save(_, _, _) { io.Appender.add returned _ and io.Appender.sync returned _ }
+  claim before io.save(_, _, _) {
+    io.Appender.add returned _ and after io.Appender.add returned _ { io.Appender.sync returned _ }
+  }
+
   claim if succeeds { io.save(durable: true) returned _ }
 
   var file = io.open_appender(@lines_path())
