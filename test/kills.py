@@ -1,5 +1,6 @@
 #!/usr/bin/env python3
 """Takes 3,000 real files through a whole job, and kills convert and retire again and again."""
+import json
 import os
 import subprocess
 import time
@@ -48,6 +49,7 @@ for name in NAMES:
     path.write_text(name)
 
 letgo("init", "--sample", "2", "--wait", "0s")
+first_head = Path("job/ledger/head.json").read_bytes()
 letgo("add", "plain", "**")
 finish_despite_kills("convert", "plain", "--version", "v1", "--run", "/bin/cp")
 assert [row[3] for row in rows("lots")] == ["500"] * 6
@@ -60,3 +62,11 @@ finish_despite_kills("retire")
 assert {row[3] for row in rows("ledger")} == {"retired"}
 left = [path.name for path in Path("job/originals").rglob("*") if path.is_file()]
 assert left == ["job"], left
+
+# The whole history stands with the first head, and the next command saves a head that covers it.
+history = Path("job/ledger/events.jsonl").read_bytes()
+Path("job/ledger/head.json").write_bytes(first_head)
+expect_true_ledger()
+assert letgo("check") == "6 of 6 lots unchanged\n"
+assert Path("job/ledger/events.jsonl").read_bytes() == history
+assert json.loads(Path("job/ledger/head.json").read_text())["size"] == len(history)
