@@ -1,10 +1,11 @@
 # Notes
 
 ## Open questions
-- **What if a line beyond the head is bad, and whole entries follow it?** They stand if a crash could
-  have left them, as parts of one batch. If they include a verdict, a sample, a recall, a removal or
-  a new version, the bad line can't be a crash's, and may have been a failure. So the ledger is
-  refused as damaged, and nothing is erased. The other choice is to skip that line and go on.
+- **What if a line beyond the head is bad, and whole entries follow it?** They stand if a crash
+  could have left them, as parts of one batch. If they include a verdict, a sample, a recall, a
+  removal or a new version, the bad line can't be a crash's, and may have been a failure. So the
+  ledger is refused as damaged, and nothing is erased. The other choice is to skip that line and go
+  on.
 
 ## Rules that must always hold
 1. No original is removed until its verified replacement and its lot's acceptance are on the disk,
@@ -25,7 +26,8 @@
   that has the failed file now. Any other lot of the same layout isn't held.
 - One failure rejects a lot. Tightened sampling then lasts for the job, both for the version that
   failed and for the layout that it failed on.
-- An output can't be corrected by hand. The edited one is set aside when its file is converted again.
+- An output can't be corrected by hand. The edited one is set aside when its file is converted
+  again.
 - A retired file whose output changes or goes is damaged, until someone restores that.
 - A retired file isn't converted again, even if its original is restored and its version has been
   recalled. That takes another name, or another job.

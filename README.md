@@ -44,11 +44,11 @@ Each begins with `letgo JOB`, and `--help` lists its options.
 | `retire` | Checks each lot that's due, and removes its originals |
 | `lots`, `ledger` | List each lot, or each file's position, with tabs between the columns |
 
-A file's position is `waiting`, `converted`, `inspecting`, `held`, `accepted`, `retired`, `damaged` or
-`lost`. It's `lost` once any command has found its original missing before it was retired. Every
+A file's position is `waiting`, `converted`, `inspecting`, `held`, `accepted`, `retired`, `damaged`
+or `lost`. It's `lost` once any command has found its original missing before it was retired. Every
 `check` then names it, and says if its latest output has changed or gone. When the original is back,
-the next `check` or `convert` makes it `waiting`. Every `check` also names each retired file that has
-a file of its name among the originals, and leaves that file alone.
+the next `check` or `convert` makes it `waiting`. Every `check` also names each retired file that
+has a file of its name among the originals, and leaves that file alone.
 
 The exit code is 1 if something was refused or needs a look, 2 for a wrong command line, and 3 if a
 disk failed or the ledger is damaged. Inspectors can work while `convert` runs.
@@ -64,8 +64,8 @@ wrapper has to be edited before it's used again, even if what it runs has been m
 other versions made with it stay as they are, and `recall` names those versions.
 
 `ledger/events.jsonl` is the full history, with who gave each verdict and when, and
-`ledger/head.json` has its SHA-256. If the head is older than the history, after a crash or a partial
-restore, the whole, valid entries that follow it stand.
+`ledger/head.json` has its SHA-256. If the head is older than the history, after a crash or a
+partial restore, the whole, valid entries that follow it stand.
 
 An earlier release can't open the folders of a job that this one created. Nor can it read a ledger
 that has a kind of entry which is new to it, such as `output_edited`, `reopened`, `lost` or `found`.
@@ -74,8 +74,8 @@ that has a kind of entry which is new to it, such as `output_edited`, `reopened`
 - **The clock is trusted.** A lot that's accepted while it's slow has its wait cut by as much.
 - **Output folders don't copy permissions.** Only each file does. That matters if you made `outputs`
   yourself, and rely on folders to keep people out.
-- **Restoring the whole `ledger` folder can't be noticed.** Back it up, but an older copy forgets the
-  verdicts and the recalls since.
+- **Restoring the whole `ledger` folder can't be noticed.** Back it up, but an older copy forgets
+  the verdicts and the recalls since.
 
 ## What's proved
 For every event that can be applied to the ledger's state (src/book.stet and src/rules.stet):
@@ -109,8 +109,8 @@ For the code around that state:
   from exactly one list of numbers (src/fairness.stet).
 - **An output is only taken** after the converter, and then any verifier, has exited with 0 and left
   nothing running. Its digest is read before and after the verifier, and has to be the same.
-- **No conversion is recorded for a recalled converter,** which is any that has the same SHA-256 as a
-  recalled version's. That the digest is of the program which ran is only tested.
+- **No conversion is recorded for a recalled converter,** which is any that has the same SHA-256 as
+  a recalled version's. That the digest is of the program which ran is only tested.
 - **A check only records a change that it has just found,** and only calls the files that it's given
   unchanged if it found each one so. For a file that the lot keeps, that means that both digests were
   just read, and match the verified ones.
