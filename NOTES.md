@@ -1,11 +1,7 @@
 # Notes
 
 ## Open questions
-- **What if a line beyond the head is bad, and whole entries follow it?** They stand if a crash
-  could have left them, as parts of one batch. If they include a verdict, a sample, a recall, a
-  removal or a new version, the bad line can't be a crash's, and may have been a failure. So the
-  ledger is refused as damaged, and nothing is erased. The other choice is to skip that line and go
-  on.
+None.
 
 ## Rules that must always hold
 1. No original is removed until its verified replacement and its lot's acceptance are on the disk,
@@ -13,19 +9,33 @@
 2. A lot is accepted only when every file in its sample has passed.
 3. Restarting never redraws a sample.
 4. A failed inspection is never forgotten. It puts related, unretired lots on hold, and tightens
-   later samples.
+   sampling.
 5. A lot whose outputs change after inspection is inspected again.
 6. After any crash, the ledger shows where each file really is.
 7. A failure or a recall that's whole in the ledger's history is never forgotten, however old the
    head is.
 8. No file is converted by a program that has been recalled, whatever it's called now.
 9. `check` never exits with 0 while an added file has lost its original without being retired.
+10. While a version is stopped, it converts nothing, none of its lots is accepted, and none of their
+    originals is removed.
+11. Only a recorded resume or recall ends a stop. No crash, restart or older head does.
+12. Sampling only eases after the full run of accepted lots, and any new failure tightens it again.
 
 ## Other rules
 - The related lots are all that the same converter version made, whatever their layout, and the one
   that has the failed file now. Any other lot of the same layout isn't held.
-- One failure rejects a lot. Tightened sampling then lasts for the job, both for the version that
-  failed and for the layout that it failed on.
+- One failure rejects a lot, and tightens both the version that failed and the layout that it failed
+  on. A recall tightens the layout of each of its version's lots.
+- Another failed file in a rejected lot starts both runs of accepted lots again, but isn't another
+  failed lot. So a version can be tightened with no failed lots.
+- Owed files count toward the size that a sample needs for its lot to count in a run.
+- A lot stays in a run until a failure or a recall starts that run again, whatever holds the lot.
+- In an earlier release's history, a lot that was accepted after its version would have been stopped
+  counts for its layout, and not for its version. One that was still being inspected counts for both
+  if it's accepted after the resume, and its sample was drawn since the latest failure.
+- `sample` and `pass` refuse a stopped lot without checking its files. `sample` still shows a stopped
+  version's rejected and retired lots.
+- `fail` only ends with the line about a stop if the lot that it names is the stopped version's.
 - An output can't be corrected by hand. The edited one is set aside when its file is converted
   again.
 - A retired file whose output changes or goes is damaged, until someone restores that.
@@ -43,7 +53,7 @@
 - A regular file with a retired file's name is reported by `add` and by every `check`, until someone
   moves it. It's left alone, and the position stays.
 - A version is tied to the SHA-256 of its converter and its verifier, but not of what those load.
-- A run whose converter is recalled stops at the end of its batch, and records none of that batch.
+- A run whose converter is recalled or stopped ends after its batch, and records none of that batch.
 - `recall` also names a version with the same converter that has no lots.
 - A file that can't be converted is tried again by each `convert`. That isn't a failed inspection.
 - A lot takes files until it's full or its first sample is drawn.
@@ -75,6 +85,9 @@
 - A listing puts JSON's quotes around a name that has a control character or a double quote.
 - An entry is whole once its line has ended. So a command that's interrupted may have taken effect,
   or part of it, as with a large `add`. Running it again does the rest.
+- Whole entries after a bad line beyond the head stand if a crash could have left them, as parts of
+  one batch. If they include a verdict, a sample, a recall, a resume, a removal or a new version, the
+  bad line may have been a failure. So the ledger is refused as damaged, and nothing is erased.
 - A whole entry beyond the head that breaks a rule is dropped, unless it's a failure or a recall.
   Then the ledger is refused as damaged.
 - Keeping what's beyond the head takes room for a second copy of `events.jsonl`, and the right to
