@@ -12,6 +12,7 @@ import ./policy { Policy }
 import ./refusals { Refusal }
 import ./rules
 import ./sampling { Plan }
+import ./streaks { Streaks }
 
 pub data File {
   layout: Text,
@@ -34,8 +35,8 @@ pub type Book {
   pub readonly unanswered: Set<Text> = Set(),
   // The unretired files whose originals were missing when they were last looked for.
   pub readonly lost: Set<Text> = Set(),
-  pub readonly failed_versions: Set<Text> = Set(),
-  pub readonly failed_layouts: Set<Text> = Set(),
+  pub readonly version_streaks: Streaks = Streaks.new(),
+  pub readonly layout_streaks: Streaks = Streaks.new(),
   pub readonly recalled_versions: Set<Text> = Set(),
   pub readonly removal: Removal? = none,
 }
@@ -109,9 +110,22 @@ pub fn Book.apply(edit self, event: Event, now: Moment) {
       and every name, member in @lots[at].members { rules.is_conversion_of(event, name, member) }
   }
 
-  // Sampling never relaxes.
-  claim every version in old @failed_versions { @failed_versions.has(version) }
-  claim every layout in old @failed_layouts { @failed_layouts.has(layout) }
+  // Sampling only eases through a streak, which only gains a lot of its own as that's accepted.
+  claim every version, _ in old @version_streaks.by_name { @version_streaks.by_name.has(version) }
+  claim every layout, _ in old @layout_streaks.by_name { @layout_streaks.by_name.has(layout) }
+  claim every version, streak in @version_streaks.by_name {
+    rules.is_earned(
+      streak,
+      (old @version_streaks).by_name.get(version),
+      self,
+      event,
+      :version(version),
+    )
+  }
+
+  claim every layout, streak in @layout_streaks.by_name {
+    rules.is_earned(streak, (old @layout_streaks).by_name.get(layout), self, event, :layout(layout))
+  }
 
   claim if succeeds and event is :failed(verdict) { rules.has_taken_effect(self, verdict) }
   claim if succeeds and event is :changed(changed) {
@@ -155,7 +169,7 @@ pub fn Book.apply(edit self, event: Event, now: Moment) {
     1 <= sampled.lot <= old @lots.size
       and @lots[sampled.lot - 1].sample == sampled.files
       and rules.has_owed_files(old self, (old @lots)[sampled.lot - 1], sampled.files)
-      and rules.has_enough_others(old self, (old @lots)[sampled.lot - 1], sampled.files)
+      and rules.was_ever_enough(old self, (old @lots)[sampled.lot - 1], sampled.files)
   }
 
   if @removal is not none and event is not :retired(_) { fail Refusal.removal_unsettled }
@@ -175,6 +189,20 @@ pub fn Book.apply(edit self, event: Event, now: Moment) {
     :retiring(retiring) => @begin_removal(retiring.lot, now)
     :retired(retired) => @end_removal(retired)
   }
+}
+
+// Like `apply`, for an event that's happening now. An earlier release's ledger may break the rules
+// that this adds, and still has to open.
+pub fn Book.apply_new(edit self, event: Event, now: Moment) {
+  claim if succeeds and event is :sampled(sampled) {
+    rules.has_enough_others(old self, (old @lots)[sampled.lot - 1], sampled.files)
+  }
+
+  if event is :sampled(sampled) and not @sampling_plan(sampled.lot).is_met_by(sampled.files) {
+    fail Refusal.wrong_sample
+  }
+
+  @apply(event, now)
 }
 
 pub fn Book.lot(self, number: Int) -> read Lot { @lots[@index_of(number)] }
@@ -269,13 +297,13 @@ fn Book.note_problem(edit self, failure: NotConverted) {
 }
 
 pub fn Book.is_tightened(self, lot: Lot) -> Bool {
-  @failed_versions.has(lot.version) or @failed_layouts.has(lot.layout)
+  lot.stage is :held(:related_failure(_))
+    or @version_streaks.is_tightened(lot.version, @policy)
+    or @layout_streaks.is_tightened(lot.layout, @policy)
 }
 
 pub fn Book.sampling_plan(self, number: Int) -> Plan {
-  claim if succeeds
-      and (@failed_versions.has(@lots[number - 1].version)
-        or @failed_layouts.has(@lots[number - 1].layout)) {
+  claim if succeeds and rules.needs_tightened_sample(self, @lots[number - 1]) {
     result.count == @policy.tightened_sample and result.count > @policy.normal_sample
   }
 
@@ -294,23 +322,45 @@ pub fn Book.sampling_plan(self, number: Int) -> Plan {
   Plan {
     required: names.filter(name => @unanswered.has(name)),
     candidates: names.filter(name => not @unanswered.has(name)),
-    count: if @is_tightened(lot) { @policy.tightened_sample } else { @policy.normal_sample },
+    count: @policy.sample_size(@is_tightened(lot)),
   }
+}
+
+// An earlier release never eased, and didn't tighten a lot's sample just for its being on hold.
+fn Book.earlier_sampling_plan(self, number: Int) -> Plan {
+  lot = @lot(number)
+  has_failed = @version_streaks.by_name.has(lot.version) or @layout_streaks.by_name.has(lot.layout)
+  Plan { ..@sampling_plan(number), count: @policy.sample_size(has_failed) }
 }
 
 fn Book.begin_inspection(edit self, sampled: Sampled) {
   claim if succeeds {
-    rules.has_enough_others(old self, (old @lots)[sampled.lot - 1], sampled.files)
+    rules.was_ever_enough(old self, (old @lots)[sampled.lot - 1], sampled.files)
   }
 
-  if not @sampling_plan(sampled.lot).is_met_by(sampled.files) { fail Refusal.wrong_sample }
-  @lots[@index_of(sampled.lot)].begin_inspection(sampled.files)
+  if not @sampling_plan(sampled.lot).is_met_by(sampled.files)
+      and not @earlier_sampling_plan(sampled.lot).is_met_by(sampled.files) {
+    fail Refusal.wrong_sample
+  }
+
+  at = @index_of(sampled.lot)
+  @lots[at].begin_inspection(sampled.files)
   @unanswered.extend(sampled.files)
+  @version_streaks.note_draw(@lots[at].version, sampled.lot)
+  @layout_streaks.note_draw(@lots[at].layout, sampled.lot)
 }
 
 fn Book.pass(edit self, verdict: Passed, now: Moment) {
-  @lots[@index_of(verdict.lot)].pass(verdict.round, verdict.file, now)
+  at = @index_of(verdict.lot)
+  @lots[at].pass(verdict.round, verdict.file, now)
   @unanswered.swap_remove(verdict.file)
+
+  lot = @lots[at]
+  if lot.stage is :accepted(_)
+      and lot.sample.size >= min(@policy.tightened_sample, @policy.lot_size) {
+    @version_streaks.note_acceptance(lot.version, verdict.lot)
+    @layout_streaks.note_acceptance(lot.layout, verdict.lot)
+  }
 }
 
 fn Book.fail_file(edit self, verdict: Failed) {
@@ -323,8 +373,8 @@ fn Book.fail_file(edit self, verdict: Failed) {
   version = @lots[at].version
   @lots[at].fail_file(verdict.file)
   @unanswered.add(verdict.file)
-  @failed_versions.add(version)
-  @failed_layouts.add(@lots[at].layout)
+  @version_streaks.tighten(version)
+  @layout_streaks.tighten(@lots[at].layout)
   for other in 0..@lots.size {
     invariant every done in 0..other {
       @lots[done].version != version or rules.is_reopened(@lots[done])
@@ -366,7 +416,7 @@ fn Book.recall(edit self, version: Str) {
   for edit lot in @lots {
     if lot.version == version {
       lot.reject()
-      @failed_layouts.add(lot.layout)
+      @layout_streaks.tighten(lot.layout)
     }
   }
 }

@@ -141,3 +141,22 @@ test "a version never gets another try at a file, however many lots it has been 
   for version in ["v1", "v2"] { state.reject(state.convert("a1", version), "a1") }
   expect state.convert("a1", each("v1", "v2")) fails :rejected_before
 }
+
+test "only a ledger that's being read may have a sample of an earlier release's size" {
+  var state = new_book()
+  for file in ["a1", "a2", "a3", "b1"] { _ = state.convert(file, "v1") }
+  expect state.draw(1, ["a1", "a2"]) fails :wrong_sample
+
+  state.reject(2, "b1")
+  for layout in ["c", "d", "e", "f", "g"] {
+    expect state.draw(1, ["a1"]) fails :wrong_sample
+    _ = state.convert("{layout}1", "v1")
+    lot = state.convert("{layout}2", "v1")
+    state.draw(lot, ["{layout}1", "{layout}2"])
+    state.pass_all(lot)
+  }
+
+  larger: Event = :sampled(Sampled { lot: 1, files: ["a1", "a2"] })
+  expect state.apply_new(larger, start) fails :wrong_sample
+  state.apply(larger, start)
+}

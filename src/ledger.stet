@@ -98,9 +98,10 @@ pub fn Ledger.record(edit self, _turn: Turn, take event: Event) {
   claim event is :registered(_) | :recalled(_) or rules.keeps_versions(old @book, @book)
   claim if succeeds { not @is_committed() }
   claim before Book.apply(_, _, now) { last Clock.now returned now }
+  claim if succeeds { Book.apply_new(event: event) returned _ }
 
   entry = Entry { at: Clock.now(), event }
-  @book.apply(entry.event, entry.at)
+  @book.apply_new(entry.event, entry.at)
   @uncommitted.add("{json.encode(entry)}\n")
 }
 

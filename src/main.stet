@@ -78,6 +78,7 @@ data Init {
   sample: Count = 20,            // how many files to draw from a lot
   tightened_sample: Count = 50,  // how many to draw after a related failure
   wait: Duration = 720h,         // from a lot's acceptance to the removal of its originals
+  relax_after: Count = 5,        // how many accepted lots end tightened sampling
 }
   where sample < tightened_sample, "--tightened-sample has to be more than --sample",
     wait >= 0s, "--wait can't be negative"
@@ -136,13 +137,14 @@ Retire is cli.Cli
 
 fn run(job: Job, action: Action) -> Outcome {
   match action {
-    :init(Init { suffix, lot_size, sample, tightened_sample, wait }) => {
+    :init(Init { suffix, lot_size, sample, tightened_sample, wait, relax_after }) => {
       setup.create_job(job, Policy {
         suffix,
         lot_size,
         normal_sample: sample,
         tightened_sample,
         wait,
+        relax_after,
       })
 
       Outcome.new()

@@ -11,9 +11,16 @@ pub data Policy {
   normal_sample: Count,
   tightened_sample: Count,
   wait: time.Seconds,  // from a lot's acceptance to the removal of its originals
+
+  // A job that an earlier release created has the default.
+  relax_after: Count = 5,  // how many accepted lots end tightened sampling
 } where normal_sample < tightened_sample and wait >= 0s
 
 pub Policy is Json { is_saved = true }
 
 // Returns the output's path below the outputs. One suffix for the whole job keeps any two apart.
 pub fn Policy.output_of(self, name: Str) -> Text { "{name}{@suffix}" }
+
+pub fn Policy.sample_size(self, is_tightened: Bool) -> Count {
+  if is_tightened { @tightened_sample } else { @normal_sample }
+}

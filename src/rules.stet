@@ -3,6 +3,7 @@
 import ./book { Book, File, Removal }
 import ./events { Event, Failed, Retired }
 import ./lots { Lot, Member }
+import ./streaks { Streak, Streaks }
 
 spec fn is_vouched_for(lot: Lot) -> Bool { lot.stage is :inspecting | :accepted(_) }
 
@@ -92,21 +93,79 @@ pub spec fn vouches_for_same_outputs(before: Lot, after: Lot) -> Bool {
   }
 }
 
+// Nothing that was drawn or accepted before now will count toward easing.
+pub spec fn starts_again(streaks: Streaks, name: Text) -> Bool {
+  streaks.by_name.get(name) is some(streak)
+    and streak.drawn.is_empty()
+    and streak.accepted.is_empty()
+}
+
+pub spec type Owner = version(Text) | layout(Text)
+
+spec fn owns(owner: Owner, lot: Lot) -> Bool {
+  match owner {
+    :version(version) => lot.version == version
+    :layout(layout) => lot.layout == layout
+  }
+}
+
+// A lot only joins a streak by the pass that accepts it, on a large enough sample that was drawn
+// during that streak. `state` is the one after the event.
+pub spec fn is_earned(
+  after: Streak,
+  before: Streak?,
+  state: Book,
+  event: Event,
+  owner: Owner,
+) -> Bool {
+  draws_are_real = every number in after.drawn {
+    (before is some(earlier) and earlier.drawn.has(number))
+      or (event is :sampled(sampled) and sampled.lot == number)
+  }
+
+  draws_are_real and every number in after.accepted {
+    before is some(earlier)
+      and (earlier.accepted.has(number)
+        or (earlier.drawn.has(number) and accepts_in_full(state, event, number, owner)))
+  }
+}
+
+spec fn accepts_in_full(state: Book, event: Event, number: Int, owner: Owner) -> Bool {
+  event is :passed(verdict)
+    and verdict.lot == number
+    and state.lots.get(number - 1) is some(lot)
+    and owns(owner, lot)
+    and lot.stage is :accepted(_)
+    and (lot.sample.size >= state.policy.tightened_sample
+      or lot.sample.size >= state.policy.lot_size)
+}
+
+spec fn is_short_of_a_run(state: Book, streaks: Streaks, name: Text) -> Bool {
+  streaks.by_name.get(name) is some(streak) and streak.accepted.size < state.policy.relax_after
+}
+
+pub spec fn needs_tightened_sample(state: Book, lot: Lot) -> Bool {
+  is_short_of_a_run(state, state.version_streaks, lot.version)
+    or is_short_of_a_run(state, state.layout_streaks, lot.layout)
+    or lot.stage is :held(:related_failure(_))
+}
+
 // The lot is rejected, its version's lots are reopened, and later samples are tightened.
 pub spec fn has_taken_effect(state: Book, verdict: Failed) -> Bool {
   if not 1 <= verdict.lot <= state.lots.size { return false }
   failed = state.lots[verdict.lot - 1]
   failed.stage is :rejected
     and failed.failed.has(verdict.file)
-    and state.failed_versions.has(failed.version)
-    and state.failed_layouts.has(failed.layout)
+    and starts_again(state.version_streaks, failed.version)
+    and starts_again(state.layout_streaks, failed.layout)
     and every lot in state.lots { lot.version != failed.version or is_reopened(lot) }
 }
 
 // All of the version's lots are rejected, and later samples of their layouts are tightened.
 pub spec fn is_recalled(state: Book, version: Str) -> Bool {
   state.recalled_versions.has(version) and every lot in state.lots {
-    lot.version != version or (lot.stage is :rejected and state.failed_layouts.has(lot.layout))
+    lot.version != version
+      or (lot.stage is :rejected and starts_again(state.layout_streaks, lot.layout))
   }
 }
 
@@ -164,14 +223,20 @@ pub spec fn has_owed_files(state: Book, lot: Lot, sample: [Text]) -> Bool {
   every name in state.unanswered { not has_original(lot, name) or sample.has(name) }
 }
 
-// It has the policy's number of the lot's other files, or all of them if there are fewer.
 pub spec fn has_enough_others(state: Book, lot: Lot, sample: [Text]) -> Bool {
-  wanted = if state.failed_versions.has(lot.version) or state.failed_layouts.has(lot.layout) {
-    state.policy.tightened_sample
-  } else {
-    state.policy.normal_sample
-  }
+  has_others(state, lot, sample, needs_tightened_sample(state, lot))
+}
 
+// It's right by today's rule, or by an earlier release's, for which tightening lasted for the job.
+pub spec fn was_ever_enough(state: Book, lot: Lot, sample: [Text]) -> Bool {
+  has_failed =
+    state.version_streaks.by_name.has(lot.version) or state.layout_streaks.by_name.has(lot.layout)
+  has_enough_others(state, lot, sample) or has_others(state, lot, sample, has_failed)
+}
+
+// It has the policy's number of the lot's other files, or all of them if there are fewer.
+spec fn has_others(state: Book, lot: Lot, sample: [Text], is_tightened: Bool) -> Bool {
+  wanted = if is_tightened { state.policy.tightened_sample } else { state.policy.normal_sample }
   others = other_files(state, lot)
   others.count(name => sample.has(name)) == min(wanted, others.size)
 }
