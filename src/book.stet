@@ -37,6 +37,9 @@ pub type Book {
   pub readonly lost: Set<Text> = Set(),
   pub readonly version_streaks: Streaks = Streaks.new(),
   pub readonly layout_streaks: Streaks = Streaks.new(),
+  // How many of each version's lots have failed since it was last normal.
+  pub readonly failed_lots: Map<Text, Int> = Map(),
+  pub readonly stopped_versions: Set<Text> = Set(),
   pub readonly recalled_versions: Set<Text> = Set(),
   pub readonly removal: Removal? = none,
 }
@@ -145,6 +148,16 @@ pub fn Book.apply(edit self, event: Event, now: Moment) {
     succeeds
   }
 
+  // A version is stopped just when too many of its lots have failed, and only a recall ends that.
+  claim if succeeds and event is :failed(verdict) { rules.counts_failure(old self, self, verdict) }
+  claim every version: Text {
+    rules.is_about(event, version, old @lots) or rules.keeps_count(old self, self, version)
+  }
+
+  claim every version in old @stopped_versions {
+    @stopped_versions.has(version) or rules.ends_stop(event, version)
+  }
+
   // A recall is final, and is never refused if the version is known and no removal is under way.
   claim every version in old @recalled_versions { @recalled_versions.has(version) }
   claim if event is :recalled(recalled) {
@@ -198,11 +211,36 @@ pub fn Book.apply_new(edit self, event: Event, now: Moment) {
     rules.has_enough_others(old self, (old @lots)[sampled.lot - 1], sampled.files)
   }
 
-  if event is :sampled(sampled) and not @sampling_plan(sampled.lot).is_met_by(sampled.files) {
-    fail Refusal.wrong_sample
+  // None of a stopped version's lots is accepted, or begins to lose its originals.
+  claim every at in 0..old @lots.size {
+    not (old @stopped_versions).has((old @lots)[at].version)
+      or rules.gets_no_further((old @lots)[at], @lots[at])
+  }
+
+  claim if @removal is some(removal) and @removal != old @removal {
+    not @stopped_versions.has(@lots[removal.lot - 1].version)
+  }
+
+  match event {
+    :sampled(sampled) => {
+      @refuse_if_stopped(sampled.lot)
+      if not @sampling_plan(sampled.lot).is_met_by(sampled.files) { fail Refusal.wrong_sample }
+    }
+    :passed(verdict) => @refuse_if_stopped(verdict.lot)
+    :retiring(retiring) => @refuse_if_stopped(retiring.lot)
+    else => {}
   }
 
   @apply(event, now)
+}
+
+fn Book.refuse_if_stopped(self, number: Int) {
+  if @stopped_versions.has(@lot(number).version) { fail Refusal.stopped }
+}
+
+// A stop leaves the lot's own stage as it was, and only keeps it from going further.
+pub fn Book.is_stopped(self, lot: Lot) -> Bool {
+  @stopped_versions.has(lot.version) and lot.stage is not :rejected and lot.has_originals()
 }
 
 pub fn Book.lot(self, number: Int) -> read Lot { @lots[@index_of(number)] }
@@ -358,8 +396,12 @@ fn Book.pass(edit self, verdict: Passed, now: Moment) {
   lot = @lots[at]
   if lot.stage is :accepted(_)
       and lot.sample.size >= min(@policy.tightened_sample, @policy.lot_size) {
-    @version_streaks.note_acceptance(lot.version, verdict.lot)
     @layout_streaks.note_acceptance(lot.layout, verdict.lot)
+
+    // An earlier release went on accepting lots, which mustn't make a stopped version normal.
+    if not @stopped_versions.has(lot.version) {
+      @version_streaks.note_acceptance(lot.version, verdict.lot)
+    }
   }
 }
 
@@ -371,6 +413,7 @@ fn Book.fail_file(edit self, verdict: Failed) {
   if not file.lots.has(verdict.lot) { fail Refusal.not_in_lot }
 
   version = @lots[at].version
+  @count_failure(version, is_first_in_lot: @lots[at].failed.is_empty())
   @lots[at].fail_file(verdict.file)
   @unanswered.add(verdict.file)
   @version_streaks.tighten(version)
@@ -381,6 +424,16 @@ fn Book.fail_file(edit self, verdict: Failed) {
     }
 
     if @lots[other].version == version { @lots[other].hold(:related_failure(verdict.lot)) }
+  }
+}
+
+fn Book.count_failure(edit self, version: Str, is_first_in_lot: Bool) {
+  was_normal = not @version_streaks.is_tightened(version, @policy)
+  edit count = @failed_lots.get_or_insert(version, 0)
+  if was_normal { count = 0 }
+  if is_first_in_lot { count += 1 }
+  if count >= @policy.stop_after and not @recalled_versions.has(version) {
+    @stopped_versions.add(version)
   }
 }
 
@@ -413,6 +466,7 @@ fn Book.recall(edit self, version: Str) {
   if not @converters.has(version) { fail Refusal.unknown_version }
 
   @recalled_versions.add(version)
+  @stopped_versions.swap_remove(version)
   for edit lot in @lots {
     if lot.version == version {
       lot.reject()
@@ -438,7 +492,8 @@ fn Book.note_loss(edit self, name: Str) {
 }
 
 pub fn Book.is_due(self, number: Int, now: Moment) -> Bool {
-  @lot(number).retirement_refusal(@policy.wait, now) is none
+  lot = @lot(number)
+  lot.retirement_refusal(@policy.wait, now) is none and not @is_stopped(lot)
 }
 
 pub fn Book.is_retired(self, name: Str) -> Bool {

@@ -29,6 +29,8 @@ pub SampleName is FromText {
 pub fn show_sample(job: Job, number: Int) -> Outcome {
   var ledger = Ledger.open(job), result = Outcome.new()
   turn = ledger.take_turn()
+  if ledger.book.is_stopped(ledger.book.lot(number)) { fail Refusal.stopped }
+
   _ = audit.check_lot(edit ledger, turn, job.open_trees(), number, edit result)
   if ledger.book.lot(number).needs_sample() {
     files = ledger.book.sampling_plan(number).draw()
@@ -43,6 +45,8 @@ pub fn show_sample(job: Job, number: Int) -> Outcome {
 pub fn pass_file(job: Job, sample: SampleName, file: Str, by: Str) -> Outcome {
   var ledger = Ledger.open(job), result = Outcome.new()
   turn = ledger.take_turn()
+  if ledger.book.is_stopped(ledger.book.lot(sample.lot)) { fail Refusal.stopped }
+
   if ledger.book.lot(sample.lot).stands_for(file)
       and not audit.check_files(
         edit ledger,
@@ -94,7 +98,12 @@ pub fn fail_file(job: Job, number: Int, file: Str, by: Str, reason: Str) -> Outc
     }
   }
 
-  mention_retired(ledger.book, ledger.book.lot(number).version, edit result)
+  version = ledger.book.lot(number).version
+  mention_retired(ledger.book, version, edit result)
+  if ledger.book.stopped_versions.has(version) {
+    result.say("{version} stopped: too many lots failed")
+  }
+
   result
 }
 

@@ -79,6 +79,7 @@ data Init {
   tightened_sample: Count = 50,  // how many to draw after a related failure
   wait: Duration = 720h,         // from a lot's acceptance to the removal of its originals
   relax_after: Count = 5,        // how many accepted lots end tightened sampling
+  stop_after: Count = 3,         // how many failed lots stop a version
 }
   where sample < tightened_sample, "--tightened-sample has to be more than --sample",
     wait >= 0s, "--wait can't be negative"
@@ -137,7 +138,7 @@ Retire is cli.Cli
 
 fn run(job: Job, action: Action) -> Outcome {
   match action {
-    :init(Init { suffix, lot_size, sample, tightened_sample, wait, relax_after }) => {
+    :init(Init { suffix, lot_size, sample, tightened_sample, wait, relax_after, stop_after }) => {
       setup.create_job(job, Policy {
         suffix,
         lot_size,
@@ -145,6 +146,7 @@ fn run(job: Job, action: Action) -> Outcome {
         tightened_sample,
         wait,
         relax_after,
+        stop_after,
       })
 
       Outcome.new()

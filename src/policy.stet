@@ -12,8 +12,9 @@ pub data Policy {
   tightened_sample: Count,
   wait: time.Seconds,  // from a lot's acceptance to the removal of its originals
 
-  // A job that an earlier release created has the default.
+  // A job that an earlier release created has these defaults.
   relax_after: Count = 5,  // how many accepted lots end tightened sampling
+  stop_after: Count = 3,   // how many failed lots stop a version
 } where normal_sample < tightened_sample and wait >= 0s
 
 pub Policy is Json { is_saved = true }

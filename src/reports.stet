@@ -8,7 +8,7 @@ pub fn list_files(state: Book) -> Outcome {
   var listing = Outcome.of("file\tlayout\tlot\tposition\tdetail")
   for name, file in state.files {
     place = if state.current_lot(name) is some(number) {
-      "{number}\t{position_in(state.lot(number), name)}"
+      "{number}\t{position_in(state, state.lot(number), name)}"
     } else if state.lost.has(name) {
       "-\tlost\tits original is missing"
     } else {
@@ -32,7 +32,7 @@ fn why_waiting(state: Book, file: File) -> Text {
 }
 
 // Returns the columns for the file's position and its detail.
-fn position_in(lot: Lot, name: Str) -> Text {
+fn position_in(state: Book, lot: Lot, name: Str) -> Text {
   member = lot.members[name]
   match member.fate {
     :retired if not member.is_verified =>
@@ -44,14 +44,14 @@ fn position_in(lot: Lot, name: Str) -> Text {
   }
 
   detail = if lot.sample.has(name) { "in the sample: {verdict_on(lot, name)}" } else { "" }
-  "{stage_word(lot)}\t{detail}"
+  "{stage_word(state, lot)}\t{detail}"
 }
 
 pub fn list_lots(state: Book) -> Outcome {
   var listing = Outcome.of("lot\tlayout\tversion\tfiles\tretired\tstage\tdetail")
   for at, lot in state.lots {
     contents = "{lot.layout}\t{lot.version}\t{lot.members.size}\t{lot.retired_count()}"
-    listing.say("{at + 1}\t{contents}\t{stage_word(lot)}\t{stage_detail(state, lot)}")
+    listing.say("{at + 1}\t{contents}\t{stage_word(state, lot)}\t{stage_detail(state, lot)}")
   }
 
   listing
@@ -71,7 +71,7 @@ pub fn list_sample(job: Job, state: Book, number: Int, edit listing: Outcome) {
 
 pub fn describe_lot(state: Book, number: Int) -> Text {
   lot = state.lot(number)
-  "lot {number} {stage_word(lot)}: {stage_detail(state, lot)}"
+  "lot {number} {stage_word(state, lot)}: {stage_detail(state, lot)}"
 }
 
 fn verdict_on(lot: Lot, name: Str) -> Str {
@@ -82,9 +82,10 @@ fn verdict_on(lot: Lot, name: Str) -> Str {
 
 fn is_retired(lot: Lot) -> Bool { not lot.has_originals() and lot.stage is not :rejected }
 
-fn stage_word(lot: Lot) -> Str {
+fn stage_word(state: Book, lot: Lot) -> Str {
   if lot.members.is_empty() { return "empty" }
   if is_retired(lot) { return "retired" }
+  if state.is_stopped(lot) { return "stopped" }
   match lot.stage {
     :unsampled => "converted"
     :inspecting => "inspecting"
@@ -97,6 +98,7 @@ fn stage_word(lot: Lot) -> Str {
 fn stage_detail(state: Book, lot: Lot) -> Text {
   if lot.members.is_empty() { return "all of its files have left" }
   if is_retired(lot) { return "all of its originals are gone" }
+  if state.is_stopped(lot) { return "{lot.version} has to be resumed or recalled" }
   need = if state.is_tightened(lot) { "needs a tightened sample" } else { "needs a sample" }
   match lot.stage {
     :unsampled => need

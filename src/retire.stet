@@ -87,6 +87,9 @@ fn remove_original(ledger: Ledger, trees: Trees, number: Int, name: Str) -> Atte
   // The saved ledger has this lot's removal under way, so it's accepted and its wait is over.
   proved require ledger.is_committed() and ledger.book.removal?.lot == number
 
+  // Its version isn't stopped.
+  proved require not ledger.book.stopped_versions.has(ledger.book.lots[number - 1].version)
+
   // The file has passed since it was last drawn, failed or edited, in whichever lot that was.
   proved require not ledger.book.unanswered.has(name)
 

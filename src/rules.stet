@@ -161,12 +161,52 @@ pub spec fn has_taken_effect(state: Book, verdict: Failed) -> Bool {
     and every lot in state.lots { lot.version != failed.version or is_reopened(lot) }
 }
 
+// A lot counts at its first failed file, and the count starts again if the version was normal.
+pub spec fn counts_failure(before: Book, after: Book, verdict: Failed) -> Bool {
+  lot = before.lots.get(verdict.lot - 1) else return false
+  earlier = if is_short_of_a_run(before, before.version_streaks, lot.version) {
+    before.failed_lots.get(lot.version) else 0
+  } else {
+    0
+  }
+
+  count = if lot.failed.is_empty() { earlier + 1 } else { earlier }
+  is_too_many = count >= before.policy.stop_after and not before.recalled_versions.has(lot.version)
+  after.failed_lots.get(lot.version) is some(saved)
+    and saved == count
+    and after.stopped_versions.has(lot.version)
+      == (is_too_many or before.stopped_versions.has(lot.version))
+}
+
+pub spec fn ends_stop(event: Event, version: Text) -> Bool {
+  event is :recalled(recalled) and recalled.version == version
+}
+
+// The event is a failure in one of the version's lots, or would end its stop.
+pub spec fn is_about(event: Event, version: Text, lots: [Lot]) -> Bool {
+  ends_stop(event, version)
+    or (event is :failed(verdict)
+      and lots.get(verdict.lot - 1) is some(lot)
+      and lot.version == version)
+}
+
+pub spec fn keeps_count(before: Book, after: Book, version: Text) -> Bool {
+  after.failed_lots.get(version) == before.failed_lots.get(version)
+    and after.stopped_versions.has(version) == before.stopped_versions.has(version)
+}
+
+pub spec fn gets_no_further(before: Lot, after: Lot) -> Bool {
+  after.stage == before.stage or not is_vouched_for(after)
+}
+
 // All of the version's lots are rejected, and later samples of their layouts are tightened.
 pub spec fn is_recalled(state: Book, version: Str) -> Bool {
-  state.recalled_versions.has(version) and every lot in state.lots {
-    lot.version != version
-      or (lot.stage is :rejected and starts_again(state.layout_streaks, lot.layout))
-  }
+  state.recalled_versions.has(version)
+    and not state.stopped_versions.has(version)
+    and every lot in state.lots {
+      lot.version != version
+        or (lot.stage is :rejected and starts_again(state.layout_streaks, lot.layout))
+    }
 }
 
 // Some recalled version has this one's converter, byte for byte.

@@ -25,7 +25,7 @@ test "the default policy is the one in the README" {
     _ = ok("init")
     expect read_file("job/ledger/events.jsonl")?.trim()
       == `{"suffix":"","lot_size":500,"normal_sample":20,"tightened_sample":50,"wait":2592000,`
-        + `"relax_after":5}`
+        + `"relax_after":5,"stop_after":3}`
   })
 }
 
@@ -39,7 +39,14 @@ test "an interrupted init can be run again" {
 
 test "a policy has to make sense" {
   with_archive(() => {
-    options = each("--sample 0", "--lot-size 0", "--sample 50", "--wait=-1s", "--relax-after 0")
+    options = each(
+      "--sample 0",
+      "--lot-size 0",
+      "--sample 50",
+      "--wait=-1s",
+      "--relax-after 0",
+      "--stop-after 0",
+    )
     expect letgo("init {options}").exit_code == 2
   })
 }

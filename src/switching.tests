@@ -1,6 +1,10 @@
 // Easing after a clean run, and stopping a version that keeps failing.
-import server/scenarios { power_loss, write_file }
-import ./stage { accept, append_events, fail_command, letgo, ok, rows, sampled_files, with_archive }
+import tasks
+import server/scenarios { check_all_or_nothing, power_loss, read_file, remove_file, write_file }
+import ./stage {
+  accept, append_events, fail_command, letgo, ok, rows, sampled_files, with_archive, stages,
+  refused, saved, events_path, head_path, ledger_files,
+}
 
 with scenarios
 
@@ -122,5 +126,130 @@ test "so does its normal sample of a lot that was held for another version's and
       append_events("2027-03-01", [`{"type":"sampled","lot":2,"files":["1/2","1/3"]}`])
       expect sampled_files(2) == ["1/2", "1/3"]
     }
+  })
+}
+
+const stop_line = "v1 stopped: too many lots failed"
+
+// The refusal changes nothing, and is all that the command says.
+fn expect_stopped(command: Str) {
+  events = saved(events_path)
+  result = letgo(command)
+  expect result.exit_code == 1 and result.stdout == "" and saved(events_path) == events
+  expect result.stderr.contains("stopped") and result.stderr.lines().size == 1
+}
+
+// Runs a scene in which one more failed lot will stop v1. Its lot 1 was retired, 2 has failed, 3 is
+// due, 4 is being inspected, and 5 and 6 have no samples. Lot 7 is v2's, and is due.
+fn with_last_chance(scene: fn()) {
+  with_policy("--stop-after 2", () => {
+    accept(new_lot("x", "v1"))
+    _ = ok("retire")
+    _ = reject(new_lot("x", "v1"))
+    accept(new_lot("x", "v1"))
+    _ = ok("sample {new_lot("y", "v1", size: 1)}")
+    for _ in 0..2 { _ = new_lot("x", "v1") }
+    accept(new_lot("x", "v2"))
+    scene()
+  })
+}
+
+const stages_once_stopped = "retired rejected stopped stopped stopped rejected accepted"
+
+test "a stopped version's lots go no further, and other versions' do" {
+  with_last_chance(() => {
+    for _ in 0..2 {
+      expect reject(6).lines() == [
+        "lot 6 rejected: 1 file failed",
+        "lot 3 stopped: v1 has to be resumed or recalled",
+        "lot 4 stopped: v1 has to be resumed or recalled",
+        "retired already: 3 files from v1",
+        stop_line,
+      ]
+    }
+
+    expect stages() == stages_once_stopped
+    expect rows("ledger").has(["5/1", "x", "5", "stopped", ""])
+    write_file("job/outputs/4/1.up", "edited")
+    for command in ["sample 3", "sample 4", "sample 5", "pass 4.1 4/1 --by ann"] {
+      expect_stopped(command)
+    }
+
+    expect sampled_files(1).size == 1 and sampled_files(2).is_empty()
+    expect ok("retire") == "lot 7: retired 3 of 3 originals\n"
+    expect refused("check").contains("its output has changed")
+    expect reject(5).ends_with("{stop_line}\n")
+    expect stages() == "retired rejected stopped empty rejected rejected retired"
+
+    _ = ok("recall v1 --by ann --reason notice")
+    expect not reject(3).contains("stopped") and not stages().contains("stopped")
+  })
+}
+
+test "a lot counts toward a stop at its first failed file, even if it's retired" {
+  with_last_chance(() => {
+    for file in [2, 3] { expect not reject(2, file).contains("stopped") }
+    expect not reject(7).contains("stopped")
+    expect ok(fail_command(1, "1/1")).ends_with("{stop_line}\n")
+  })
+}
+
+test "failed lots add up until the version is back to normal" {
+  with_policy("--stop-after 2 --relax-after 2", () => {
+    _ = reject(new_lot("x", "v1"))
+    run = each(1, 2)
+    for _ in 0..run { accept(new_lot("x", "v1")) }
+    expect reject(new_lot("x", "v1")).ends_with("{stop_line}\n") == (run == 1)
+  })
+}
+
+test "no run of lots that an earlier release accepted ends a stop, or lets their originals go" {
+  with_policy("--stop-after 1 --relax-after 1", () => {
+    for _ in 0..2 { _ = new_lot("x", "v1") }
+    _ = reject(1)
+    append_events("2027-02-01", [
+      `{"type":"sampled","lot":2,"files":["2/1","2/2"]}`,
+      `{"type":"passed","lot":2,"round":1,"file":"2/1","by":"ann"}`,
+      `{"type":"passed","lot":2,"round":1,"file":"2/2","by":"ann"}`,
+    ])
+
+    expect stages() == "rejected stopped"
+    expect_stopped("pass 2.1 2/2 --by ann")
+    expect ok(each("retire", "retire --dry-run")) == "no lot is due\n"
+
+    // Its removal was interrupted, and is settled without removing any more.
+    append_events("2027-02-01", [`{"type":"retiring","lot":2}`])
+    remove_file("job/originals/2/1")
+    expect ok("retire") == "no lot is due\n" and read_file("job/originals/2/2") == "balance"
+    expect rows("ledger")[3..].map(row => row[3]) == ["retired", "stopped", "stopped"]
+  })
+}
+
+test "neither a power failure nor an older head ends a stop" {
+  with_last_chance(() => {
+    head = saved(head_path)
+    _ = ok(fail_command(6, "6/1"))
+    write_file(head_path, head)
+    _ = simulate(() => letgo("sample 5"))
+    power_loss()
+    expect stages() == stages_once_stopped
+    expect_stopped("sample 5")
+  })
+}
+
+test "failures that come at the same time both count" {
+  with_policy("--stop-after 2", () => {
+    for _ in 0..3 { _ = new_lot("x", "v1") }
+    (first, second, _) = simulate(
+      only: [],
+      () => tasks.all(
+        () => ok(fail_command(1, "1/1")),
+        () => ok(fail_command(2, "2/1")),
+        () => letgo("sample 3"),
+      ),
+    )
+
+    expect first.contains(stop_line) != second.contains(stop_line)
+    expect stages() == "rejected rejected stopped"
   })
 }
