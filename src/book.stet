@@ -221,7 +221,17 @@ pub fn Book.apply_new(edit self, event: Event, now: Moment) {
     not @stopped_versions.has(@lots[removal.lot - 1].version)
   }
 
+  // Nor does it convert anything, under any name.
+  claim if succeeds and event is :converted(converted) {
+    (old @converters).has(converted.version)
+      and not rules.runs_stopped_program(old self, converted.version)
+  }
+
   match event {
+    :converted(converted) => if @converters.get(converted.version) is some(converter)
+        and @stop_against(converter) is not none {
+      fail Refusal.stopped
+    }
     :sampled(sampled) => {
       @refuse_if_stopped(sampled.lot)
       if not @sampling_plan(sampled.lot).is_met_by(sampled.files) { fail Refusal.wrong_sample }
@@ -285,6 +295,16 @@ fn Book.register(edit self, converter: Converter) {
 // Returns the versions whose converter has this digest, in order of first use.
 pub fn Book.versions_running(self, program: Digest) -> List<Text> {
   @converters.keys().filter(version => @converters[version].program == program)
+}
+
+// Returns a stopped version that has this one's name, or else its converter.
+pub fn Book.stop_against(self, converter: Converter) -> Text? {
+  if @stopped_versions.has(converter.version) { return converter.version }
+  for version in @stopped_versions {
+    if @converters.get(version)?.program == converter.program { return version }
+  }
+
+  none
 }
 
 // Returns why this version may not convert this file now, or none if it may.

@@ -60,7 +60,7 @@ fn Run.begin(edit self) -> List<Text> {
     fail error.other("no files have the layout {@layout}")
   }
 
-  refuse_if_recalled(@ledger.book, identity)
+  refuse_if_barred(@ledger.book, identity)
   if @ledger.book.converters.get(identity.version) != identity {
     @ledger.record(turn, :registered(identity))
   }
@@ -90,10 +90,16 @@ fn Run.begin(edit self) -> List<Text> {
   names
 }
 
-// A recall bars the version's name, and also its converter under any other.
-fn refuse_if_recalled(state: Book, identity: Converter) {
+// A stop or a recall bars the version's name, and also its converter under any other.
+fn refuse_if_barred(state: Book, identity: Converter) {
   recalled =
     state.versions_running(identity.program).filter(version => state.recalled_versions.has(version))
+  if state.stop_against(identity) is some(stopped) {
+    is_recalled = not recalled.is_empty() or state.recalled_versions.has(identity.version)
+    also: LogLine = if is_recalled { ", and this converter has been recalled as well" } else { "" }
+    fail error.other("{stopped} is stopped, which bars its name and its converter{also}")
+  }
+
   if recalled.first() is some(first) {
     version = if recalled.has(identity.version) { identity.version } else { first }
     fail error.other("this is the converter of {version}, and that version has been recalled")
@@ -110,7 +116,7 @@ fn Run.convert_batch(edit self, names: [Text]) {
     fail error.other("the converter or the verifier was changed during the run")
   }
 
-  refuse_if_recalled(@ledger.book, identity)
+  refuse_if_barred(@ledger.book, identity)
 
   were_lost = names.filter(name => @ledger.book.lost.has(name))
   var placed = List<Text>()

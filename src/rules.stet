@@ -216,6 +216,13 @@ pub spec fn runs_recalled_program(state: Book, version: Text) -> Bool {
   }
 }
 
+// The same, for a stopped version, which may be this one.
+pub spec fn runs_stopped_program(state: Book, version: Text) -> Bool {
+  state.converters.get(version) is some(own) and any stopped in state.stopped_versions {
+    state.converters.get(stopped) is some(other) and other.program == own.program
+  }
+}
+
 pub spec fn keeps_versions(before: Book, after: Book) -> Bool {
   identical(after.converters, before.converters)
     and identical(after.recalled_versions, before.recalled_versions)

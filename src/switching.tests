@@ -1,6 +1,8 @@
 // Easing after a clean run, and stopping a version that keeps failing.
 import tasks
-import server/scenarios { check_all_or_nothing, power_loss, read_file, remove_file, write_file }
+import server/scenarios {
+  check_all_or_nothing, power_loss, read_file, remove_file, start_command, wait, write_file,
+}
 import ./stage {
   accept, append_events, fail_command, letgo, ok, rows, sampled_files, with_archive, stages,
   refused, saved, events_path, head_path, ledger_files,
@@ -251,5 +253,44 @@ test "failures that come at the same time both count" {
 
     expect first.contains(stop_line) != second.contains(stop_line)
     expect stages() == "rejected rejected stopped"
+  })
+}
+
+test "a stopped version converts nothing, under any name or with any program" {
+  with_policy("--stop-after 1", () => {
+    _ = reject(new_lot("x", "v1"))
+    write_file("renamed", "v1")
+    for options in [
+      "--version v1 --run ./good",
+      "--version v1 --run ./better",
+      "--version v1b --run ./renamed --verify ./verify",
+    ] {
+      expect_stopped("convert aside {options}")
+    }
+
+    expect ok("convert aside --version v2 --run ./better") == "converted 3 of 3 files\n"
+  })
+}
+
+test "a stop ends a run of the same converter, and leaves that version's lots as they are" {
+  with_policy("--stop-after 1", () => {
+    _ = new_lot("x", "v1")
+    write_file("slow", "v1")
+    for layout in ["a", "b"] { _ = ok("add {layout} '{layout}/*'") }
+    _ = ok("convert b --version v1b --run ./good")
+    running = start_command("job convert a --version {each("v1", "v1b")} --run ./slow")
+    wait(10s)
+    _ = ok(fail_command(1, "1/1"))
+    events = saved(events_path)
+    expect running.wait_for_exit(5m) == 1 and running.stderr().contains("stopped")
+    expect running.stdout() == "" and saved(events_path) == events
+    expect read_file("job/outputs/a/1.up") is none
+
+    accept(2)
+    expect ok("retire") == "lot 2: retired 2 of 2 originals\n"
+
+    _ = ok("recall v1b --by ann --reason notice")
+    expect_stopped("convert a --version v1 --run ./good")
+    expect refused("convert a --version v1 --run ./good").contains("recalled")
   })
 }
