@@ -37,7 +37,7 @@ pub type Book {
   pub readonly lost: Set<Text> = Set(),
   pub readonly version_streaks: Streaks = Streaks.new(),
   pub readonly layout_streaks: Streaks = Streaks.new(),
-  // How many of each version's lots have failed since it was last normal.
+  // How many of each version's lots have failed since it was last normal or resumed.
   pub readonly failed_lots: Map<Text, Int> = Map(),
   pub readonly stopped_versions: Set<Text> = Set(),
   pub readonly recalled_versions: Set<Text> = Set(),
@@ -57,6 +57,16 @@ pub type Book {
 
   // Only a file's latest lot can answer for it, so no other lot's acceptance removes its original.
   claim every at in 0..@lots.size { rules.is_latest_for_its_files(@lots[at], at + 1, @files) }
+
+  // A stopped version is known and not recalled, and has no accepted lots toward easing.
+  claim every version in @stopped_versions {
+    @converters.has(version)
+      and not @recalled_versions.has(version)
+      and @version_streaks.by_name.get(version) is some(streak)
+      and streak.accepted.is_empty()
+  }
+
+  claim every lot in @lots { @converters.has(lot.version) }
 
 pub fn Book.new(policy: Policy) -> Book { Book { policy } }
 
@@ -148,7 +158,8 @@ pub fn Book.apply(edit self, event: Event, now: Moment) {
     succeeds
   }
 
-  // A version is stopped just when too many of its lots have failed, and only a recall ends that.
+  // A version is stopped just when too many of its lots have failed, and only a resume or a recall
+  // ends that.
   claim if succeeds and event is :failed(verdict) { rules.counts_failure(old self, self, verdict) }
   claim every version: Text {
     rules.is_about(event, version, old @lots) or rules.keeps_count(old self, self, version)
@@ -156,6 +167,12 @@ pub fn Book.apply(edit self, event: Event, now: Moment) {
 
   claim every version in old @stopped_versions {
     @stopped_versions.has(version) or rules.ends_stop(event, version)
+  }
+
+  // Only a stopped version is resumed. It's then tightened, and its lots are as they were.
+  claim if event is :resumed(resumed) {
+    succeeds == (old @removal is none and (old @stopped_versions).has(resumed.version))
+      and (fails or (rules.is_resumed(self, resumed.version) and identical(@lots, old @lots)))
   }
 
   // A recall is final, and is never refused if the version is known and no removal is under way.
@@ -196,6 +213,7 @@ pub fn Book.apply(edit self, event: Event, now: Moment) {
     :failed(verdict) => @fail_file(verdict)
     :reopened(reopened) => @reopen(reopened)
     :recalled(recalled) => @recall(recalled.version)
+    :resumed(resumed) => @resume(resumed.version)
     :changed(changed) => @note_change(changed)
     :lost(lost) => @note_loss(lost.file)
     :found(found) => if not @lost.swap_remove(found.file) { fail Refusal.not_lost }
@@ -436,7 +454,6 @@ fn Book.fail_file(edit self, verdict: Failed) {
   @count_failure(version, is_first_in_lot: @lots[at].failed.is_empty())
   @lots[at].fail_file(verdict.file)
   @unanswered.add(verdict.file)
-  @version_streaks.tighten(version)
   @layout_streaks.tighten(@lots[at].layout)
   for other in 0..@lots.size {
     invariant every done in 0..other {
@@ -447,8 +464,13 @@ fn Book.fail_file(edit self, verdict: Failed) {
   }
 }
 
+// Tightens the version, and stops it if too many of its lots have failed.
 fn Book.count_failure(edit self, version: Str, is_first_in_lot: Bool) {
+  proved require @converters.has(version)
+
   was_normal = not @version_streaks.is_tightened(version, @policy)
+  @version_streaks.tighten(version)
+
   edit count = @failed_lots.get_or_insert(version, 0)
   if was_normal { count = 0 }
   if is_first_in_lot { count += 1 }
@@ -493,6 +515,14 @@ fn Book.recall(edit self, version: Str) {
       @layout_streaks.tighten(lot.layout)
     }
   }
+}
+
+// The failure that stopped the version has tightened it already.
+fn Book.resume(edit self, version: Str) {
+  if not @converters.has(version) { fail Refusal.unknown_version }
+  if @recalled_versions.has(version) { fail Refusal.recalled }
+  if not @stopped_versions.swap_remove(version) { fail Refusal.not_stopped }
+  @failed_lots[version] = 0
 }
 
 fn Book.note_change(edit self, changed: Changed) {

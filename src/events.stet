@@ -21,6 +21,7 @@ pub type Event =
   | reopened(Reopened)
   | lost(Lost)
   | found(Found)
+  | resumed(Resumed)
 
 pub Event is Json { tag = :member("type") }
 
@@ -53,6 +54,9 @@ pub data Failed { lot: Int, file: Text, by: Text, reason: Text }
 pub data Reopened { lot: Int, file: Text, failed_lot: Int }
 
 pub data Recalled { version: Text, by: Text, reason: Text }
+
+// The version was stopped, and may go on.
+pub data Resumed { version: Text, by: Text, reason: Text }
 
 pub data Changed { lot: Int, file: Text, change: Change }
 

@@ -1,7 +1,7 @@
 // The inspectors' commands: drawing a sample, and recording verdicts on it.
 import ./audit
 import ./book { Book }
-import ./events { Failed, Passed, Recalled, Sampled }
+import ./events { Failed, Passed, Recalled, Resumed, Sampled }
 import ./folders { Job }
 import ./ledger { Ledger }
 import ./outcome { Outcome }
@@ -130,6 +130,14 @@ pub fn recall_version(job: Job, version: Str, by: Str, reason: Str) -> Outcome {
   }
 
   result
+}
+
+pub fn resume_version(job: Job, version: Str, by: Str, reason: Str) -> Outcome {
+  var ledger = Ledger.open(job)
+  turn = ledger.take_turn()
+  ledger.record(turn, :resumed(Resumed { version, by, reason }))
+  ledger.commit(turn)
+  Outcome.of("{version} resumed")
 }
 
 // Those files can't be converted again, so whoever has found a fault needs to hear of them.

@@ -64,6 +64,7 @@ type Action =
   | pass(sample: SampleName, file: Text, Pass)  // record that a sampled file's output is right
   | fail(lot: Int, file: Text, Fail)  // record that an output is wrong, sampled or not
   | recall(version: Label, Fail)  // reject all of a faulty converter's lots
+  | resume(version: Label, Resume)  // let a stopped version go on, with tightened samples
   | check  // compare the files with the ledger, and reopen the lots that have changed
   | retire(Retire)  // remove the originals of the accepted lots whose wait is over
   | lots  // list each lot's stage
@@ -130,6 +131,16 @@ Fail is cli.Cli {
   reason as "--reason TEXT"
 }
 
+data Resume {
+  by: Words,      // who has decided
+  reason: Words,  // why the version can be trusted
+}
+
+Resume is cli.Cli {
+  by as "--by NAME"
+  reason as "--reason TEXT"
+}
+
 data Retire {
   dry_run: Bool,  // only list the lots that are due
 }
@@ -166,6 +177,7 @@ fn run(job: Job, action: Action) -> Outcome {
     :pass(sample, file, options) => inspect.pass_file(job, sample, file, options.by)
     :fail(lot, file, options) => inspect.fail_file(job, lot, file, options.by, options.reason)
     :recall(version, options) => inspect.recall_version(job, version, options.by, options.reason)
+    :resume(version, options) => inspect.resume_version(job, version, options.by, options.reason)
     :check => audit.check_all(job)
     :retire(options) => retire.retire_due_lots(job, options.dry_run)
     :lots => reports.list_lots(ledger.read_book(job))

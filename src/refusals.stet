@@ -19,6 +19,7 @@ pub table Refusal    | message: LogLine {
   not_lost           | "the file's original isn't missing"
   recalled           | "that version has been recalled"
   stopped            | "the version is stopped, and has to be resumed or recalled"
+  not_stopped        | "that version isn't stopped"
   not_accepted       | "the lot hasn't been accepted"
   still_waiting      | "the lot's waiting period isn't over"
   already_retired    | "the lot has been retired already"

@@ -179,7 +179,15 @@ pub spec fn counts_failure(before: Book, after: Book, verdict: Failed) -> Bool {
 }
 
 pub spec fn ends_stop(event: Event, version: Text) -> Bool {
-  event is :recalled(recalled) and recalled.version == version
+  (event is :resumed(resumed) and resumed.version == version)
+    or (event is :recalled(recalled) and recalled.version == version)
+}
+
+pub spec fn is_resumed(state: Book, version: Text) -> Bool {
+  not state.stopped_versions.has(version)
+    and state.failed_lots.get(version) == 0
+    and state.version_streaks.by_name.get(version) is some(streak)
+    and streak.accepted.is_empty()
 }
 
 // The event is a failure in one of the version's lots, or would end its stop.

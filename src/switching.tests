@@ -294,3 +294,61 @@ test "a stop ends a run of the same converter, and leaves that version's lots as
     expect refused("convert a --version v1 --run ./good").contains("recalled")
   })
 }
+
+const resume = "resume v1 --by Lee --reason 'bad scans'"
+
+test "a resume gives each lot the stage that it would have had, and the count starts again" {
+  with_last_chance(() => {
+    expect refused(resume) == "that version isn't stopped"
+    expect refused("resume v9 --by Lee --reason scans") == "there's no such converter version"
+    _ = reject(6)
+    expect ok(resume) == "v1 resumed\n"
+    power_loss()
+    expect saved(events_path).contains(`"resumed","version":"v1","by":"Lee","reason":"bad scans"`)
+    expect refused(resume) == "that version isn't stopped"
+    expect stages() == "retired rejected held held converted rejected accepted"
+    expect detail(3) == "needs a tightened sample, since lot 6 failed"
+
+    accept(new_lot("z", "v1"))
+    expect sampled_files(8).size == 2
+    expect not reject(6, file: 2).contains("stopped") and not reject(5).contains("stopped")
+    expect reject(4).ends_with("{stop_line}\n")
+
+    _ = ok("recall v1 --by ann --reason notice")
+    expect refused(resume) == "that version has been recalled"
+  })
+}
+
+test "whatever fails, a resume is saved completely or not at all" {
+  with_policy("--stop-after 1", () => {
+    for _ in 0..2 { _ = new_lot("x", "v1") }
+    _ = reject(1)
+    check_all_or_nothing("job {resume}", reads: ["job lots"], ignored_files: ledger_files)
+  })
+}
+
+test "only a whole resume beyond the head ends a stop, and not one that follows a bad line" {
+  with_policy("--stop-after 1", () => {
+    for _ in 0..2 { _ = new_lot("x", "v1") }
+    _ = reject(1)
+    (head, events) = (saved(head_path), saved(events_path))
+    _ = ok(resume)
+    line = saved(events_path)[events.size..]
+    write_file(head_path, head)
+    expect stages() == "rejected converted"
+
+    write_file(events_path, events + line.trim())
+    expect_stopped("sample 2")
+
+    write_file(events_path, events + "\{\"at\":\n" + line)
+    expect letgo("sample 2").exit_code == 3
+  })
+}
+
+test "of two resumes at the same time, one is refused" {
+  with_policy("--stop-after 1", () => {
+    _ = reject(new_lot("x", "v1"))
+    codes = simulate(only: [], () => tasks.map_index(2, _ => letgo(resume).exit_code))
+    expect codes.any(code => code == 0) and codes.any(code => code == 1)
+  })
+}
