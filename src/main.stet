@@ -69,6 +69,7 @@ type Action =
   | retire(Retire)  // remove the originals of the accepted lots whose wait is over
   | lots  // list each lot's stage
   | ledger  // list each file's position
+  | standing  // list how each version and each layout is being sampled
 
 type Label = Text
   where it.size > 0 and it.bytes.all(byte => '!' <= byte <= '~'), "has to be one word, in ASCII"
@@ -182,6 +183,7 @@ fn run(job: Job, action: Action) -> Outcome {
     :retire(options) => retire.retire_due_lots(job, options.dry_run)
     :lots => reports.list_lots(ledger.read_book(job))
     :ledger => reports.list_files(ledger.read_book(job))
+    :standing => reports.list_standings(ledger.read_book(job))
   }
 }
 

@@ -57,6 +57,32 @@ pub fn list_lots(state: Book) -> Outcome {
   listing
 }
 
+pub fn list_standings(state: Book) -> Outcome {
+  var listing = Outcome.of("kind\tname\tstanding\tfailed\taccepted")
+  for version, _ in state.converters {
+    listing.say("version\t{version}\t{version_standing(state, version)}")
+  }
+
+  for layout in Set.of(state.lots.map(lot => lot.layout)) {
+    listing.say("layout\t{layout}\t{layout_standing(state, layout)}")
+  }
+
+  listing
+}
+
+// These two return the columns for the standing and its counts.
+fn version_standing(state: Book, version: Str) -> Text {
+  if state.recalled_versions.has(version) { return "recalled\t-\t-" }
+  if state.stopped_versions.has(version) { return "stopped\t-\t-" }
+  if not state.version_streaks.is_tightened(version, state.policy) { return "normal\t-\t-" }
+  "tightened\t{state.failed_lots[version]}\t{state.version_streaks.by_name[version].accepted.size}"
+}
+
+fn layout_standing(state: Book, layout: Str) -> Text {
+  if not state.layout_streaks.is_tightened(layout, state.policy) { return "normal\t-\t-" }
+  "tightened\t-\t{state.layout_streaks.by_name[layout].accepted.size}"
+}
+
 pub fn list_sample(job: Job, state: Book, number: Int, edit listing: Outcome) {
   lot = state.lot(number)
   listing.say("sample\tfile\tverdict\toriginal\toutput")

@@ -352,3 +352,49 @@ test "of two resumes at the same time, one is refused" {
     expect codes.any(code => code == 0) and codes.any(code => code == 1)
   })
 }
+
+fn standings() -> List<Text> { rows("standing").map(row => row.join(" ")) }
+
+test "versions are listed by first use, and then layouts by first lot" {
+  with_policy("--stop-after 2", () => {
+    _ = ok("add a 'a/*'")
+    expect ok("standing") == "kind\tname\tstanding\tfailed\taccepted\n"
+
+    for version in ["v4", "v3", "v3"] { _ = reject(new_lot("y", version)) }
+    accept(new_lot("y", "v4"))
+    _ = new_lot("x", "v2")
+    _ = new_lot("w", "v1")
+    _ = ok("recall v2 --by ann --reason notice")
+    expect standings() == [
+      "version v4 tightened 1 1",
+      "version v3 stopped - -",
+      "version v2 recalled - -",
+      "version v1 normal - -",
+      "layout y tightened - 1",
+      "layout x tightened - 0",
+      "layout w normal - -",
+    ]
+  })
+}
+
+test "what an earlier release accepted during a stop counts for its layout alone" {
+  with_policy("--stop-after 1", () => {
+    for _ in 0..3 { _ = new_lot("x", "v1") }
+    _ = reject(1)
+    append_events("2027-02-01", [
+      `{"type":"sampled","lot":2,"files":["2/1","2/2"]}`,
+      `{"type":"passed","lot":2,"round":1,"file":"2/1","by":"ann"}`,
+      `{"type":"passed","lot":2,"round":1,"file":"2/2","by":"ann"}`,
+      `{"type":"sampled","lot":3,"files":["3/1","3/2"]}`,
+    ])
+
+    expect standings() == ["version v1 stopped - -", "layout x tightened - 1"]
+    _ = ok(resume)
+    expect standings() == ["version v1 tightened 0 0", "layout x tightened - 1"]
+    expect stages() == "rejected accepted inspecting"
+
+    accept(3)
+    expect standings() == ["version v1 tightened 0 1", "layout x tightened - 2"]
+    expect ok("retire").lines().size == 2
+  })
+}
