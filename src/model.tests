@@ -2,7 +2,9 @@
 // go. The model is written from the spec, and learns from the program only which lot a file is in
 // and which files were drawn.
 import server/scenarios { move_clock, power_loss, read_file, remove_file, write_file }
-import ./stage { accept, fail_command, head_path, letgo, ok, rows, sampled_files, saved, with_lots }
+import ./stage {
+  accept, fail_command, head_path, letgo, ok, refused, rows, sampled_files, saved, with_lots,
+}
 
 with scenarios
 
@@ -18,6 +20,7 @@ type Step =
   | find_fault(Pick)
   | find_fault_in_first_lot(Pick)
   | recall(Pick)
+  | resume(Pick)
   | edit_output(Pick)
   | lose_output(Pick)
   | amend_original(Pick)
@@ -32,12 +35,18 @@ data ModelLot { version: Int, sample: List<Text>? = none, accepted_on: Int? = no
 
 fn ModelLot.reopen(edit self) { self = ModelLot { version: @version } }
 
+// No version has more than two lots, so none is eased, and 3 never stops one.
+type StopAfter = Int where 1 <= it <= 3
+
 type Model {
+  stop_after: StopAfter,
   lots: List<ModelLot> = [ModelLot { version: 1 }, ModelLot { version: 1 }],
   lot_of: List<Int?> = [1, 1, 1, 1, 2, 2],  // none once the file has been sent back or retired
   originals: List<Text> = ["one", "two", "three", "four", "five", "six"],
-  owed: Set<Text> = Set(),           // drawn or failed, and not passed since
-  faults: Set<(Int, Pick)> = Set(),  // each lot and file that has failed
+  owed: Set<Text> = Set(),             // drawn or failed, and not passed since
+  faults: Set<(Int, Pick)> = Set(),    // each lot and file that has failed
+  failed_lots: Map<Int, Int> = Map(),  // for each version, since it was last resumed
+  recalled: Set<Int> = Set(),
   version: Int = 1,
   day: Int = 0,
   retired: Set<Text> = Set(),
@@ -50,6 +59,7 @@ fn Model.take_step(edit self, step: Step, step_number: Int) {
     :find_fault(pick) => @find_fault(@lot_of[pick] else return, pick)
     :find_fault_in_first_lot(pick) => @find_fault(first_lots[pick], pick)
     :recall(pick) => @recall(@lots[(@lot_of[pick] else return) - 1].version)
+    :resume(pick) => @resume(@lots[(@lot_of[pick] else first_lots[pick]) - 1].version)
     :edit_output(pick) => if @send_back(pick) {
       write_file("job/outputs/{names[pick]}.up", "edit {step_number}")
     }
@@ -76,7 +86,23 @@ fn Model.send_back(edit self, pick: Pick) -> Bool {
   true
 }
 
-fn Model.draw(edit self, lot: Int) -> List<Text> {
+fn Model.is_stopped(self, version: Int) -> Bool {
+  not @recalled.has(version) and (@failed_lots.get(version) else 0) >= @stop_after
+}
+
+fn Model.resume(edit self, version: Int) {
+  result = letgo("resume v{version} --by ann --reason scans")
+  expect result.exit_code == if @is_stopped(version) { 0 } else { 1 }
+  if @is_stopped(version) { @failed_lots[version] = 0 }
+}
+
+// Returns none if the lot is stopped.
+fn Model.draw(edit self, lot: Int) -> List<Text>? {
+  if @is_stopped(@lots[lot - 1].version) {
+    expect refused("sample {lot}").contains("stopped")
+    return none
+  }
+
   _ = letgo("sample {lot}")  // This reports any edits.
   shown = sampled_files(lot)
   if @lots[lot - 1].sample is some(saved) {
@@ -98,13 +124,15 @@ fn Model.draw(edit self, lot: Int) -> List<Text> {
 }
 
 fn Model.inspect(edit self, lot: Int) {
-  for name in @draw(lot) { @owed.swap_remove(name) }
+  drawn = @draw(lot) else return
+  for name in drawn { @owed.swap_remove(name) }
   accept(lot)
   @lots[lot - 1].accepted_on = @lots[lot - 1].accepted_on else @day
 }
 
 fn Model.recall(edit self, version: Int) {
   _ = ok("recall v{version} --by ann --reason notice")
+  @recalled.add(version)
   for edit place in @lot_of {
     if place is some(lot) and @lots[lot - 1].version == version { place = none }
   }
@@ -117,6 +145,7 @@ fn Model.find_fault(edit self, lot: Int, pick: Pick) {
   @owed.add(names[pick])
   if @lot_of[pick] is some(present) { @lots[present - 1].reopen() }
   version = @lots[lot - 1].version
+  if @faults.count(fault => fault.0 == lot) == 1 { @failed_lots.increment(version) }
   for edit related in @lots {
     if related.version == version { related.reopen() }
   }
@@ -145,7 +174,10 @@ fn Model.convert_again(edit self) {
 fn Model.retire(edit self) {
   _ = letgo("retire")
   for at, name in names {
-    if @lot_of[at] is some(lot) and @lots[lot - 1].accepted_on is some(day) and day < @day {
+    if @lot_of[at] is some(lot)
+        and @lots[lot - 1].accepted_on is some(day)
+        and day < @day
+        and not @is_stopped(@lots[lot - 1].version) {
       @retired.add(name)
       @lot_of[at] = none
     }
@@ -153,10 +185,14 @@ fn Model.retire(edit self) {
 }
 
 // After each step, head.json is put back as it was `head_age` steps before, which changes nothing.
-test "exactly the originals that the model lets go are removed" (steps: Steps, head_age: Pick) {
+test "exactly the originals that the model lets go are removed" (
+  steps: Steps,
+  head_age: Pick,
+  stop_after: StopAfter,
+) {
   set_time_limit(120s)
-  with_lots(() => {
-    var model = Model {}, heads: List<Text> = [saved(head_path)]
+  with_lots(options: "--stop-after {stop_after}", () => {
+    var model = Model { stop_after }, heads: List<Text> = [saved(head_path)]
 
     // Each story starts with something at stake, and ends with a chance to get it wrong.
     story: List<Step> = [Step.inspect(0), Step.inspect(4)] + steps + [Step.next_day, Step.retire]

@@ -101,9 +101,9 @@ pub fn saved(path: Str) -> Text { read_file(path) else panic("{path} is missing"
 
 // Runs a scene on a job whose files have been added as the layouts a and b. Two files are drawn
 // from a lot, or three after a failure, and the wait is a day.
-pub fn with_job(scene: fn()) {
+pub fn with_job(scene: fn(), options: Str = "") {
   with_archive(() => {
-    _ = ok("init --suffix .up --lot-size 4 --sample 2 --tightened-sample 3 --wait 24h")
+    _ = ok("init --suffix .up --lot-size 4 --sample 2 --tightened-sample 3 --wait 24h {options}")
     for layout in ["a", "b"] { _ = ok("add {layout} '{layout}/*'") }
     scene()
   })
@@ -113,8 +113,8 @@ pub fn with_job(scene: fn()) {
 pub fn positions() -> Text { rows("ledger").map(row => "{row[2]}:{row[3]}").join(" ") }
 
 // Runs a scene on a job in which v1 has converted a/1 to a/4 as lot 1, and b/1 and b/2 as lot 2.
-pub fn with_lots(scene: fn()) {
-  with_job(() => {
+pub fn with_lots(scene: fn(), options: Str = "") {
+  with_job(options: options, () => {
     for layout in ["a", "b"] { _ = ok("convert {layout} --version v1 --run ./good") }
     scene()
   })
