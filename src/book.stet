@@ -317,6 +317,10 @@ pub fn Book.versions_running(self, program: Digest) -> List<Text> {
 
 // Returns a stopped version that has this one's name, or else its converter.
 pub fn Book.stop_against(self, converter: Converter) -> Text? {
+  claim if result is none {
+    every version in @stopped_versions { @converters.get(version)?.program != converter.program }
+  }
+
   if @stopped_versions.has(converter.version) { return converter.version }
   for version in @stopped_versions {
     if @converters.get(version)?.program == converter.program { return version }
