@@ -33,8 +33,8 @@ None.
 - In an earlier release's history, a lot that was accepted after its version would have been stopped
   counts for its layout, and not for its version. One that was still being inspected counts for both
   if it's accepted after the resume, and its sample was drawn since the latest failure.
-- `sample` and `pass` refuse a stopped lot without checking its files. `sample` still shows a stopped
-  version's rejected and retired lots.
+- `sample` and `pass` refuse a stopped lot without checking its files. `sample` still shows a
+  stopped version's rejected and retired lots.
 - `fail` only ends with the line about a stop if the lot that it names is the stopped version's.
 - An output can't be corrected by hand. The edited one is set aside when its file is converted
   again.
@@ -86,8 +86,8 @@ None.
 - An entry is whole once its line has ended. So a command that's interrupted may have taken effect,
   or part of it, as with a large `add`. Running it again does the rest.
 - Whole entries after a bad line beyond the head stand if a crash could have left them, as parts of
-  one batch. If they include a verdict, a sample, a recall, a resume, a removal or a new version, the
-  bad line may have been a failure. So the ledger is refused as damaged, and nothing is erased.
+  one batch. If they include a verdict, a sample, a recall, a resume, a removal or a new version,
+  the bad line may have been a failure. So the ledger is refused as damaged, and nothing is erased.
 - A whole entry beyond the head that breaks a rule is dropped, unless it's a failure or a recall.
   Then the ledger is refused as damaged.
 - Keeping what's beyond the head takes room for a second copy of `events.jsonl`, and the right to

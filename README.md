@@ -1,7 +1,8 @@
 # letgo
 Converts an archive with a command that you supply, and removes an original only after its lot has
 passed a saved random inspection and a waiting period. A failed inspection puts the same converter's
-other lots back on hold. Any command can be killed, or lose power, and be run again. It's for Linux.
+other lots back on hold, and a converter that keeps failing is stopped. Any command can be killed,
+or lose power, and be run again. It's for Linux.
 
 `stet build` writes the program to tmp/main. Put that on your PATH as `letgo`.
 
@@ -33,22 +34,24 @@ Each begins with `letgo JOB`, and `--help` lists its options.
 
 | Command | What it does |
 |-|-|
-| `init` | Fixes the job's policy. By default lots have 500 files, samples 20, tightened samples 50, and the wait is 30 days |
+| `init` | Fixes the job's policy. By default lots have 500 files, samples 20, tightened samples 50, the wait is 30 days, `--relax-after` is 5 and `--stop-after` is 3 |
 | `add LAYOUT PATTERN` | Gives a source layout to the originals that match a pattern. It names and leaves out a folder that it can't read |
 | `convert LAYOUT` | Converts the layout's waiting files, and groups them into lots by layout and version |
 | `sample LOT` | Shows the lot's sample, and draws one if the lot has none or is on hold |
 | `pass SAMPLE FILE` | Records a good verdict. `2.1` is lot 2's first sample. The last pass accepts the lot |
 | `fail LOT FILE` | Rejects the lot, holds its version's other unretired lots and any that has the file now, and tightens later samples |
 | `recall VERSION` | Rejects all of a version's lots, and stops its converter from being used under any name |
+| `resume VERSION` | Ends a version's stop, and records who did so and why |
 | `check` | Compares every converted file with the ledger, holds the lots that have changed, and looks for every original |
 | `retire` | Checks each lot that's due, and removes its originals |
 | `lots`, `ledger` | List each lot, or each file's position, with tabs between the columns |
+| `standing` | Lists each version and layout as `normal`, `tightened`, `stopped` or `recalled`, with a tightened one's counts |
 
-A file's position is `waiting`, `converted`, `inspecting`, `held`, `accepted`, `retired`, `damaged`
-or `lost`. It's `lost` once any command has found its original missing before it was retired. Every
-`check` then names it, and says if its latest output has changed or gone. When the original is back,
-the next `check` or `convert` makes it `waiting`. Every `check` also names each retired file that
-has a file of its name among the originals, and leaves that file alone.
+A file's position is `waiting`, `converted`, `inspecting`, `held`, `accepted`, `stopped`, `retired`,
+`damaged` or `lost`. It's `lost` once any command has found its original missing before it was
+retired. Every `check` then names it, and says if its latest output has changed or gone. When the
+original is back, the next `check` or `convert` makes it `waiting`. Every `check` also names each
+retired file that has a file of its name among the originals, and leaves that file alone.
 
 The exit code is 1 if something was refused or needs a look, 2 for a wrong command line, and 3 if a
 disk failed or the ledger is damaged. Inspectors can work while `convert` runs.
@@ -68,7 +71,25 @@ other versions made with it stay as they are, and `recall` names those versions.
 partial restore, the whole, valid entries that follow it stand.
 
 An earlier release can't open the folders of a job that this one created. Nor can it read a ledger
-that has a kind of entry which is new to it, such as `output_edited`, `reopened`, `lost` or `found`.
+that has a kind of entry which is new to it, such as `output_edited`, `reopened`, `lost`, `found` or
+`resumed`, or a sample whose size it wouldn't have chosen. It knows nothing of stops, so don't run
+one on a job that it can still open.
+
+## Easing and stopping
+A sample is tightened while its version or its layout is, and always for a lot that's held since
+another failed. Each version and layout goes back to normal once `--relax-after` different lots of
+its own have been accepted since the latest failure or recall that tightened it. A lot only counts
+if its sample was drawn since then, and had at least the tightened number of files, or `--lot-size`
+if that's smaller. So a short lot may not count.
+
+A version is stopped once `--stop-after` of its lots have failed since it was last normal or
+resumed. Its lots that aren't rejected and still have originals then show as `stopped`. `sample` and
+`pass` refuse them, `retire` doesn't count them as due, and `convert` refuses its converter under
+any name. Only `recall` or `resume` ends that. A resumed version is tightened, with both counts at
+0, and its lots have the stages that they'd have had without the stop.
+
+A job that an earlier release created has the defaults, and its standings follow from its whole
+history. Its samples and verdicts stand, so it may have an accepted lot that's now stopped.
 
 ## Limits
 - **The clock is trusted.** A lot that's accepted while it's slow has its wait cut by as much.
@@ -84,13 +105,21 @@ For every event that can be applied to the ledger's state (src/book.stet and src
 - **Saved samples.** A lot's sample is replaced only after the lot was put on hold, and the new one
   starts with no passes. A lot is only held for a failure in its version or of one of its files, or
   for a change to its files. It's only rejected for its own failure or its version's recall.
-- **What a sample has.** A file that was drawn, failed or had its output edited is in every new sample
-  of a lot that keeps its original, until a pass is recorded for it in an open sample. On top of
-  those, a sample has the policy's number of the lot's other files, or all of them if there are fewer.
-  This holds because each sample is checked as it's recorded or read, and a wrong one is refused.
+- **What a sample has.** A file that was drawn, failed or had its output edited is in every new
+  sample of a lot that keeps its original, until a pass is recorded for it in an open sample. On top
+  of those, a sample has the policy's number of the lot's other files, or all of them if there are
+  fewer. This holds because each sample is checked as it's recorded or read, and a wrong one is
+  refused. One that's read may instead have the number that an earlier release would have drawn.
 - **Failures.** A rejected lot stays rejected, and keeps its failed files. Recording a failure takes
-  back the acceptance or the inspection of each of that version's lots that still has originals. From
-  then on, that version's and that layout's samples have the tightened size.
+  back the acceptance or the inspection of each of that version's lots that still has originals. It
+  tightens that version and that layout, and starts their runs of accepted lots again.
+- **Easing.** A new sample has the tightened size just if its version or its layout is short of a
+  full run, or its lot is held for a failure. A lot only joins a run of its own version or layout,
+  by the pass that accepts it, on a large enough sample that was drawn during that run. That every
+  such lot does join, and stays, is only tested.
+- **Stops.** A version is stopped just when a failure brings its count of failed lots to the
+  policy's, unless it's recalled. It stays so until its own resume or recall. A resume changes no
+  lot, and leaves the version tightened with both counts at 0.
 - **Recalls.** A recall rejects all of its version's lots, whatever their stage, and tightens their
   layouts' samples. The version never has another lot.
 - **Changes.** Recording a change to a lot's files takes back its acceptance or inspection, if it
@@ -111,14 +140,18 @@ For the code around that state:
   nothing running. Its digest is read before and after the verifier, and has to be the same.
 - **No conversion is recorded for a recalled converter,** which is any that has the same SHA-256 as
   a recalled version's. That the digest is of the program which ran is only tested.
+- **Nothing that's recorded takes a stopped version further.** None of its lots gets a sample, is
+  accepted or begins a removal, and no conversion is recorded for it or for a converter with its
+  SHA-256. This holds because each new event is checked, and such a one is refused.
 - **A check only records a change that it has just found,** and only calls the files that it's given
   unchanged if it found each one so. For a file that the lot keeps, that means that both digests were
   just read, and match the verified ones.
 - **One function removes an original.** It only runs while the ledger has nothing left to commit and
-  has that lot's removal under way, and never for a file that was drawn, failed or edited and hasn't
-  passed since. It has just found the file unchanged, and the original's size and change time were
-  the same before and after that. `retire` only starts on a lot whose check has just passed. Only
-  the work folder is removed as a whole, and an output is never moved over a file.
+  has that lot's removal under way, and never for a stopped version, or for a file that was drawn,
+  failed or edited and hasn't passed since. It has just found the file unchanged, and the original's
+  size and change time were the same before and after that. `retire` only starts on a lot whose
+  check has just passed. Only the work folder is removed as a whole, and an output is never moved
+  over a file.
 - **A removal only records a file as retired** if its original was seen to be gone.
 
 ## What's only tested
@@ -141,6 +174,8 @@ proofs of the code say which calls it makes, and not what the disk then holds. S
 - Choosing a lot's files, keeping a version from files that it has failed on, the listings, and
   commands that run at the same time.
 - That a folder which is unmounted, in the wrong place or another job's is left alone.
+- That `standing` shows what the whole history adds up to, which src/streaks.tests compares with a
+  model, and that `convert` refuses a stopped converter before it places an output.
 - That exactly the right originals go in a whole story, which src/model.tests compares with a model.
 
 Linux can't compare and remove in one step, so a write to an original or its output in the instant
