@@ -1,7 +1,10 @@
 # Notes
 
 ## Open questions
-None.
+- Should a file that's dropped and added again start with a clean record? The ticket calls it a new
+  file, but then a drop and an add would get a file around its failed inspection, against rule 4.
+  So for now it's still owed any inspection that it was, and a version whose lot for it was rejected
+  still may not convert it. That goes by its name, even if its contents have been replaced.
 
 ## Rules that must always hold
 1. No original is removed until its verified replacement and its lot's acceptance are on the disk,
@@ -15,11 +18,15 @@ None.
 7. A failure or a recall that's whole in the ledger's history is never forgotten, however old the
    head is.
 8. No file is converted by a program that has been recalled, whatever it's called now.
-9. `check` never exits with 0 while an added file has lost its original without being retired.
+9. `check` never exits with 0 while an added file has lost its original without being retired,
+   unless the file has been dropped.
 10. While a version is stopped, it converts nothing, none of its lots is accepted, and none of their
     originals is removed.
 11. Only a recorded resume or recall ends a stop. No crash, restart or older head does.
 12. Sampling only eases after the full run of accepted lots, and any new failure tightens it again.
+13. Dropping a file never removes or changes an original or an output.
+14. A dropped file stays out of the job, through any crash, restart or older head, until an `add`
+    takes it again.
 
 ## Other rules
 - The related lots are all that the same converter version made, whatever their layout, and the one
@@ -47,8 +54,8 @@ None.
 - If an earlier release recorded a failure without holding the file's present lot, `retire` holds
   that when it's due.
 - A hold discards the lot's passes, and the wait starts again at its next acceptance.
-- Any file that has been in a lot can fail, even if it wasn't drawn or has been retired. A failure
-  can't be withdrawn. Repeating a verdict changes nothing.
+- Any file that has been in a lot can fail, even if it wasn't drawn or has been retired or dropped.
+  A failure can't be withdrawn. Repeating a verdict changes nothing.
 - A rejected lot's unretired files wait for another version. The same one may not convert them again.
 - A regular file with a retired file's name is reported by `add` and by every `check`, until someone
   moves it. It's left alone, and the position stays.
@@ -69,6 +76,12 @@ None.
   top of the originals.
 - An earlier release left an edited output in its lot. Such a file leaves at the lot's next check.
   If it has been retired already, `ledger` says that its output was never verified.
+- `drop` goes by the ledger's position, and doesn't look for the original.
+- A dropped file still shows in an earlier lot's sample, and in a rejected lot's number of files.
+- A file that's added again after a drop comes last. Its earlier output is no longer watched.
+- A run that's under way says nothing of a file that's dropped, and doesn't count it, even if it's
+  added again meanwhile. If it's in the batch in hand, the converter may still be run on a copy.
+- `convert` refuses a layout whose files have all been dropped, as it does any that has no files.
 - An output is never overwritten or removed. An earlier one moves to `outputs/.letgo/superseded`.
 - An output has its original's permissions. If `init` makes `outputs` and `ledger`, they're private.
 - Only regular files are originals. No link among them is followed, and emptied folders stay.
@@ -86,9 +99,10 @@ None.
 - An entry is whole once its line has ended. So a command that's interrupted may have taken effect,
   or part of it, as with a large `add`. Running it again does the rest.
 - Whole entries after a bad line beyond the head stand if a crash could have left them, as parts of
-  one batch. If they include a verdict, a sample, a recall, a resume, a removal or a new version,
-  the bad line may have been a failure. So the ledger is refused as damaged, and nothing is erased.
-- A whole entry beyond the head that breaks a rule is dropped, unless it's a failure or a recall.
+  one batch. If they include a verdict, a sample, a recall, a resume, a drop, a removal or a new
+  version, the bad line may have been a failure. So the ledger is refused as damaged, and nothing is
+  erased.
+- A whole entry beyond the head that breaks a rule is ignored, unless it's a failure or a recall.
   Then the ledger is refused as damaged.
 - Keeping what's beyond the head takes room for a second copy of `events.jsonl`, and the right to
   write. `lots` and `ledger` show it without either.
