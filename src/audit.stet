@@ -24,7 +24,7 @@ pub fn check_all(job: Job) -> Outcome {
     seen.extend(names)
   }
 
-  for names in ledger.book.files.keys().chunks(files_per_turn) {
+  for names in ledger.book.file_names().chunks(files_per_turn) {
     turn = ledger.take_turn()
     for name in names {
       // A convert may have put it in a lot meanwhile.

@@ -27,7 +27,9 @@ pub data Removal { lot: Int, began: Moment }
 
 pub type Book {
   pub readonly policy: Policy,
-  pub readonly files: Map<Text, File> = Map(),
+  pub readonly files: Map<Text, File> = Map(),  // all that were ever added
+  // The files that are out of the job. Their lots are remembered, since they can still fail there.
+  pub readonly dropped: Set<Text> = Set(),
   pub readonly lots: List<Lot> = [],  // numbered from 1
   pub readonly converters: Map<Text, Converter> = Map(),
   // The files that have been drawn, have failed or have a changed output, and haven't passed since.
@@ -205,6 +207,7 @@ pub fn Book.apply(edit self, event: Event, now: Moment) {
   if @removal is not none and event is not :retired(_) { fail Refusal.removal_unsettled }
   match event {
     :added(added) => @add(added)
+    :dropped(dropped) => @drop_file(dropped.file)
     :registered(converter) => @register(converter)
     :converted(converted) => @admit(converted)
     :not_converted(failure) => @note_problem(failure)
@@ -289,8 +292,14 @@ pub fn Book.current_files(self, number: Int) -> List<Text> {
   lot.members.keys().filter(name => lot.stands_for(name))
 }
 
+// Whether the file is in the job.
+pub fn Book.has_file(self, name: Str) -> Bool { @files.has(name) and not @dropped.has(name) }
+
+// The files that are in the job, in the order that they were added.
+pub fn Book.file_names(self) -> List<Text> { @files.keys().filter(name => not @dropped.has(name)) }
+
 // Whether the file has yet to be converted, or has to be converted again. It may be lost.
-pub fn Book.is_waiting(self, name: Str) -> Bool { @files.has(name) and @current_lot(name) is none }
+pub fn Book.is_waiting(self, name: Str) -> Bool { @has_file(name) and @current_lot(name) is none }
 
 fn Book.add(edit self, added: Added) {
   if added.files.any(name => @files.has(name) and not @is_waiting(name)) {
@@ -300,6 +309,12 @@ fn Book.add(edit self, added: Added) {
   for name in added.files {
     @files.get_or_insert(name, File { layout: added.layout }).layout = added.layout
   }
+}
+
+fn Book.drop_file(edit self, name: Str) {
+  if not @has_file(name) { fail Refusal.unknown_file }
+  if not @is_waiting(name) or @lost.has(name) { fail Refusal.not_waiting }
+  @dropped.add(name)
 }
 
 fn Book.register(edit self, converter: Converter) {
@@ -331,7 +346,8 @@ pub fn Book.stop_against(self, converter: Converter) -> Text? {
 
 // Returns why this version may not convert this file now, or none if it may.
 pub fn Book.conversion_refusal(self, name: Str, layout: Str, version: Str) -> Refusal? {
-  file = @files.get(name) else return :unknown_file
+  if not @has_file(name) { return :unknown_file }
+  file = @files[name]
   if not @converters.has(version) { return :unknown_version }
   if @recalled_versions.has(version) { return :recalled }
   if file.layout != layout { return :other_layout }
@@ -372,8 +388,8 @@ fn Book.admit(edit self, converted: Converted) {
 }
 
 fn Book.note_problem(edit self, failure: NotConverted) {
-  edit file = @files.get(failure.file) else fail Refusal.unknown_file
-  file.problem = "{failure.version}: {failure.reason}"
+  if not @has_file(failure.file) { fail Refusal.unknown_file }
+  @files[failure.file].problem = "{failure.version}: {failure.reason}"
 }
 
 pub fn Book.is_tightened(self, lot: Lot) -> Bool {
@@ -532,6 +548,7 @@ fn Book.resume(edit self, version: Str) {
 fn Book.note_change(edit self, changed: Changed) {
   proved require @removal is none
 
+  if @dropped.has(changed.file) { fail Refusal.unknown_file }
   @lots[@index_of(changed.lot)].note_change(changed.file, changed.change)
 
   // The edit may have been a correction, so someone has to look at what the converter makes of it.
@@ -540,7 +557,7 @@ fn Book.note_change(edit self, changed: Changed) {
 }
 
 fn Book.note_loss(edit self, name: Str) {
-  if not @files.has(name) { fail Refusal.unknown_file }
+  if not @has_file(name) { fail Refusal.unknown_file }
   if not @is_waiting(name) { fail Refusal.already_converted }
   @lost.add(name)
 }

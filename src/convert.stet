@@ -56,7 +56,8 @@ pub fn convert_layout(job: Job, layout: Str, programs: Programs, workers: Worker
 fn Run.begin(edit self) -> List<Text> {
   identity = @programs.identify()
   turn = @ledger.take_turn()
-  if not @ledger.book.files.any((_, file) => file.layout == @layout) {
+  added = @ledger.book.file_names()
+  if not added.any(name => @ledger.book.files[name].layout == @layout) {
     fail error.other("no files have the layout {@layout}")
   }
 
@@ -73,7 +74,7 @@ fn Run.begin(edit self) -> List<Text> {
   @ledger.commit(turn)
 
   var names = List<Text>(), barred = 0
-  for name, _ in @ledger.book.files {
+  for name in added {
     match @ledger.book.conversion_refusal(name, @layout, identity.version) {
       none => names.push(name)
       some(:rejected_before) => barred += 1

@@ -22,11 +22,15 @@ pub type Event =
   | lost(Lost)
   | found(Found)
   | resumed(Resumed)
+  | dropped(Dropped)
 
 pub Event is Json { tag = :member("type") }
 
 // The files are to be converted as this layout. They're new, or were waiting under another.
 pub data Added { layout: Text, files: List<Text> }
+
+// The file was waiting, and is out of the job until it's added again.
+pub data Dropped { file: Text, by: Text, reason: Text }
 
 // A version stands for these exact programs, so that one lot is never the work of two converters.
 pub data Converter { version: Text, program: Digest, verifier: Digest? }

@@ -59,6 +59,7 @@ Options is cli.Cli { job as "JOB", command as "COMMAND" }
 type Action =
   | init(Init)  // start a job for the files in JOB/originals
   | add(layout: Label, pattern: Text, Add)  // give a layout to the originals that match a pattern
+  | drop(file: Text, Drop)  // take a waiting file out of the job
   | convert(layout: Label, Convert)  // convert a layout's waiting files
   | sample(lot: Int)  // show a lot's sample, and draw it if there's none
   | pass(sample: SampleName, file: Text, Pass)  // record that a sampled file's output is right
@@ -93,6 +94,16 @@ data Add {
 }
 
 Add is cli.Cli
+
+data Drop {
+  by: Words,      // who has decided
+  reason: Words,  // why the file doesn't belong
+}
+
+Drop is cli.Cli {
+  by as "--by NAME"
+  reason as "--reason TEXT"
+}
 
 data Convert {
   version: Label,           // your name for this converter, such as acme-1.4
@@ -164,6 +175,7 @@ fn run(job: Job, action: Action) -> Outcome {
       Outcome.new()
     }
     :add(layout, pattern, add) => setup.add_files(job, layout, pattern, add.move)
+    :drop(file, options) => setup.drop_file(job, file, options.by, options.reason)
     :convert(layout, options) => {
       programs = Programs {
         version: options.version,

@@ -17,6 +17,7 @@ pub table Refusal    | message: LogLine {
   not_a_member       | "the file isn't in that lot"
   no_failure         | "the file has no such failure to answer"
   not_lost           | "the file's original isn't missing"
+  not_waiting        | "only a waiting file can be dropped"
   recalled           | "that version has been recalled"
   stopped            | "the version is stopped, and has to be resumed or recalled"
   not_stopped        | "that version isn't stopped"

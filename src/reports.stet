@@ -6,7 +6,8 @@ import ./outcome { Outcome, printable }
 
 pub fn list_files(state: Book) -> Outcome {
   var listing = Outcome.of("file\tlayout\tlot\tposition\tdetail")
-  for name, file in state.files {
+  for name in state.file_names() {
+    file = state.files[name]
     place = if state.current_lot(name) is some(number) {
       "{number}\t{position_in(state, state.lot(number), name)}"
     } else if state.lost.has(name) {

@@ -3,11 +3,11 @@ import error
 import glob
 import io
 import json
-import ./events { Added }
+import ./events { Added, Dropped }
 import ./folders { Job }
 import ./journal { Journal }
 import ./ledger { Ledger }
-import ./outcome { Outcome }
+import ./outcome { Outcome, printable }
 import ./policy { Policy }
 
 // The journal comes last, so a job that has one is complete.
@@ -50,6 +50,14 @@ pub fn add_files(job: Job, layout: Str, pattern: Str, moves: Bool) -> Outcome {
 
   result.say("added {names.size.with_noun("file", "files")} to {layout}")
   result
+}
+
+pub fn drop_file(job: Job, file: Str, by: Str, reason: Str) -> Outcome {
+  var ledger = Ledger.open(job)
+  turn = ledger.take_turn()
+  ledger.record(turn, :dropped(Dropped { file, by, reason }))
+  ledger.commit(turn)
+  Outcome.of("{printable(file)} dropped")
 }
 
 fn find_originals(job: Job, pattern: Str, edit result: Outcome) -> List<Text> {

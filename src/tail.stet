@@ -47,7 +47,7 @@ pub fn replay(edit state: Book, tail: [u8]) -> List<u8> {
 fn only_begins_a_batch(event: Event) -> Bool {
   match event {
     :registered(_) | :sampled(_) | :passed(_) | :failed(_) | :recalled(_) => true
-    :retiring(_) | :retired(_) | :resumed(_) => true
+    :retiring(_) | :retired(_) | :resumed(_) | :dropped(_) => true
     :added(_) | :converted(_) | :not_converted(_) | :changed(_) | :reopened(_) => false
     :lost(_) | :found(_) => false
   }

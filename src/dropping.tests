@@ -1,0 +1,131 @@
+// Taking a file out of the job, and adding it again.
+import server/scenarios {
+  CommandResult, check_all_or_nothing, move_clock, power_loss, read_file, remove_file, write_file,
+}
+import ./stage {
+  accept, events_path, fail_command, head_path, ledger_files, letgo, ok, positions, refused, rows,
+  saved, stages, with_job, with_lots,
+}
+
+with scenarios
+
+fn drop_command(file: Str) -> Text { "drop {file} --by Kim --reason 'not a statement'" }
+
+fn listed() -> Text { rows("ledger").map(row => row[0]).join(" ") }
+
+fn expect_refusal(file: Str, message: Str) {
+  events = saved(events_path)
+  expect letgo(drop_command(file)) == CommandResult { exit_code: 1, stderr: "letgo: {message}\n" }
+  expect saved(events_path) == events
+}
+
+test "a dropped file isn't listed, converted or looked for, and the others keep their order" {
+  with_job(() => {
+    expect letgo("convert a --version v1 --run ./picky").exit_code == 1
+    expect ok(drop_command("a/2")) == "a/2 dropped\n"
+    power_loss()
+    expect saved(events_path)
+      .contains(`"dropped","file":"a/2","by":"Kim","reason":"not a statement"`)
+    expect listed() == "a/1 a/3 a/4 b/1 b/2" and read_file("job/originals/a/2") == "two"
+    expect ok("convert a --version v1 --run ./picky") == "converted 0 of 0 files\n"
+
+    remove_file("job/originals/a/2")
+    expect ok("check") == "1 of 1 lot unchanged\n"
+  })
+}
+
+test "a layout whose files have all been dropped has none to convert" {
+  with_job(() => {
+    for file in ["b/1", "b/2"] { _ = ok(drop_command(file)) }
+    expect refused("convert b --version v1 --run ./good") == "no files have the layout b"
+  })
+}
+
+test "a file in any other position can't be dropped" {
+  with_lots(options: "--stop-after 1", () => {
+    position =
+      each("converted", "inspecting", "held", "accepted", "stopped", "retired", "damaged", "lost")
+    if position is "held" | "accepted" | "retired" | "damaged" { accept(2) }
+    move_clock(24h)
+    if position is "retired" | "damaged" { _ = ok("retire") }
+    match position {
+      "inspecting" => { _ = ok("sample 2") }
+      "held" => remove_file("job/outputs/b/2.up")
+      "stopped" => { _ = ok(fail_command(1, "a/1")) }
+      "damaged" => remove_file("job/outputs/b/1.up")
+      "lost" => remove_file("job/originals/b/1")
+      else => {}
+    }
+
+    _ = letgo("check")
+    expect rows("ledger")[4][3] == position
+    expect_refusal("b/1", "only a waiting file can be dropped")
+  })
+}
+
+test "a name that isn't listed can't be dropped" {
+  with_job(() => {
+    _ = ok(drop_command("a/2"))
+    expect_refusal(each("a/2", "a/9", "a", "'a/*'", "./a/1", "''"), "the ledger has no such file")
+  })
+}
+
+test "a drop needs a name and a reason, and prints the file as the ledger does" {
+  with_job(() => {
+    for options in ["--by Kim", "--reason scratch", "--by ' ' --reason scratch"] {
+      expect letgo("drop a/1 {options}").exit_code == 2
+    }
+
+    write_file(`job/originals/c/"1"`, "seven")
+    _ = ok("add c 'c/*'")
+    shown = rows("ledger")[6][0]
+    expect shown == `"c/\"1\""` and ok(drop_command(`'c/"1"'`)) == "{shown} dropped\n"
+  })
+}
+
+test "a drop leaves the lots and an earlier output alone, and the file can still fail" {
+  with_lots(() => {
+    for lot in 1..=2 { accept(lot) }
+    write_file("job/originals/b/1", "scratch")
+    _ = letgo("check")
+    accept(2)
+    lots = ok("lots")
+    _ = ok(drop_command("b/1"))
+    expect ok("lots") == lots
+
+    move_clock(24h)
+    expect ok("retire").ends_with("lot 2: retired 1 of 1 original\n")
+    expect read_file("job/originals/b/1") == "scratch" and read_file("job/outputs/b/1.up") == "FIVE"
+
+    _ = ok(fail_command(2, "b/1"))
+    expect stages() == "retired rejected" and listed() == "a/1 a/2 a/3 a/4 b/2"
+  })
+}
+
+test "whatever fails, a drop is saved completely or not at all" {
+  with_job(() => {
+    command = "job {drop_command("a/2")}"
+    check_all_or_nothing(command, reads: ["job ledger"], ignored_files: ledger_files)
+  })
+}
+
+test "a whole drop beyond the head stands, and one that follows a bad line is damage" {
+  with_job(() => {
+    (head, events) = (saved(head_path), saved(events_path))
+    _ = ok(drop_command("b/1"))
+    line = saved(events_path)[events.size..]
+    write_file(head_path, head)
+
+    write_file(events_path, events + line.trim())
+    expect listed() == "a/1 a/2 a/3 a/4 b/1 b/2"
+
+    write_file(events_path, events + "\{\"at\":\n" + line)
+    expect letgo("convert b --version v1 --run ./good").exit_code == 3
+
+    write_file(events_path, events + line)
+    expect listed() == "a/1 a/2 a/3 a/4 b/2"
+    expect ok("convert b --version v1 --run ./good") == "converted 1 of 1 file\n"
+    power_loss()
+    expect positions() == "-:waiting -:waiting -:waiting -:waiting 1:converted"
+  })
+}
