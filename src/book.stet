@@ -16,9 +16,10 @@ import ./streaks { Streaks }
 
 pub data File {
   layout: Text,
+  rank: Int,               // how many files were added before it
   lots: List<Int> = [],    // the number of each lot that it has been in, oldest first
   problem: Text? = none,   // why the latest try at converting it failed
-  output: Digest? = none,  // from its latest conversion, which it keeps if it leaves the lot
+  output: Digest? = none,  // from its latest conversion since it was added, in a lot or not
 }
 
 // A lot whose originals are being removed. Nothing else happens until it's known which of them
@@ -28,8 +29,8 @@ pub data Removal { lot: Int, began: Moment }
 pub type Book {
   pub readonly policy: Policy,
   pub readonly files: Map<Text, File> = Map(),  // all that were ever added
-  // The files that are out of the job. Their lots are remembered, since they can still fail there.
-  pub readonly dropped: Set<Text> = Set(),
+  pub readonly dropped: Set<Text> = Set(),      // those of them that are out of the job
+  pub readonly next_rank: Int = 0,
   pub readonly lots: List<Lot> = [],  // numbered from 1
   pub readonly converters: Map<Text, Converter> = Map(),
   // The files that have been drawn, have failed or have a changed output, and haven't passed since.
@@ -296,18 +297,30 @@ pub fn Book.current_files(self, number: Int) -> List<Text> {
 pub fn Book.has_file(self, name: Str) -> Bool { @files.has(name) and not @dropped.has(name) }
 
 // The files that are in the job, in the order that they were added.
-pub fn Book.file_names(self) -> List<Text> { @files.keys().filter(name => not @dropped.has(name)) }
+pub fn Book.file_names(self) -> List<Text> {
+  var names = @files.keys().filter(name => not @dropped.has(name))
+  names.sort_by_int(name => @files[name].rank)
+  names
+}
 
 // Whether the file has yet to be converted, or has to be converted again. It may be lost.
 pub fn Book.is_waiting(self, name: Str) -> Bool { @has_file(name) and @current_lot(name) is none }
 
 fn Book.add(edit self, added: Added) {
-  if added.files.any(name => @files.has(name) and not @is_waiting(name)) {
+  if added.files.any(name => @has_file(name) and not @is_waiting(name)) {
     fail Refusal.already_converted
   }
 
   for name in added.files {
-    @files.get_or_insert(name, File { layout: added.layout }).layout = added.layout
+    if @has_file(name) {
+      @files[name].layout = added.layout
+    } else {
+      // A dropped file keeps its lots and what it owes, or this would be a way around a failure.
+      earlier_lots = copy @files.get(name)?.lots else []
+      @files[name] = File { layout: added.layout, rank: @next_rank, lots: earlier_lots }
+      @dropped.swap_remove(name)
+      @next_rank += 1
+    }
   }
 }
 

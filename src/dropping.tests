@@ -4,7 +4,7 @@ import server/scenarios {
 }
 import ./stage {
   accept, events_path, fail_command, head_path, ledger_files, letgo, ok, positions, refused, rows,
-  saved, stages, with_job, with_lots,
+  sampled_files, saved, stages, with_job, with_lots,
 }
 
 with scenarios
@@ -127,5 +127,56 @@ test "a whole drop beyond the head stands, and one that follows a bad line is da
     expect ok("convert b --version v1 --run ./good") == "converted 1 of 1 file\n"
     power_loss()
     expect positions() == "-:waiting -:waiting -:waiting -:waiting 1:converted"
+  })
+}
+
+test "an add takes a dropped file as a new one, which comes last and has no detail" {
+  with_job(() => {
+    _ = letgo("convert a --version v1 --run ./{each("picky", "good")}")
+    if each(true, false) { _ = ok("recall v1 --by ann --reason notice") }
+    write_file("job/originals/a/2", "amended")
+    _ = letgo("check")
+    expect rows("ledger")[1][4] != ""
+
+    layout = each("a", "misc")
+    for _ in 0..2 {
+      _ = ok(drop_command("a/2"))
+      expect ok("add {layout} 'a/*'") == "added 1 file to {layout}\n"
+      expect listed() == "a/1 a/3 a/4 b/1 b/2 a/2"
+      expect rows("ledger")[5] == ["a/2", layout, "-", "waiting", ""]
+    }
+
+    _ = ok("convert {layout} --version v2 --run ./better")
+    expect read_file("job/outputs/a/2.up") == "AMENDED"
+  })
+}
+
+test "a drop and an add are no way around a failure" {
+  with_lots(() => {
+    fails_first = each(true, false)
+    _ = ok(fail_command(1, if fails_first { "a/2" } else { "a/1" }))
+    _ = ok(drop_command("a/2"))
+    if not fails_first { _ = ok(fail_command(1, "a/2")) }
+    _ = ok("add c a/2")
+    expect refused("convert c --version v1 --run ./good").starts_with("skipped 1 from")
+
+    // It's on top of the two that are drawn from the others.
+    for new in 1..=3 { write_file("job/originals/c/{new}", "new") }
+    _ = ok("add c 'c/*'")
+    expect ok("convert c --version v2 --run ./better") == "converted 4 of 4 files\n"
+    expect sampled_files(3).has("a/2") and sampled_files(3).size == 3
+  })
+}
+
+test "a failure from before a drop holds the lot that has the file now" {
+  with_lots(() => {
+    _ = ok("recall v1 --by ann --reason notice")
+    _ = ok(drop_command("b/1"))
+    _ = ok("add c b/1")
+    _ = ok("convert c --version v2 --run ./better")
+    accept(3)
+    _ = ok(fail_command(2, "b/1"))
+    expect stages() == "rejected rejected held"
+    expect read_file("job/outputs/.letgo/superseded/1/b/1.up") == "FIVE"
   })
 }

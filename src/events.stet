@@ -26,7 +26,7 @@ pub type Event =
 
 pub Event is Json { tag = :member("type") }
 
-// The files are to be converted as this layout. They're new, or were waiting under another.
+// The files are to be converted as this layout. They're new or dropped, or wait under another.
 pub data Added { layout: Text, files: List<Text> }
 
 // The file was waiting, and is out of the job until it's added again.

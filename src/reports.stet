@@ -24,7 +24,8 @@ pub fn list_files(state: Book) -> Outcome {
 
 fn why_waiting(state: Book, file: File) -> Text {
   if file.problem is some(problem) { return problem }
-  number = file.lots.last() else return ""
+  if file.output is none { return "" }  // Any lots that it has are from before a drop.
+  number = file.lots.last() else panic("a conversion puts its file in a lot")
   if state.lot(number).stage is :rejected {
     "lot {number} was rejected"
   } else {

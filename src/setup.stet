@@ -40,8 +40,8 @@ pub fn add_files(job: Job, layout: Str, pattern: Str, moves: Bool) -> Outcome {
   }
 
   names = found.filter(name => {
-    known = ledger.book.files.get(name) else return true
-    moves and known.layout != layout and ledger.book.is_waiting(name)
+    if not ledger.book.has_file(name) { return true }
+    moves and ledger.book.files[name].layout != layout and ledger.book.is_waiting(name)
   })
 
   // This keeps the ledger's lines to a length that other tools can read.
