@@ -32,6 +32,8 @@ type Run {
   layout: Text,
   programs: Programs,
   workers: Workers,
+  rank_limit: Int = 0,  // the files from this rank on were added after the run began
+  tried: Int = 0,
   converted: Int = 0,
   result: Outcome = Outcome.new(),
 }
@@ -47,7 +49,7 @@ pub fn convert_layout(job: Job, layout: Str, programs: Programs, workers: Worker
   run.trees.outputs.remove_tree(work_folder)
 
   run.result.say(
-    "converted {run.converted.with_commas()} of {names.size.with_noun("file", "files")}"
+    "converted {run.converted.with_commas()} of {run.tried.with_noun("file", "files")}"
   )
   take run.result
 }
@@ -73,6 +75,7 @@ fn Run.begin(edit self) -> List<Text> {
 
   @ledger.commit(turn)
 
+  @rank_limit = @ledger.book.next_rank
   var names = List<Text>(), barred = 0
   for name in added {
     match @ledger.book.conversion_refusal(name, @layout, identity.version) {
@@ -109,7 +112,13 @@ fn refuse_if_barred(state: Book, identity: Converter) {
   if state.recalled_versions.has(identity.version) { fail Refusal.recalled }
 }
 
-fn Run.convert_batch(edit self, names: [Text]) {
+// Whether the file has been dropped since the run began, even if it has been added again.
+fn Run.was_dropped(self, name: Str) -> Bool {
+  not @ledger.book.has_file(name) or @ledger.book.files[name].rank >= @rank_limit
+}
+
+fn Run.convert_batch(edit self, chosen: [Text]) {
+  names = chosen.filter(name => not @was_dropped(name))
   attempts = @make_drafts(names)
   identity = @programs.identify()
   turn = @ledger.take_turn()
@@ -125,6 +134,8 @@ fn Run.convert_batch(edit self, names: [Text]) {
     invariant not rules.runs_recalled_program(@ledger.book, @programs.version)
 
     // Another command may have had a turn since these files were chosen.
+    if @was_dropped(name) { continue }
+    @tried += 1
     if @ledger.book.conversion_refusal(name, @layout, @programs.version) is some(refusal) {
       @result.warn("{name} wasn't converted: {refusal.message}")
       continue

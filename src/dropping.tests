@@ -1,6 +1,7 @@
 // Taking a file out of the job, and adding it again.
 import server/scenarios {
-  CommandResult, check_all_or_nothing, move_clock, power_loss, read_file, remove_file, write_file,
+  CommandResult, check_all_or_nothing, check_concurrent, move_clock, power_loss, read_file,
+  remove_file, start_command, wait, write_file,
 }
 import ./stage {
   accept, events_path, fail_command, head_path, ledger_files, letgo, ok, positions, refused, rows,
@@ -178,5 +179,48 @@ test "a failure from before a drop holds the lot that has the file now" {
     _ = ok(fail_command(2, "b/1"))
     expect stages() == "rejected rejected held"
     expect read_file("job/outputs/.letgo/superseded/1/b/1.up") == "FIVE"
+  })
+}
+
+test "a run that's under way doesn't convert or count a file that's dropped from its batch" {
+  with_job(() => {
+    write_file("job/outputs/b/1.up", "earlier")
+    if each(true, false) { remove_file("job/originals/b/1") }
+    running = start_command("job convert b --version v1 --run ./slow")
+    wait(10s)
+    _ = ok(drop_command("b/1"))
+    layout = each("", "b", "c")
+    if layout != "" {
+      write_file("job/originals/b/1", "the right file")
+      _ = ok("add {layout} b/1")
+    }
+
+    expect running.wait_for_exit(5m) == 0 and running.stderr() == ""
+    expect running.stdout() == "converted 1 of 1 file\n"
+    expect read_file("job/outputs/b/1.up") == "earlier"
+    expect rows("ledger").filter(row => row[0] == "b/1")
+      == if layout == "" { [] } else { [["b/1", layout, "-", "waiting", ""]] }
+  })
+}
+
+test "a run that's under way doesn't try a file that's dropped from a later batch" {
+  with_job(() => {
+    for new in 10..27 { write_file("job/originals/c/{new}", "new") }
+    _ = ok("add c 'c/*'")
+
+    // Each file takes a minute, and the first batch has all but the last.
+    running = start_command("job convert c --version v1 --run ./slow --jobs 1")
+    wait(10s)
+    _ = ok(drop_command("c/26"))
+    expect running.wait_for_exit(16m + 20s) == 0
+    expect running.stdout() == "converted 16 of 16 files\n"
+  })
+}
+
+test "a drop can run at the same time as another command" {
+  with_job(() => {
+    other = each("check", "add c a/2", drop_command("a/2"))
+    if other == "check" { remove_file("job/originals/a/2") }
+    check_concurrent("job {other}", "job {drop_command("a/2")}", reads: ["job ledger"])
   })
 }
