@@ -4,13 +4,11 @@ import server/scenarios {
   remove_file, start_command, wait, write_file,
 }
 import ./stage {
-  accept, events_path, fail_command, head_path, ledger_files, letgo, ok, positions, refused, rows,
-  sampled_files, saved, stages, with_job, with_lots,
+  accept, drop_command, events_path, fail_command, head_path, ledger_files, letgo, ok, positions,
+  refused, rows, sampled_files, saved, stages, with_job, with_lots,
 }
 
 with scenarios
-
-fn drop_command(file: Str) -> Text { "drop {file} --by Kim --reason 'not a statement'" }
 
 fn listed() -> Text { rows("ledger").map(row => row[0]).join(" ") }
 

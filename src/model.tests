@@ -3,7 +3,8 @@
 // and which files were drawn.
 import server/scenarios { move_clock, power_loss, read_file, remove_file, write_file }
 import ./stage {
-  accept, fail_command, head_path, letgo, ok, refused, rows, sampled_files, saved, with_lots,
+  accept, drop_command, fail_command, head_path, letgo, ok, refused, rows, sampled_files, saved,
+  with_lots,
 }
 
 with scenarios
@@ -24,6 +25,8 @@ type Step =
   | edit_output(Pick)
   | lose_output(Pick)
   | amend_original(Pick)
+  | drop(Pick)
+  | add_again(Pick)
   | convert_again
   | check
   | next_day
@@ -50,7 +53,10 @@ type Model {
   version: Int = 1,
   day: Int = 0,
   retired: Set<Text> = Set(),
+  listed: List<Text> = names,  // the files that are in the job, in order
 }
+
+fn pick_of(name: Str) -> Int { names.find(name) else panic("{name} was never added") }
 
 fn Model.take_step(edit self, step: Step, step_number: Int) {
   match step {
@@ -68,6 +74,8 @@ fn Model.take_step(edit self, step: Step, step_number: Int) {
       @originals[pick] = "amendment {step_number}"
       write_file("job/originals/{names[pick]}", @originals[pick])
     }
+    :drop(pick) => @drop_file(pick)
+    :add_again(pick) => @add_again(names[pick])
     :convert_again => @convert_again()
     :check => { _ = letgo("check") }
     :next_day => {
@@ -84,6 +92,24 @@ fn Model.send_back(edit self, pick: Pick) -> Bool {
   @lots[lot - 1].reopen()
   @lot_of[pick] = none
   true
+}
+
+fn Model.drop_file(edit self, pick: Pick) {
+  _ = letgo("check")  // An edited output only waits once it has been noticed.
+  name = names[pick]
+  if not @listed.has(name) {
+    expect refused(drop_command(name)) == "the ledger has no such file"
+  } else if @lot_of[pick] is not none or @retired.has(name) {
+    expect refused(drop_command(name)) == "only a waiting file can be dropped"
+  } else {
+    expect ok(drop_command(name)) == "{name} dropped\n"
+    @listed.retain(other => other != name)
+  }
+}
+
+fn Model.add_again(edit self, name: Text) {
+  _ = letgo("add {name[..1]} {name}")
+  @listed.push_unique(name)
 }
 
 fn Model.is_stopped(self, version: Int) -> Bool {
@@ -160,13 +186,16 @@ fn Model.convert_again(edit self) {
   @version += 1
   write_file("good", "release {@version}")  // The last one may have been recalled.
   for layout in ["a", "b"] {
-    _ = ok("convert {layout} --version v{@version} --run ./good")
+    if @listed.any(name => name.starts_with(layout)) {
+      _ = ok("convert {layout} --version v{@version} --run ./good")
+    }
   }
 
-  for at, row in rows("ledger") {
+  for row in rows("ledger") {
+    at = pick_of(row[0])
     if @retired.has(row[0]) or @lot_of[at] is not none { continue }
     lot = row[2].to_int() else panic("{row[0]} wasn't converted again")
-    if lot > @lots.size { @lots.push(ModelLot { version: @version }) }
+    while lot > @lots.size { @lots.push(ModelLot { version: @version }) }
     @lot_of[at] = lot
   }
 }
@@ -201,11 +230,14 @@ test "exactly the originals that the model lets go are removed" (
       power_loss()
       heads.push(saved(head_path))
       write_file(head_path, heads.last_items(head_age + 1)[0])
-      for at, row in rows("ledger") {
-        is_gone = read_file("job/originals/{row[0]}") is none
-        expect is_gone == model.retired.has(row[0]) and is_gone == (row[3] == "retired")
+      listing = rows("ledger")
+      expect listing.map(row => row[0]) == model.listed
+      for row in listing { expect model.retired.has(row[0]) == (row[3] == "retired") }
+      for at, name in names {
+        is_gone = read_file("job/originals/{name}") is none
+        expect is_gone == model.retired.has(name)
         if is_gone {
-          expect read_file("job/outputs/{row[0]}.up") == model.originals[at].upper_ascii()
+          expect read_file("job/outputs/{name}.up") == model.originals[at].upper_ascii()
         }
       }
     }

@@ -7,8 +7,8 @@ import server/scenarios {
   wait, write_file,
 }
 import ./stage {
-  accept, append_events, fail_command, ledger_files, letgo, ok, positions, refused, rows,
-  sampled_files, with_job, with_lots,
+  accept, append_events, drop_command, fail_command, ledger_files, letgo, ok, positions, refused,
+  rows, sampled_files, with_job, with_lots,
 }
 
 with scenarios
@@ -23,6 +23,8 @@ type Step =
   | remove_output(Pick)
   | convert(Pick)
   | reject(Pick)
+  | drop(Pick)
+  | add_again(Pick)
   | retire
   | check
 
@@ -30,8 +32,10 @@ type Steps = List<Step> where it.size <= 10
 
 fn has_original(name: Str) -> Bool { read_file("job/originals/{name}") is not none }
 
+fn row_of(name: Str) -> List<Text>? { rows("ledger").first_where(row => row[0] == name) }
+
 // `retired` has the files whose originals a retire was seen to remove.
-fn take_step(step: Step, step_number: Int, edit retired: Set<Text>) {
+fn take_step(step: Step, step_number: Int, edit retired: Set<Text>, edit dropped: Set<Text>) {
   match step {
     :remove_original(pick) => if has_original(names[pick]) {
       remove_file("job/originals/{names[pick]}")
@@ -44,8 +48,17 @@ fn take_step(step: Step, step_number: Int, edit retired: Set<Text>) {
     :convert(pick) => {
       _ = letgo("convert {names[pick][..1]} --version v{step_number} --run ./good")
     }
-    :reject(pick) => if rows("ledger")[pick][2].to_int() is some(lot) {
+    :reject(pick) => if row_of(names[pick]) is some(row) and row[2].to_int() is some(lot) {
       _ = ok(fail_command(lot, names[pick]))
+    }
+    :drop(pick) => {
+      is_waiting = row_of(names[pick]) is some(row) and row[3] == "waiting"
+      expect letgo(drop_command(names[pick])).exit_code == if is_waiting { 0 } else { 1 }
+      if is_waiting { dropped.add(names[pick]) }
+    }
+    :add_again(pick) => {
+      _ = letgo("add {names[pick][..1]} {names[pick]}")
+      if has_original(names[pick]) { dropped.swap_remove(names[pick]) }
     }
     :retire => {
       present = names.filter(name => has_original(name))
@@ -68,15 +81,17 @@ test "every check names just the files whose originals aren't as they should be"
 ) {
   set_time_limit(120s)
   with_job(() => {
-    var retired = Set<Text>()
+    var retired = Set<Text>(), dropped = Set<Text>()
     opening: List<Step> = if begins_retired { [:convert(0), :retire] } else { [:convert(0)] }
-    for step_number, step in opening + steps { take_step(step, step_number, edit retired) }
+    for step_number, step in opening + steps {
+      take_step(step, step_number, edit retired, edit dropped)
+    }
 
     first = letgo("check")
     power_loss()
     second = letgo("check")
     lost = names.filter(name => not has_original(name) and not retired.has(name))
-    wrong = names.filter(name => has_original(name) == retired.has(name))
+    wrong = names.filter(name => has_original(name) == retired.has(name) and not dropped.has(name))
     expect wrong.all(name => first.exit_code == 1 and first.stderr.contains(name))
     expect names.filter(name => second.stderr.contains(name)) == wrong
     expect second.exit_code == if wrong.is_empty() { 0 } else { 1 }

@@ -133,6 +133,8 @@ pub fn fail_command(lot: Int, file: Str) -> Text {
   "fail {lot} {file} --by ann --reason 'wrong total'"
 }
 
+pub fn drop_command(file: Str) -> Text { "drop {file} --by Kim --reason 'not a statement'" }
+
 pub fn move_folder(from: Path, to: Path) {
   main_host().run_function(() => io.rename(from, to) catch e { panic("{e}") })
 }
