@@ -61,6 +61,13 @@ pub type Book {
   // Only a file's latest lot can answer for it, so no other lot's acceptance removes its original.
   claim every at in 0..@lots.size { rules.is_latest_for_its_files(@lots[at], at + 1, @files) }
 
+  // No lot answers for a dropped file, so no acceptance removes its original. Nor is it lost.
+  claim every lot in @lots {
+    every name in @dropped { not rules.answers_for(lot, name) }
+  }
+
+  claim every name in @dropped { not @lost.has(name) }
+
   // A stopped version is known and not recalled, and has no accepted lots toward easing.
   claim every version in @stopped_versions {
     @converters.has(version)
@@ -196,6 +203,25 @@ pub fn Book.apply(edit self, event: Event, now: Moment) {
   // A file whose original is missing is lost, and stays so until that's back.
   claim if succeeds { rules.notes_losses(self, event) }
   claim every name in old @lost { @lost.has(name) or rules.shows_original(event, name) }
+
+  // Just a waiting file is dropped, and that changes nothing else.
+  claim if event is :dropped(dropped) {
+    succeeds == (old @removal is none and rules.is_waiting(old self, dropped.file))
+      and (fails or @dropped.has(dropped.file))
+      and identical(self, Book { ..old self, dropped: @dropped })
+  }
+
+  // A file only leaves the job by its own drop, and only comes back by an add that names it.
+  claim every name in @dropped {
+    (old @dropped).has(name) or (event is :dropped(dropped) and dropped.file == name)
+  }
+
+  claim every name in old @dropped {
+    @dropped.has(name) != (succeeds and event is :added(added) and added.files.has(name))
+  }
+
+  // Nothing forgets a file or its lots, so it can always fail in one, and a rejected one bars it.
+  claim every name, file in old @files { rules.remembers_lots(file, @files.get(name)) }
 
   // A sample has each of its lot's files that's owed one, and its full number of others besides.
   claim if succeeds and event is :sampled(sampled) {

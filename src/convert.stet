@@ -181,6 +181,9 @@ fn Run.make_drafts(self, names: [Text]) -> List<Attempt> {
 fn Run.place(edit self, turn: Turn, name: Str, draft: Draft) -> Bool {
   proved require not rules.runs_recalled_program(@ledger.book, @programs.version)
 
+  // A dropped file gets no output, and its earlier one isn't set aside.
+  proved require not @ledger.book.dropped.has(name)
+
   claim rules.keeps_versions(old @ledger.book, @ledger.book)
 
   move_into_place(@trees.outputs, draft.path, @ledger.book.policy.output_of(name)) catch e {

@@ -99,6 +99,8 @@ fn remove_original(ledger: Ledger, trees: Trees, number: Int, name: Str) -> Atte
       and last audit.find_change(number: number, name: name) returned none
   }
 
+  claim before io.Folder.remove(_, _, _) { not ledger.book.dropped.has(name) }
+
   // The original is looked at before and after those reads, so a write during them is noticed.
   claim before audit.find_change(_, _, _, _) { file_details.metadata_in called }
   claim before io.Folder.remove(_, _, _) {

@@ -371,3 +371,19 @@ pub spec fn is_latest_for_its_files(lot: Lot, number: Int, files: Map<Text, File
       or (files.get(name) is some(file) and file.lots.last() == number)
   }
 }
+
+pub spec fn answers_for(lot: Lot, name: Text) -> Bool {
+  lot.members.get(name) is some(member) and (lot.stage is not :rejected or member.fate is not :kept)
+}
+
+// It's in the job, isn't lost, and has no place in any lot.
+pub spec fn is_waiting(state: Book, name: Text) -> Bool {
+  state.files.has(name)
+    and not state.dropped.has(name)
+    and not state.lost.has(name)
+    and every lot in state.lots { not answers_for(lot, name) }
+}
+
+pub spec fn remembers_lots(before: File, after: File?) -> Bool {
+  after is some(file) and every number in before.lots { file.lots.has(number) }
+}

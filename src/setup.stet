@@ -53,6 +53,19 @@ pub fn add_files(job: Job, layout: Str, pattern: Str, moves: Bool) -> Outcome {
 }
 
 pub fn drop_file(job: Job, file: Str, by: Str, reason: Str) -> Outcome {
+  // It writes to nothing but the ledger.
+  claim never uses files except [
+    files.read,
+    io.Folder.open_to_edit,
+    io.Folder.sync_all,
+    io.File.lock,
+    io.File.sync,
+    io.sync,
+    folders.lock,
+    Journal.append,
+    Journal.replace_tail,
+  ]
+
   var ledger = Ledger.open(job)
   turn = ledger.take_turn()
   ledger.record(turn, :dropped(Dropped { file, by, reason }))
