@@ -1,10 +1,13 @@
-// Jobs that were created before the switching rules, whose standings follow from their histories.
+// Jobs that were created before the switching rules and `drop`, and go by their whole histories.
 import codec
 import json
 import sha256
 import server/scenarios { write_file }
-import ./events { Added, Converted, Converter, Entry, Event, Failed, Passed, Recalled, Sampled }
-import ./stage { events_path, head_path, letgo, ok, refused, with_archive }
+import ./events {
+  Added, Changed, Converted, Converter, Entry, Event, Failed, NotConverted, Passed, Recalled,
+  Sampled,
+}
+import ./stage { drop_command, events_path, head_path, letgo, ok, refused, with_archive }
 
 with scenarios
 
@@ -148,5 +151,42 @@ test "the standings leave out a lot that was drawn too early, or whose sample wa
       "layout\tstmt\ttightened\t-\t1",
       "layout\tcard\tnormal\t-\t-",
     ]
+  })
+}
+
+test "a file that was added by mistake is dropped, and can be added again" {
+  history: List<List<Event>> = [
+    [:added(Added { layout: "stmt", files: ["a.txt", "b.txt", "Thumbs.db"] })],
+    registered("v1") + converted(1, "ab"),
+    [
+      :not_converted(NotConverted {
+        file: "Thumbs.db",
+        version: "v1",
+        reason: "the converter exited with 1",
+      }),
+    ],
+  ]
+
+  with_history(500, history, () => {
+    write_file("job/originals/Thumbs.db", "thumbnails")
+    write_file("renamed", "converter v1")
+    listing = "file\tlayout\tlot\tposition\tdetail\n"
+      + "a.txt\tstmt\t1\tconverted\t\nb.txt\tstmt\t1\tconverted\t\n"
+
+    expect ok(drop_command("Thumbs.db")) == "Thumbs.db dropped\n"
+    expect refused(drop_command("a.txt")) == "only a waiting file can be dropped"
+    expect ok("ledger") == listing
+    expect ok("convert stmt --version v1 --run ./renamed") == "converted 0 of 0 files\n"
+    expect refused(drop_command("Thumbs.db")) == "the ledger has no such file"
+    expect ok("add misc '*.db'") == "added 1 file to misc\n"
+    expect ok("ledger") == listing + "Thumbs.db\tmisc\t-\twaiting\t\n"
+  })
+}
+
+test "a file that has left its lot can be dropped" {
+  left: List<Event> = [:changed(Changed { lot: 1, file: "a.txt", change: :original_changed })]
+  with_history(500, [added("stmt", "ab"), registered("v1"), converted(1, "ab"), left], () => {
+    write_file("job/originals/a.txt", "a scratch note")
+    expect ok("drop a.txt --by Kim --reason 'a scratch file'") == "a.txt dropped\n"
   })
 }
