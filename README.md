@@ -36,6 +36,7 @@ Each begins with `letgo JOB`, and `--help` lists its options.
 |-|-|
 | `init` | Fixes the job's policy. By default lots have 500 files, samples 20, tightened samples 50, the wait is 30 days, `--relax-after` is 5 and `--stop-after` is 3 |
 | `add LAYOUT PATTERN` | Gives a source layout to the originals that match a pattern. It names and leaves out a folder that it can't read |
+| `drop FILE` | Takes a `waiting` file out of the job, and records who did so and why |
 | `convert LAYOUT` | Converts the layout's waiting files, and groups them into lots by layout and version |
 | `sample LOT` | Shows the lot's sample, and draws one if the lot has none or is on hold |
 | `pass SAMPLE FILE` | Records a good verdict. `2.1` is lot 2's first sample. The last pass accepts the lot |
@@ -52,6 +53,12 @@ A file's position is `waiting`, `converted`, `inspecting`, `held`, `accepted`, `
 retired. Every `check` then names it, and says if its latest output has changed or gone. When the
 original is back, the next `check` or `convert` makes it `waiting`. Every `check` also names each
 retired file that has a file of its name among the originals, and leaves that file alone.
+
+To undo an `add`, run `letgo job drop 2009/Thumbs.db --by Kim --reason 'not a statement'`. Then
+`ledger`, `convert` and `check` pass over the file, which stays where it is, as does any earlier
+output. A `lost` file can't be dropped, so first put a file of that name back and run `check`. Any
+`add` that matches a dropped file takes it again, under any layout. It's still owed any inspection
+that it was, and a version whose lot for it was rejected still can't convert it.
 
 The exit code is 1 if something was refused or needs a look, 2 for a wrong command line, and 3 if a
 disk failed or the ledger is damaged. Inspectors can work while `convert` runs.
@@ -71,9 +78,9 @@ other versions made with it stay as they are, and `recall` names those versions.
 partial restore, the whole, valid entries that follow it stand.
 
 An earlier release can't open the folders of a job that this one created. Nor can it read a ledger
-that has a kind of entry which is new to it, such as `output_edited`, `reopened`, `lost`, `found` or
-`resumed`, or a sample whose size it wouldn't have chosen. It knows nothing of stops, so don't run
-one on a job that it can still open.
+that has a kind of entry which is new to it, such as `output_edited`, `reopened`, `lost`, `found`,
+`resumed` or `dropped`, or a sample whose size it wouldn't have chosen. It may know nothing of stops
+or drops, so don't run one on a job that it can still open.
 
 ## Easing and stopping
 A sample is tightened while its version or its layout is, and always for a lot that's held since
@@ -128,6 +135,9 @@ For every event that can be applied to the ledger's state (src/book.stet and src
   for an edited output. Digests only count as verified if a conversion recorded them.
 - **Losses.** A file whose original is recorded as missing is lost. It stays so until it's recorded
   as found or converted, and neither excuses it from an inspection.
+- **Drops.** A file can be dropped just if it's waiting and no removal is under way, and that changes
+  nothing else. It's then neither lost nor in a lot's care, and stays dropped until an add names it.
+  Neither a drop nor an add excuses it from an inspection, or forgets the lots that it has been in.
 - **Retirement.** A file only becomes retired at the end of its lot's removal, which only begins once
   the lot is accepted and has waited. It then stays retired, with the same output digest, and joins
   no other lot.
@@ -143,6 +153,8 @@ For the code around that state:
 - **Nothing that's recorded takes a stopped version further.** None of its lots gets a sample, is
   accepted or begins a removal, and no conversion is recorded for it or for a converter with its
   SHA-256. This holds because each new event is checked, and such a one is refused.
+- **`drop` writes nothing but the ledger and its locks.** No output is put in place for a file while
+  it's dropped, and its original isn't removed.
 - **A check only records a change that it has just found,** and only calls the files that it's given
   unchanged if it found each one so. For a file that the lot keeps, that means that both digests were
   just read, and match the verified ones.
@@ -163,6 +175,8 @@ proofs of the code say which calls it makes, and not what the disk then holds. S
 - That every command sees what's whole beyond an older head, and keeps it.
 - That `check` looks for every original and names just the right files, and that the other commands
   record an original which they find missing. src/originals.tests generates stories for this.
+- That `ledger`, `convert` and `check` pass over a dropped file, even in a run that's under way, that
+  the other files keep their order, and that `add` takes it again with no detail.
 - That each command records what it was told before it answers, and that `pass` refuses a file that
   has changed or has left its lot.
 - That `sample` saves the draw that it made. test/draws.py has the real program draw from a lot of
