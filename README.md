@@ -135,9 +135,9 @@ For every event that can be applied to the ledger's state (src/book.stet and src
   for an edited output. Digests only count as verified if a conversion recorded them.
 - **Losses.** A file whose original is recorded as missing is lost. It stays so until it's recorded
   as found or converted, and neither excuses it from an inspection.
-- **Drops.** A file can be dropped just if it's waiting and no removal is under way, and that changes
-  nothing else. It's then neither lost nor in a lot's care, and stays dropped until an add names it.
-  Neither a drop nor an add excuses it from an inspection, or forgets the lots that it has been in.
+- **Drops.** A file can be dropped just if it's waiting and no removal is under way, and that
+  changes nothing else. It's then neither lost nor in a lot's care, and stays dropped until an add
+  names it. Neither a drop nor an add excuses it from an inspection, or forgets its earlier lots.
 - **Retirement.** A file only becomes retired at the end of its lot's removal, which only begins once
   the lot is accepted and has waited. It then stays retired, with the same output digest, and joins
   no other lot.
@@ -175,8 +175,8 @@ proofs of the code say which calls it makes, and not what the disk then holds. S
 - That every command sees what's whole beyond an older head, and keeps it.
 - That `check` looks for every original and names just the right files, and that the other commands
   record an original which they find missing. src/originals.tests generates stories for this.
-- That `ledger`, `convert` and `check` pass over a dropped file, even in a run that's under way, that
-  the other files keep their order, and that `add` takes it again with no detail.
+- That `ledger`, `convert` and `check` pass over a dropped file, even in a run that's under way,
+  that the other files keep their order, and that `add` takes it again with no detail.
 - That each command records what it was told before it answers, and that `pass` refuses a file that
   has changed or has left its lot.
 - That `sample` saves the draw that it made. test/draws.py has the real program draw from a lot of
