@@ -1,8 +1,8 @@
 # letgo
 Converts an archive with a command that you supply, and removes an original only after its lot has
-passed a saved random inspection and a waiting period. A failed inspection puts the same converter's
-other lots back on hold, and a converter that keeps failing is stopped. Any command can be killed,
-or lose power, and be run again. It's for Linux.
+passed a saved random inspection and a waiting period. A failed inspection puts the same converter
+version's other lots back on hold, and a version that keeps failing is stopped. Any command can be
+killed, or lose power, and be run again. It's for Linux.
 
 `stet build` writes the program to tmp/main. Put that on your PATH as `letgo`.
 
@@ -106,69 +106,78 @@ history. Its samples and verdicts stand, so it may have an accepted lot that's n
   the verdicts and the recalls since.
 
 ## What's proved
-For every event that can be applied to the ledger's state (src/book.stet and src/rules.stet):
-- **Acceptance.** A lot is accepted only when its sample isn't empty and each file in it has a pass
-  for that sample. The wait runs from the last of those.
+A *digest* is a file's SHA-256. A file is *owed* an inspection once it's drawn, fails or has its
+output edited, until it passes. A *run* is the accepted lots that count toward easing a version or a
+layout.
+
+A version goes by its name. A failure, a stop or a recall of one version leaves the lots that the
+same program made under another name to be accepted and retired, unless one has the failed file.
+
+These hold for everything that the ledger can record (src/book.stet and src/rules.stet):
+- **Acceptance.** A lot is accepted only when its sample isn't empty and each file in it has passed
+  in that sample. The wait runs from the last pass.
 - **Saved samples.** A lot's sample is replaced only after the lot was put on hold, and the new one
   starts with no passes. A lot is only held for a failure in its version or of one of its files, or
   for a change to its files. It's only rejected for its own failure or its version's recall.
-- **What a sample has.** A file that was drawn, failed or had its output edited is in every new
-  sample of a lot that keeps its original, until a pass is recorded for it in an open sample. On top
-  of those, a sample has the policy's number of the lot's other files, or all of them if there are
-  fewer. This holds because each sample is checked as it's recorded or read, and a wrong one is
-  refused. One that's read may instead have the number that an earlier release would have drawn.
-- **Failures.** A rejected lot stays rejected, and keeps its failed files. Recording a failure takes
+- **What a sample has.** An owed file is in every new sample of its lot until it passes or is
+  retired. A sample also has the set number of the lot's other files, or all of them if there are
+  fewer. Each sample is checked for this as it's recorded or read, and a wrong one is refused. One
+  that's read may instead have the number that an earlier release would have drawn.
+- **Failures.** A rejected lot stays rejected, and remembers which files failed. A failure takes
   back the acceptance or the inspection of each of that version's lots that still has originals. It
-  tightens that version and that layout, and starts their runs of accepted lots again.
-- **Easing.** A new sample has the tightened size just if its version or its layout is short of a
-  full run, or its lot is held for a failure. A lot only joins a run of its own version or layout,
-  by the pass that accepts it, on a large enough sample that was drawn during that run. That every
-  such lot does join, and stays, is only tested.
-- **Stops.** A version is stopped just when a failure brings its count of failed lots to the
-  policy's, unless it's recalled. It stays so until its own resume or recall. A resume changes no
-  lot, and leaves the version tightened with both counts at 0.
+  tightens that version and that layout, and starts their runs again.
+- **Easing.** A new sample has the tightened size if its version or its layout is tightened, or its
+  lot is held for a failure, and the normal size otherwise. A lot only counts in a run of its own
+  version or layout, once it's accepted on a large enough sample that was drawn during that run.
+  That every such lot does count, and goes on counting, is only tested.
+- **Stops.** A version that isn't recalled is stopped when `--stop-after` of its lots have failed,
+  and no sooner. It stays so until it's resumed or recalled. A resume changes no lot, and leaves the
+  version tightened with both counts at 0.
 - **Recalls.** A recall rejects all of its version's lots, whatever their stage, and tightens their
   layouts' samples. The version never has another lot.
 - **Changes.** Recording a change to a lot's files takes back its acceptance or inspection, if it
-  still has originals. While a lot stays accepted or under inspection, the digests that it has for its
-  unretired files never change. A file only leaves a lot through a change to that file, and does leave
-  for an edited output. Digests only count as verified if a conversion recorded them.
+  still has originals. While a lot stays accepted or under inspection, the digests that it has for
+  its unretired files never change. A file only leaves a lot if that file has changed, and an edited
+  output takes it out. Digests only count as verified if a conversion recorded them.
 - **Losses.** A file whose original is recorded as missing is lost. It stays so until it's recorded
-  as found or converted, and neither excuses it from an inspection.
-- **Drops.** A file can be dropped just if it's waiting and no removal is under way, and that
-  changes nothing else. It's then neither lost nor in a lot's care, and stays dropped until an add
-  names it. Neither a drop nor an add excuses it from an inspection, or forgets its earlier lots.
-- **Retirement.** A file only becomes retired at the end of its lot's removal, which only begins once
-  the lot is accepted and has waited. It then stays retired, with the same output digest, and joins
-  no other lot.
+  as found or converted, and is still owed any inspection that it was.
+- **Drops.** Any waiting file can be dropped, and no other, though not in the middle of a removal.
+  That changes nothing else in the ledger. The file isn't lost, no lot can retire it, and it stays
+  dropped until an `add` takes it. It's still owed any inspection that it was, and the ledger
+  remembers its earlier lots.
+- **Retirement.** A file is only retired by its lot's removal, which only begins once the lot is
+  accepted and has waited. It then stays retired, with the same output digest, and joins no other
+  lot.
 
-For the code around that state:
-- **A draw is fair,** for a lot of any size, if the system's random numbers are. It takes one number
-  for each file, from the whole range of those that are left, and each ordered choice of files comes
-  from exactly one list of numbers (src/fairness.stet).
+These hold for the commands:
+- **A draw is fair,** for a lot of any size, if the system's random numbers are. Every choice of
+  files is equally likely (src/fairness.stet).
 - **An output is only taken** after the converter, and then any verifier, has exited with 0 and left
   nothing running. Its digest is read before and after the verifier, and has to be the same.
-- **No conversion is recorded for a recalled converter,** which is any that has the same SHA-256 as
-  a recalled version's. That the digest is of the program which ran is only tested.
-- **Nothing that's recorded takes a stopped version further.** None of its lots gets a sample, is
-  accepted or begins a removal, and no conversion is recorded for it or for a converter with its
-  SHA-256. This holds because each new event is checked, and such a one is refused.
-- **`drop` writes nothing but the ledger and its locks.** No output is put in place for a file while
-  it's dropped, and its original isn't removed.
-- **A check only records a change that it has just found,** and only calls the files that it's given
-  unchanged if it found each one so. For a file that the lot keeps, that means that both digests were
-  just read, and match the verified ones.
-- **One function removes an original.** It only runs while the ledger has nothing left to commit and
-  has that lot's removal under way, and never for a stopped version, or for a file that was drawn,
-  failed or edited and hasn't passed since. It has just found the file unchanged, and the original's
-  size and change time were the same before and after that. `retire` only starts on a lot whose
-  check has just passed. Only the work folder is removed as a whole, and an output is never moved
-  over a file.
-- **A removal only records a file as retired** if its original was seen to be gone.
+- **No conversion is recorded for a recalled converter,** which is any that has the same digest as a
+  recalled version's. That the digest is of the program which ran is only tested.
+- **A stopped version gets no further.** None of its lots gets a sample, is accepted or begins a
+  removal, and no conversion is recorded for it or for a converter with its digest. Each new entry
+  in the ledger is checked for this, and refused if it breaks the rule.
+- **A dropped file is left alone.** No output is put in place for it, and its original isn't
+  removed. `drop` itself only writes through the code that saves the ledger and takes its locks.
+- **A check only records a change that it has just found.** It only calls an unretired file
+  unchanged if it has just read the original and the output, and both have the verified digests.
+  That it records every change that it finds, and notices damage to a retired file's output, is only
+  tested.
+- **An original is only removed** once the ledger has saved the start of its lot's removal, which
+  follows a check of that lot. It's never removed for a stopped version, or while it's owed an
+  inspection. The file has just been checked again, and the original's size and change time were the
+  same before and after that. That `retire` only takes the lot's unretired files, and so spares a
+  new file that has a retired one's name, is only tested.
+- **Only the work folder is removed as a whole,** and an output is never moved over a file.
+- **A removal only records a file as retired** if its original was seen to be gone, whoever took it.
 
 ## What's only tested
-The proofs of the state say what an event does, and not that a command records the right one. The
-proofs of the code say which calls it makes, and not what the disk then holds. So these are tested:
+The proofs about the ledger say what an entry does, and not that a command records the right one.
+The proofs about the commands say which calls they make, and not what the disk then holds. They also
+trust the few functions that write the ledger, locks, marks and working copies to touch nothing
+else, and don't cover what your converter or verifier does. So these are tested:
 - That what's committed survives a crash, that the outputs are durable first, and that the ledger
   then shows where each file is. The tests try kills, power cuts and disk errors on a simulated
   machine, and test/kills.py kills the real program.
