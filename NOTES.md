@@ -1,10 +1,7 @@
 # Notes
 
 ## Open questions
-- Should a file that's dropped and added again start with a clean record? The ticket calls it a new
-  file, but then a drop and an add would get a file around its failed inspection, against rule 4.
-  So for now it's still owed any inspection that it was, and a version whose lot for it was rejected
-  still may not convert it. That goes by its name, even if its contents have been replaced.
+None.
 
 ## Rules that must always hold
 1. No original is removed until its verified replacement and its lot's acceptance are on the disk,
@@ -79,6 +76,8 @@
 - `drop` goes by the ledger's position, and doesn't look for the original.
 - A dropped file still shows in an earlier lot's sample, and in a rejected lot's number of files.
 - A file that's added again after a drop comes last. Its earlier output is no longer watched.
+- Such a file keeps its record: it's still owed any inspection that it was, and a version whose lot
+  for it was rejected still may not convert it. That goes by its name, whatever its contents.
 - A run that's under way says nothing of a file that's dropped, and doesn't count it, even if it's
   added again meanwhile. If it's in the batch in hand, the converter may still be run on a copy.
 - `convert` refuses a layout whose files have all been dropped, as it does any that has no files.
