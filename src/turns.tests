@@ -1,0 +1,40 @@
+// Commands that wait for each other at the ledger.
+import server/scenarios {
+  HostProcess, becomes_true, move_clock, read_file, set_disk_fault, start_command, wait,
+}
+import ./stage { accept, fail_command, stages, with_lots }
+
+with scenarios
+
+fn has_original(name: Str) -> Bool { read_file("job/originals/{name}") is not none }
+
+// Runs a scene in which lots 1 and 2 are due, and a retire has been suspended with lot 1 in hand.
+fn with_lot_in_hand(scene: fn(HostProcess)) {
+  with_lots(() => {
+    for lot in 1..=2 { accept(lot) }
+    move_clock(24h)
+    set_disk_fault(:slow(1s))
+    retiring = start_command("job retire")
+    expect becomes_true(5m, () => not has_original("a/1"))
+    retiring.signal(:stop)
+    set_disk_fault(:ok)
+    scene(retiring)
+  })
+}
+
+fn start_waiting(command: Str) -> HostProcess {
+  waiting = start_command("job {command}")
+  wait(1s)
+  expect waiting.exit_code() is none
+  waiting
+}
+
+test "a failure goes ahead of the next lot, though a sample was waiting first" {
+  with_lot_in_hand(retiring => {
+    sampling = start_waiting("sample 2")
+    failing = start_waiting(fail_command(2, "b/1"))
+    retiring.signal(:cont)
+    for process in [retiring, sampling, failing] { expect process.wait_for_exit(5m) == 0 }
+    expect has_original("b/1") and has_original("b/2") and stages() == "retired rejected"
+  })
+}
