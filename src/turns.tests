@@ -38,3 +38,43 @@ test "a failure goes ahead of the next lot, though a sample was waiting first" {
     expect has_original("b/1") and has_original("b/2") and stages() == "retired rejected"
   })
 }
+
+const failures: List<Text> = [
+  "fail 2 b/1 --by ann --reason total",
+  "fail 1 a/1 --by ann --reason total",
+  "recall v1 --by ann --reason notice",
+]
+
+// One that lags is suspended for long enough to lose every race.
+type Fate = runs | lags | is_killed
+
+test "the next lot goes just if no failure or recall is waiting, whoever else is" {
+  with_lot_in_hand(retiring => {
+    var others = ["sample 2", "retire", "check", "sample 2"][..each(0, 1, 2, 4)].map(
+      command => start_waiting(command)
+    )
+    first = each(0..3)
+    fates = [each(Fate.all), each(Fate.all)]
+    failing = [first, (first + 1) % 3].map(at => start_waiting(failures[at]))
+    others.push(start_waiting("retire"))
+    for at, fate in fates {
+      if fate is :lags { failing[at].signal(:stop) }
+      if fate is :is_killed { failing[at].signal(:kill) }
+    }
+
+    retiring.signal(:cont)
+    wait(1m)
+    for at, fate in fates {
+      if fate is :lags { failing[at].signal(:cont) }
+    }
+
+    for at, fate in fates {
+      if fate is not :is_killed { expect failing[at].wait_for_exit(5m) == 0 }
+    }
+
+    for process in others + [retiring] { expect process.wait_for_exit(5m) == 0 }
+    is_saved = fates.any(fate => fate is not :is_killed)
+    expect has_original("b/1") == is_saved and has_original("b/2") == is_saved
+    expect stages().ends_with("retired") == not is_saved
+  })
+}
