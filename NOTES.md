@@ -24,6 +24,7 @@ None.
 13. Dropping a file never removes or changes an original or an output.
 14. A dropped file stays out of the job, through any crash, restart or older head, until an `add`
     takes it again.
+15. A failure or a recall that's waiting is recorded before `retire` starts another lot.
 
 ## Other rules
 - The related lots are all that the same converter version made, whatever their layout, and the one
@@ -90,7 +91,8 @@ None.
   that: it adds nothing, and exits with 3.
 - An original that's open for writing isn't removed, where Linux can tell.
 - Settling an interrupted removal removes nothing. The rest waits for the next `retire`.
-- A failure that's reported during a `retire` waits for the lot in hand, and holds the later ones.
+- `retire` waits for any `fail` or `recall` that's running, even one that's suspended, or that's
+  about another version.
 - `init` marks the originals and the outputs with `.letgo/job`. Without its own mark, a folder is
   taken to be unmounted, and is refused. An earlier release gave both the same mark, so in a job
   that it created, one can still be mistaken for the other.

@@ -61,7 +61,8 @@ output. A `lost` file can't be dropped, so first put a file of that name back an
 that it was, and a version whose lot for it was rejected still can't convert it.
 
 The exit code is 1 if something was refused or needs a look, 2 for a wrong command line, and 3 if a
-disk failed or the ledger is damaged. Inspectors can work while `convert` runs.
+disk failed or the ledger is damaged. Inspectors can work while `convert` runs. While a `fail` or a
+`recall` is waiting, `retire` starts no other lot.
 
 The converter is run as `PROGRAM INPUT OUTPUT`, on a copy of the original. An output counts as
 *verified* if the converter exited with 0, left a regular file that isn't empty, and satisfied the
@@ -99,6 +100,8 @@ A job that an earlier release created has the defaults, and its standings follow
 history. Its samples and verdicts stand, so it may have an accepted lot that's now stopped.
 
 ## Limits
+- **The lot that `retire` has in hand may still go.** A `fail` or a `recall` waits for it, even if
+  it's about that very lot. On a network disk, `retire` may only see those that wait on its machine.
 - **The clock is trusted.** A lot that's accepted while it's slow has its wait cut by as much.
 - **Output folders don't copy permissions.** Only each file does. That matters if you made `outputs`
   yourself, and rely on folders to keep people out.

@@ -54,7 +54,7 @@ pub fn Journal.create(edit self, turn: Turn, first_line: Str) {
 }
 
 pub fn Journal.take_turn(self) -> Turn {
-  // Locks aren't fair, so a run that takes many turns could keep an urgent verdict waiting. Whoever
+  // Locks aren't fair, so a run that takes many turns could keep an inspector waiting. Whoever
   // is next holds the gate, which keeps the current run from going again first.
   _gate = folders.lock("{@folder}/gate.lock")
   Turn { lock: folders.lock("{@folder}/turn.lock") }

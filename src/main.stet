@@ -13,6 +13,7 @@ import ./folders { Job }
 import ./inspect { SampleName }
 import ./journal { Damaged }
 import ./ledger
+import ./notices
 import ./outcome { Outcome }
 import ./policy { Count, Policy, Suffix }
 import ./refusals { Refusal }
@@ -46,6 +47,8 @@ claim never uses files except [
   folders.make_if_missing,
   journal.Journal.append,
   journal.Journal.replace_tail,
+  notices.are_down,
+  notices.post,
 ]
 
 // Converts records in lots, and removes the originals of those that pass a random inspection.

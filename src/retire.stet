@@ -6,6 +6,7 @@ import ./events { Reopened, Retiring }
 import ./folders { Job, Trees }
 import ./journal { Turn }
 import ./ledger { Ledger }
+import ./notices
 import ./outcome { Outcome }
 
 pub fn retire_due_lots(job: Job, is_dry_run: Bool) -> Outcome {
@@ -17,7 +18,7 @@ pub fn retire_due_lots(job: Job, is_dry_run: Bool) -> Outcome {
   trees = job.open_trees()
   for number in 1..=ledger.count_lots() {
     // Each lot has a turn of its own, so a failure that's reported meanwhile saves the later ones.
-    turn = ledger.take_turn()
+    turn = take_turn_after_failures(edit ledger)
     if not ledger.book.is_due(number, Clock.now()) { continue }
 
     names = ledger.book.lot(number).kept_files()
@@ -30,6 +31,18 @@ pub fn retire_due_lots(job: Job, is_dry_run: Bool) -> Outcome {
 
   if result.text.is_empty() and result.problems.is_empty() { result.say("no lot is due") }
   result
+}
+
+// Gives the turn up again for as long as any failure or recall is waiting.
+fn take_turn_after_failures(edit ledger: Ledger) -> Turn {
+  loop {
+    {
+      turn = ledger.take_turn()
+      if notices.are_down(ledger.job, 0s) { return turn }
+    }
+
+    _ = notices.are_down(ledger.job, forever)
+  }
 }
 
 fn retire_lot(

@@ -24,7 +24,7 @@ fn with_lot_in_hand(scene: fn(HostProcess)) {
 
 fn start_waiting(command: Str) -> HostProcess {
   waiting = start_command("job {command}")
-  wait(1s)
+  wait(200ms)
   expect waiting.exit_code() is none
   waiting
 }
@@ -63,7 +63,7 @@ test "the next lot goes just if no failure or recall is waiting, whoever else is
     }
 
     retiring.signal(:cont)
-    wait(1m)
+    wait(3s)
     for at, fate in fates {
       if fate is :lags { failing[at].signal(:cont) }
     }
