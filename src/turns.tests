@@ -1,8 +1,9 @@
 // Commands that wait for each other at the ledger.
 import server/scenarios {
-  HostProcess, becomes_true, move_clock, read_file, set_disk_fault, start_command, wait,
+  HostProcess, becomes_true, move_clock, read_file, remove_file, set_disk_fault, start_command,
+  wait,
 }
-import ./stage { accept, fail_command, stages, with_lots }
+import ./stage { accept, events_path, fail_command, letgo, ok, positions, saved, stages, with_lots }
 
 with scenarios
 
@@ -76,5 +77,23 @@ test "the next lot goes just if no failure or recall is waiting, whoever else is
     is_saved = fates.any(fate => fate is not :is_killed)
     expect has_original("b/1") == is_saved and has_original("b/2") == is_saved
     expect stages().ends_with("retired") == not is_saved
+  })
+}
+
+test "a failure that's answered after the lock was removed stands, and keeps the originals" {
+  with_lots(() => {
+    accept(2)
+    move_clock(24h)
+    set_disk_fault(:stalled("job/originals/b/2"))
+    retiring = start_command("job retire")
+    wait(5s)
+    remove_file("job/ledger/turn.lock")
+    expect ok(fail_command(2, "b/1")) == "lot 2 rejected: 1 file failed\n"
+
+    events = saved(events_path)
+    set_disk_fault(:ok)
+    code = retiring.wait_for_exit(5m)
+    expect saved(events_path) == events and stages() == "converted rejected"
+    expect code == 1 and has_original("b/1") and has_original("b/2")
   })
 }
