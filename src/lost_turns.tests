@@ -1,0 +1,120 @@
+// Commands whose locks are removed, or whose ledger is swapped for a copy, while they run.
+import file_details
+import sim
+import server/scenarios {
+  main_host, move_clock, read_file, remove_file, set_disk_fault, start_command, wait, write_file,
+}
+import ./stage {
+  accept, drop_command, events_path, fail_command, head_path, letgo, move_folder, ok, rows, saved,
+  with_job,
+}
+
+with scenarios
+
+type Upset = lock_removed | ledger_swapped
+
+fn cause(upset: Upset) {
+  if upset is :lock_removed { return remove_file("job/ledger/turn.lock") }
+
+  for name in ["id", "head.json", "events.jsonl"] {
+    write_file("elsewhere/{name}", saved("job/ledger/{name}"))
+  }
+
+  move_folder("job/ledger", "former")
+  main_host().run_function(() => {
+    file_details.make_symlink("../elsewhere", "job/ledger") catch e { panic("{e}") }
+  })
+}
+
+const names: List<Text> = ["b/1", "b/2"]
+
+fn originals() -> List<Text> {
+  names.filter(name => read_file("job/originals/{name}") is not none)
+}
+
+// Runs a scene in which lot 1, of b/1 and b/2, is due.
+fn with_due_lot(scene: fn()) {
+  with_job(() => {
+    _ = ok("convert b --version v1 --run ./good")
+    accept(1)
+    move_clock(24h)
+    scene()
+  })
+}
+
+// Pauses the command before each of its file operations in turn, upsets the ledger, and has b/1
+// fail. If the command answers too, the history has to have `entry`. Returns its exit code.
+fn race_with_failure(command: Str, entry: Str, most_operations: Int) -> Int {
+  upset = each(Upset.all)
+  operation = each(1..=most_operations)
+  (result, meanwhile) = sim.pause_at_file_operation(
+    operation,
+    1m,
+    () => letgo(command),
+    _ => {
+      cause(upset)
+      failing = start_command("job {fail_command(1, "b/1")}")
+      (failing, if failing.wait_for_exit(1s) is none { [] } else { originals() })
+    },
+  )
+
+  if operation == most_operations { expect meanwhile is none }  // So no moment was left out.
+  (failing, left_at_answer) = meanwhile else return result.exit_code
+  expect failing.wait_for_exit(5m) == 0 and failing.stdout().starts_with("lot 1 rejected")
+  expect left_at_answer.all(name => originals().has(name))
+
+  expect rows("lots")[0][5] == "rejected"
+  for row in rows("ledger")[4..] { expect (row[3] == "retired") != originals().has(row[0]) }
+  expect ok("check") == "1 of 1 lot unchanged\n"
+  expect result.exit_code is 0 | 1
+  expect result.exit_code == 1 or saved(events_path).contains(entry)
+  result.exit_code
+}
+
+test "whenever a retire loses its turn, a failure waits, or no original goes after it" {
+  with_due_lot(() => { _ = race_with_failure("retire", `"type":"failed"`, 200) })
+}
+
+test "whenever a command loses its turn, it erases no answered entry, and has none erased" {
+  with_due_lot(() => {
+    // What's beyond the head is cut off if it's torn, and copied if it stands.
+    (head, events) = (saved(head_path), saved(events_path))
+    match each("none", "torn", "whole") {
+      "torn" => write_file(events_path, events + `{"at":`)
+      "whole" => {
+        _ = ok("add c a/2 --move")
+        write_file(head_path, head)
+      }
+      else => {}
+    }
+
+    _ = race_with_failure(drop_command("a/1"), `"type":"dropped"`, 130)
+  })
+}
+
+test "whenever a failure or a recall loses its turn, it's still recorded" {
+  with_due_lot(() => {
+    command = each("fail 1 b/2", "recall v1")
+    expect race_with_failure("{command} --by Kim --reason late", `"reason":"late"`, 80) == 0
+  })
+}
+
+test "a failure that was waiting before the upset goes ahead of a retire that starts after it" {
+  with_due_lot(() => {
+    set_disk_fault(:stalled("job/originals/b/2"))
+    checking = start_command("job check")
+    wait(1s)
+    failing = start_command("job {fail_command(1, "b/1")}")
+    wait(1s)
+    for process in [checking, failing] { process.signal(:stop) }
+    set_disk_fault(:ok)
+
+    cause(each(Upset.all))
+    retiring = start_command("job retire")
+    wait(3s)
+    for process in [checking, failing] { process.signal(:cont) }
+    expect failing.wait_for_exit(5m) == 0 and originals() == names
+    for process in [checking, retiring] { expect process.wait_for_exit(5m) == 0 }
+    expect originals() == names and rows("lots")[0][5] == "rejected"
+  })
+}
