@@ -25,6 +25,8 @@ None.
 14. A dropped file stays out of the job, through any crash, restart or older head, until an `add`
     takes it again.
 15. A failure or a recall that's waiting is recorded before `retire` starts another lot.
+16. No command erases another's answered entry, even if a lock is removed or the ledger is moved
+    while it runs. After a failure's answer, no original that it holds is removed.
 
 ## Other rules
 - The related lots are all that the same converter version made, whatever their layout, and the one
@@ -91,6 +93,8 @@ None.
   that: it adds nothing, and exits with 3.
 - An original that's open for writing isn't removed, where Linux can tell.
 - Settling an interrupted removal removes nothing. The rest waits for the next `retire`.
+- If `turn.lock` is removed or `ledger` is replaced during a command's turn, the command stops, and
+  exits with 1. A `fail` or a `recall` takes another turn instead, after any removal that has begun.
 - `retire` waits for any `fail` or `recall` that's running, even one that's suspended, or that's
   about another version.
 - `init` marks the originals and the outputs with `.letgo/job`. Without its own mark, a folder is

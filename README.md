@@ -106,7 +106,8 @@ history. Its samples and verdicts stand, so it may have an accepted lot that's n
 - **Output folders don't copy permissions.** Only each file does. That matters if you made `outputs`
   yourself, and rely on folders to keep people out.
 - **Restoring the whole `ledger` folder can't be noticed.** Back it up, but an older copy forgets
-  the verdicts and the recalls since.
+  the verdicts, the recalls and the removals since. So move it between commands. A command that's
+  writing when you do so, or when you remove `turn.lock`, stops and has to be run again.
 
 ## What's proved
 A *digest* is a file's SHA-256. A file is *owed* an inspection once it's drawn, fails or has its

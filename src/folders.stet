@@ -25,6 +25,10 @@ pub fn Trees.path_to(self, below: Str) -> Path {
   @outputs_path.inside(below) else panic("the name was made from one in a listing")
 }
 
+// A removal holds this until it ends, and whoever settles one waits for it. It's not among the
+// ledger's files, so it holds whatever is done to those.
+pub fn Trees.lock_for_removal(self) -> io.Lock { @outputs.subfolder(own_folder).lock() }
+
 // A new folder is private, since it will hold statements or their names. To share one, make it
 // beforehand.
 pub fn make_if_missing(folder: Path) {

@@ -4,7 +4,6 @@ import ./book { Book }
 import ./events { Failed, Passed, Recalled, Resumed, Sampled }
 import ./folders { Job }
 import ./ledger { Ledger }
-import ./notices
 import ./outcome { Outcome }
 import ./refusals { Refusal }
 import ./reports
@@ -78,7 +77,6 @@ pub fn pass_file(job: Job, sample: SampleName, file: Str, by: Str) -> Outcome {
 
 // The answer lists each lot that's on hold for this lot's failure.
 pub fn fail_file(job: Job, number: Int, file: Str, by: Str, reason: Str) -> Outcome {
-  _notice = notices.post(job)
   var ledger = Ledger.open(job)
   turn = ledger.take_turn()
 
@@ -111,7 +109,6 @@ pub fn fail_file(job: Job, number: Int, file: Str, by: Str, reason: Str) -> Outc
 
 // Rejects all of a version's lots, for a fault that's known without inspecting each of them.
 pub fn recall_version(job: Job, version: Str, by: Str, reason: Str) -> Outcome {
-  _notice = notices.post(job)
   var ledger = Ledger.open(job), result = Outcome.new()
   turn = ledger.take_turn()
   if not ledger.book.recalled_versions.has(version) {

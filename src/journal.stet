@@ -16,17 +16,32 @@ Damaged is Shown {
   fn text(self) -> LogLine { "the ledger is damaged, and has to be restored: {@reason}" }
 }
 
+// Another run may have had a turn during this one's. What it was writing may not have been saved.
+pub data LostTurn {}
+
 const lines_name = "events.jsonl"
 const head_name = "head.json"
+const lock_name = "turn.lock"
 
 data Head { size: Size, sha256: Text }
 Head is Json { is_saved = true }
 
-// `size` and `hash` cover the lines that this run has read or written.
-pub type Journal { folder: Path, size: Size = 0, hash: Sha256 = Sha256.new() }
+// `size` and `hash` cover the lines that this run has read or written, and `tail` is what it last
+// saw after them.
+pub type Journal { folder: Path, size: Size = 0, hash: Sha256 = Sha256.new(), tail: List<u8> = [] }
 
-// The right to append, which one run has at a time.
-pub type Turn { lock: io.File }
+// The right to append, which one run has at a time. It's lost if someone removes the lock, or puts
+// another folder in the journal's place. All of a turn's writes go to the folder that it began in,
+// so that no other gets a head without its lines.
+pub type Turn { folder: io.Folder, lock: io.File, lock_path: Path }
+
+fn Turn.is_held(self) -> Bool {
+  io.stat(@lock_path) is some(present) and present.is_same_file(@lock.stat())
+}
+
+pub fn Turn.confirm(self) {
+  if not @is_held() { fail LostTurn {} }
+}
 
 pub fn Journal.new(folder: Path) -> Journal { Journal { folder } }
 
@@ -48,8 +63,8 @@ pub fn Journal.exists(self) -> Bool {
 // Starts a journal that doesn't exist yet.
 pub fn Journal.create(edit self, turn: Turn, first_line: Str) {
   // An interrupted `create` leaves one line at most. More than that is a job that lost its head.
-  left = io.read(@lines_path()) catch io.Error { reason: :missing, .. } { [] }
-  if left.count(byte => byte == '\n') > 1 { fail Damaged { reason: "head.json is missing" } }
+  @tail = io.read(@lines_path()) catch io.Error { reason: :missing, .. } { [] }
+  if @tail.count(byte => byte == '\n') > 1 { fail Damaged { reason: "head.json is missing" } }
   @append(turn, "{first_line}\n")
 }
 
@@ -57,7 +72,14 @@ pub fn Journal.take_turn(self) -> Turn {
   // Locks aren't fair, so a run that takes many turns could keep an inspector waiting. Whoever
   // is next holds the gate, which keeps the current run from going again first.
   _gate = folders.lock("{@folder}/gate.lock")
-  Turn { lock: folders.lock("{@folder}/turn.lock") }
+  lock_path: Path = "{@folder}/{lock_name}"
+  loop {
+    folder = io.Folder.open_to_edit(@folder)
+    lock = folder.open_to_write(lock_name, durable: false)
+    lock.lock()
+    turn = Turn { folder, lock, lock_path }
+    if turn.is_held() { return turn }
+  }
 }
 
 // Passes on each committed line that this run hasn't seen. Those never change, so it needs no turn.
@@ -105,41 +127,45 @@ fn Journal.head_for_first(self, size: Size) -> Head {
 }
 
 // Returns all that follows the lines which this run has seen. It needs no turn, and writes nothing.
-pub fn Journal.read_tail(self) -> List<u8> {
+pub fn Journal.read_tail(edit self) -> List<u8> {
   claim if succeeds and not result.is_empty() { io.File.sync returned _ }
 
+  @tail.clear()
   file = io.open(@lines_path())
-  if file.size() == @size { return [] }
+  if file.size() != @size {
+    file.lock(shared: true)  // This waits for a batch that's being written.
+    file.sync()
+    @tail = file.reader(at: @size).read_all()
+  }
 
-  file.lock(shared: true)  // This waits for a batch that's being written.
-  file.sync()
-  file.reader(at: @size).read_all()
+  @tail
 }
 
 // Commits these lines in place of the tail. A crash leaves either the tail or all of them.
-pub fn Journal.replace_tail(edit self, _turn: Turn, lines: [u8]) {
-  claim before io.save(_, _, _) { io.save_with(durable: true) returned _ }
-  claim if succeeds { io.save(durable: true) returned _ }
+pub fn Journal.replace_tail(edit self, turn: Turn, lines: [u8]) {
+  claim before io.Folder.save(_, _, _, _, _) { io.Folder.save_with(durable: true) returned _ }
+  claim if succeeds { io.Folder.save(durable: true) returned _ }
 
   // The file is copied, since a tail whose sync failed can be read, but no later sync saves it.
-  io.save_with(@lines_path(), add => {
-    io.open(@lines_path()).read_with(max_bytes: @size, piece => add(piece))
+  former = @open_as_last_seen(turn)
+  turn.folder.save_with(lines_name, add => {
+    former.file.read_with(max_bytes: @size, piece => add(piece))
     add(lines)
   })
 
-  @save_head(lines)
+  @save_head(turn, lines)
 }
 
 // Commits whole lines, which are durable when this returns. It cuts off any tail, so first call
 // `read_on` and `read_tail` in this turn, and `replace_tail` if any of that stands.
-pub fn Journal.append(edit self, _turn: Turn, lines: Str) {
-  claim before io.save(_, _, _) {
+pub fn Journal.append(edit self, turn: Turn, lines: Str) {
+  claim before io.Folder.save(_, _, _, _, _) {
     io.Appender.add returned _ and after io.Appender.add returned _ { io.Appender.sync returned _ }
   }
 
-  claim if succeeds { io.save(durable: true) returned _ }
+  claim if succeeds { io.Folder.save(durable: true) returned _ }
 
-  var file = io.open_appender(@lines_path())
+  var file = @open_as_last_seen(turn)
   if file.size != @size {
     // Without the sync, a crash could mix the old bytes and the new into a line that nobody wrote.
     file.cut_to(@size)
@@ -148,11 +174,27 @@ pub fn Journal.append(edit self, _turn: Turn, lines: Str) {
 
   file.add(lines)
   file.sync()
-  @save_head(lines)
+  @save_head(turn, lines)
 }
 
-fn Journal.save_head(edit self, new_lines: [u8]) {
+// A turn can be lost at any moment. So the file has a lock of its own while it's written, and is
+// only written if it has nothing that this run hasn't seen.
+fn Journal.open_as_last_seen(self, turn: Turn) -> io.Appender {
+  turn.confirm()
+  lines = turn.folder.open_appender(lines_name)
+  if lines.size != @size + @tail.size or lines.file.reader(at: @size).read_all() != @tail {
+    fail LostTurn {}
+  }
+
+  lines
+}
+
+fn Journal.save_head(edit self, turn: Turn, new_lines: [u8]) {
   @hash.add(new_lines)
   @size += new_lines.size
-  io.save(@head_path(), json.encode(@head()))
+  @tail.clear()
+  turn.folder.save(head_name, json.encode(@head()))
+
+  // If the folder has been replaced, the new one may not have these lines.
+  turn.confirm()
 }

@@ -14,6 +14,7 @@ fn add(lines: Str) {
   var journal = Journal.new("log")
   turn = journal.take_turn()
   journal.read_on(_ => {})
+  _ = journal.read_tail()
   journal.append(turn, lines)
 }
 

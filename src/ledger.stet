@@ -43,8 +43,8 @@ pub fn Ledger.open(job: Job) -> Ledger {
 
 // For a listing, which only takes a turn, or writes, if it can't otherwise say where the files are.
 pub fn read_book(job: Job) -> Book {
-  Ledger { book: committed, log, .. } = take Ledger.open(job)
-  var state = committed
+  Ledger { book: committed, log: opened, .. } = take Ledger.open(job)
+  var state = committed, log = opened
   _ = tail.replay(edit state, log.read_tail())
   if state.removal is none { return state }
 
@@ -68,7 +68,8 @@ fn unreadable() -> Damaged {
 }
 
 // Waits for the other runs, and reads what they've added. They then wait until the Turn is dropped.
-// A removal lasts one turn, so one that's under way by then was interrupted, and is settled first.
+// A removal lasts one turn, so one that's under way by then was interrupted or has lost its turn,
+// and is settled first.
 pub fn Ledger.take_turn(edit self) -> Turn {
   require @is_committed()
 
@@ -77,6 +78,7 @@ pub fn Ledger.take_turn(edit self) -> Turn {
   standing = tail.replay(edit @book, @log.read_tail())
   if not standing.is_empty() { @log.replace_tail(turn, standing) }
   if @book.removal is some(removal) {
+    _removing = @job.open_trees().lock_for_removal()
     _ = @settle_removal(turn, @book.lot(removal.lot).kept_files())
   }
 

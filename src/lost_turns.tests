@@ -15,11 +15,17 @@ type Upset = lock_removed | ledger_swapped
 
 fn cause(upset: Upset) {
   if upset is :lock_removed { return remove_file("job/ledger/turn.lock") }
+  copy_ledger()
+  link_to_copy()
+}
 
+fn copy_ledger() {
   for name in ["id", "head.json", "events.jsonl"] {
     write_file("elsewhere/{name}", saved("job/ledger/{name}"))
   }
+}
 
+fn link_to_copy() {
   move_folder("job/ledger", "former")
   main_host().run_function(() => {
     file_details.make_symlink("../elsewhere", "job/ledger") catch e { panic("{e}") }
@@ -67,12 +73,13 @@ fn race_with_failure(command: Str, entry: Str, most_operations: Int) -> Int {
   for row in rows("ledger")[4..] { expect (row[3] == "retired") != originals().has(row[0]) }
   expect ok("check") == "1 of 1 lot unchanged\n"
   expect result.exit_code is 0 | 1
-  expect result.exit_code == 1 or saved(events_path).contains(entry)
+  history = saved(if upset is :ledger_swapped { "elsewhere/events.jsonl" } else { events_path })
+  expect result.exit_code == 1 or history.contains(entry)
   result.exit_code
 }
 
 test "whenever a retire loses its turn, a failure waits, or no original goes after it" {
-  with_due_lot(() => { _ = race_with_failure("retire", `"type":"failed"`, 200) })
+  with_due_lot(() => { _ = race_with_failure("retire", `"type":"failed"`, 260) })
 }
 
 test "whenever a command loses its turn, it erases no answered entry, and has none erased" {
@@ -116,5 +123,31 @@ test "a failure that was waiting before the upset goes ahead of a retire that st
     expect failing.wait_for_exit(5m) == 0 and originals() == names
     for process in [checking, retiring] { expect process.wait_for_exit(5m) == 0 }
     expect originals() == names and rows("lots")[0][5] == "rejected"
+  })
+}
+
+test "a retire whose ledger is swapped for an earlier copy stops, and leaves that one sound" {
+  with_due_lot(() => {
+    copy_ledger()
+    operation = each(1..=260)
+    (_, left) = sim.pause_at_file_operation(
+      operation,
+      1m,
+      () => letgo("retire"),
+      _ => {
+        link_to_copy()
+        originals().size
+      },
+    )
+
+    if operation == 260 { expect left is none }  // So no moment was left out.
+
+    // It may have taken its turn in the copy. If not, only one that it had in hand may still go.
+    count = left else return
+    if rows("lots")[0][5] == "retired" {
+      expect originals().is_empty()
+    } else {
+      expect rows("lots")[0][5] == "accepted" and originals().size >= count - 1
+    }
   })
 }

@@ -11,7 +11,7 @@ import ./converter { Programs }
 import ./digests
 import ./folders { Job }
 import ./inspect { SampleName }
-import ./journal { Damaged }
+import ./journal { Damaged, LostTurn }
 import ./ledger
 import ./notices
 import ./outcome { Outcome }
@@ -43,10 +43,12 @@ claim never uses files except [
   converter.Programs.run,
   digests.copy_file,
   folders.Job.mark_trees,
+  folders.Trees.lock_for_removal,
   folders.lock,
   folders.make_if_missing,
   journal.Journal.append,
   journal.Journal.replace_tail,
+  journal.Journal.take_turn,
   notices.are_down,
   notices.post,
 ]
@@ -191,8 +193,10 @@ fn run(job: Job, action: Action) -> Outcome {
     }
     :sample(lot) => inspect.show_sample(job, lot)
     :pass(sample, file, options) => inspect.pass_file(job, sample, file, options.by)
-    :fail(lot, file, options) => inspect.fail_file(job, lot, file, options.by, options.reason)
-    :recall(version, options) => inspect.recall_version(job, version, options.by, options.reason)
+    :fail(lot, file, options) =>
+      with_notice(job, () => inspect.fail_file(job, lot, file, options.by, options.reason))
+    :recall(version, options) =>
+      with_notice(job, () => inspect.recall_version(job, version, options.by, options.reason))
     :resume(version, options) => inspect.resume_version(job, version, options.by, options.reason)
     :check => audit.check_all(job)
     :retire(options) => retire.retire_due_lots(job, options.dry_run)
@@ -202,12 +206,22 @@ fn run(job: Job, action: Action) -> Outcome {
   }
 }
 
+// Holds `retire` off until a failure or a recall has been recorded. Repeating one changes nothing.
+fn with_notice<E>(job: Job, command: fn() -> Outcome fails E | LostTurn) -> Outcome {
+  _notice = notices.post(job)
+  loop {
+    return command() catch LostTurn(_) { continue }
+  }
+}
+
 fn main() -> u8 {
   options = cli.read<Options>("letgo") catch e { return cli.report(e) }
   result = run(Job.at(options.job.path()), options.command) catch e {
     return match e {
       Refusal(refusal) => io.report(1, "letgo: {refusal.message}")
       error.Error(refusal) => io.report(1, "letgo: {refusal.reason}")
+      LostTurn(_) =>
+        io.report(1, "letgo: the ledger or its lock was replaced meanwhile, so run this again")
       io.Error(cause) => io.report(3, "letgo: {cause}")
       Damaged(damage) => io.report(3, "letgo: {damage}")
     }

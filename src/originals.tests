@@ -136,7 +136,7 @@ test "an original that goes missing during a retire, before its own turn, is los
   with_lots(() => {
     accept(2)
     move_clock(24h)
-    operation = each(1..=180)
+    operation = each(1..=240)
     (result, was_removed) = sim.pause_at_file_operation(
       operation,
       1m,
@@ -152,7 +152,7 @@ test "an original that goes missing during a retire, before its own turn, is los
       },
     )
 
-    if operation == 180 { expect was_removed != true }  // So no moment was left out.
+    if operation == 240 { expect was_removed != true }  // So no moment was left out.
     if was_removed == true {
       expect result.exit_code == 1 and positions().ends_with("-:lost")
     }

@@ -14,6 +14,12 @@ pub fn retire_due_lots(job: Job, is_dry_run: Bool) -> Outcome {
     not is_dry_run and last audit.check_lot(number: number) returned true
   }
 
+  // Since the lot's turn began, it has looked for a waiting failure or recall, and found none.
+  claim before retire_lot(_, _, _, _, _, _) {
+    last notices.are_down returned true
+      and after Ledger.take_turn returned _ { notices.are_down called }
+  }
+
   var ledger = Ledger.open(job), result = Outcome.new()
   trees = job.open_trees()
   for number in 1..=ledger.count_lots() {
@@ -53,7 +59,7 @@ fn retire_lot(
   names: [Text],
   edit result: Outcome,
 ) {
-  claim before remove_original(_, _, _, _) { folders.sync_with_parents returned _ }
+  claim before remove_original(_, _, _, _, _) { folders.sync_with_parents returned _ }
 
   // An earlier release left a lot accepted when one of its files failed in an earlier lot.
   if names.first_where(name => ledger.book.unanswered.has(name)) is some(file) {
@@ -68,13 +74,14 @@ fn retire_lot(
 
   // The outputs were synced when they were made, but may have been restored or moved since.
   folders.sync_with_parents(trees.outputs, names.map(name => ledger.book.policy.output_of(name)))
+  _removing = trees.lock_for_removal()
   ledger.record(turn, :retiring(Retiring { lot: number }))
   ledger.commit(turn)
 
   // An original that's missing before its own turn is lost, and not retired.
   var tried = List<Text>()
   for name in names {
-    match remove_original(ledger, trees, number, name) {
+    match remove_original(ledger, turn, trees, number, name) {
       :removed => {}
       :kept(cause) => result.warn("lot {number}: {name} wasn't removed: {cause}")
       :changed => break
@@ -96,7 +103,7 @@ fn retire_lot(
 type Attempt = removed | kept(LogLine) | changed
 
 // Both files are read again, since checking a whole lot takes long enough for one to change.
-fn remove_original(ledger: Ledger, trees: Trees, number: Int, name: Str) -> Attempt {
+fn remove_original(ledger: Ledger, turn: Turn, trees: Trees, number: Int, name: Str) -> Attempt {
   // The saved ledger has this lot's removal under way, so it's accepted and its wait is over.
   proved require ledger.is_committed() and ledger.book.removal?.lot == number
 
@@ -130,6 +137,8 @@ fn remove_original(ledger: Ledger, trees: Trees, number: Int, name: Str) -> Atte
     if trees.originals.is_open_for_writing(name) == true {
       return :kept("a program is writing to it")
     }
+
+    turn.confirm()
 
     // `file_changes.remove_if_same_in` would leave a hidden file among the originals after a kill.
     latest = file_details.metadata_in(trees.originals, name) else return :changed

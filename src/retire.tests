@@ -224,7 +224,7 @@ test "no original goes once a related failure has been acknowledged" {
 test "a file that changes at any moment before its own turn keeps its original" {
   with_due_lot(() => {
     path = each("job/outputs/b/2.up", "job/originals/b/2")
-    operation = each(1..=180)
+    operation = each(1..=240)
     (result, was_edited) = sim.pause_at_file_operation(
       operation,
       1m,
@@ -236,7 +236,7 @@ test "a file that changes at any moment before its own turn keeps its original" 
       },
     )
 
-    if operation == 180 { expect was_edited != true }  // So no moment was left out.
+    if operation == 240 { expect was_edited != true }  // So no moment was left out.
     if was_edited == true {
       expect result.exit_code == 1 and has_original("b/2")
       expect rows("ledger")[5][3] is "held" | "waiting"

@@ -61,9 +61,10 @@ pub fn drop_file(job: Job, file: Str, by: Str, reason: Str) -> Outcome {
     io.File.lock,
     io.File.sync,
     io.sync,
-    folders.lock,
+    folders.Trees.lock_for_removal,
     Journal.append,
     Journal.replace_tail,
+    Journal.take_turn,
   ]
 
   var ledger = Ledger.open(job)
