@@ -1,4 +1,5 @@
 // What the scenario tests share: a simulated machine with a small archive on it.
+import file_details
 import io
 import system
 import tasks
@@ -33,6 +34,11 @@ fn play(program: Str) -> u8 {
         if io.read_text(output) != text.upper_ascii() { return 1 }
         io.save(output, "looks fine")
       }
+      "messy" => {
+        io.save(output, text.upper_ascii(), durable: false)
+        return follow_orders(text, "converter", from, to)
+      }
+      "messy-verifier" => return follow_orders(text, "verifier", from, to)
       else => panic("no such program")
     }
 
@@ -40,6 +46,31 @@ fn play(program: Str) -> u8 {
   } catch _ {
     9
   }
+}
+
+// A messy program does what its input says, in lines such as "converter file out/page2". A path
+// starts at the folder of its input or its output.
+fn follow_orders(orders: Str, role: Str, input: Str, output: Str) -> u8 {
+  for line in orders.lines() {
+    [who, verb, what] = line.words().list() else continue
+    if who != role { continue }
+    if verb == "exit" { return u8(what.to_int() else panic("it's a code")) }
+
+    (start, below) = what.cut('/')
+    folder = (if start == "in" { input } else { output }).cut_last('/').0
+    path = system.any_path(if below is some(rest) { "{folder}/{rest}" } else { Text(folder) })
+    match verb {
+      "file" => io.save(path, "page 2", durable: false)
+      "empty" => io.save(path, "", durable: false)
+      "folder" => io.make_folders(path, durable: false)
+      "link" => file_details.make_symlink("/here/outside", path)
+      "pipe" => file_details.make_pipe(path, 0o600)
+      "remove" => io.remove_tree(path, durable: false)
+      else => file_details.chmod(path, verb.parse_digits(8) else panic("it's a mode"))
+    }
+  }
+
+  0
 }
 
 // Runs a scene on a machine that has the originals a/1 to a/4, b/1 and b/2, and no job yet.
@@ -64,6 +95,8 @@ pub fn with_archive(scene: fn()) {
       ("meddler", "8"),
       ("better", "9"),
       ("slow", "10"),
+      ("messy", "11"),
+      ("messy-verifier", "12"),
     ],
     other_programs: program => play(program),
     scene,
