@@ -43,6 +43,15 @@ pub fn Programs.make_draft(self, trees: Trees, name: Str, suffix: Str, scratch: 
     last Programs.run(_, _, role, _, _) returned _ and role == "the verifier"
   }
 
+  // It was alone in its folder once the converter had ended.
+  claim if succeeds {
+    after Programs.run(_, _, role, _, _) returned _ {
+      role != "the converter" or any io.Folder.list_names(tree, path) returned names {
+        tree.name == trees.outputs.name and path == "{scratch}/out" and names.size == 1
+      }
+    }
+  }
+
   // The output had the draft's digest both before and after the verifier ran.
   claim before Programs.run(_, _, role, _, _) { role != "the verifier" or copy_output returned _ }
   claim copy_output.calls.size <= 1

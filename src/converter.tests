@@ -20,3 +20,45 @@ test "a file whose converter wrote a second page isn't converted, and is tried a
     expect ok("convert b --version v2 --run ./good") == "converted 1 of 1 file\n"
   })
 }
+
+// Converts b/1 and b/2 with the messy programs. Returns b/1's detail, which is empty if it's
+// converted. Nothing may hold up b/2.
+fn convert_with(orders: [Str], verifies: Bool) -> Text {
+  write_file("job/originals/b/1", orders.join("\n"))
+  verify = if verifies { "--verify ./messy-verifier" } else { "" }
+  result = letgo("convert b --version v1 --run ./messy {verify}")
+  (first, second) = (rows("ledger")[4], rows("ledger")[5])
+  is_converted = first[3] == "converted"
+  expect second[3] == "converted" and result.exit_code == if is_converted { 0 } else { 1 }
+  expect result.stderr.contains("b/1") != is_converted
+  expect (read_file("job/outputs/b/1.up") is not none) == is_converted
+  first[4].trim_prefix("v1: ")
+}
+
+test "just what a converter leaves in its output's folder keeps a file from being converted" {
+  with_job(() => {
+    (role, folder) = (each("converter", "verifier"), each("in", "out"))
+    kind = each("file", "empty", "folder", "link", "pipe")
+    detail = convert_with(
+      ["{role} {kind} {folder}/{each("1.up.page2", ".hidden")}"],
+      verifies: role == "verifier" or each(true, false),
+    )
+
+    expect detail == if role == "converter" and folder == "out" { left_more } else { "" }
+  })
+}
+
+table Slip | order: Str                  | detail: Str {
+  tidied   | "converter remove out/part" | ""
+  exited   | "converter exit 4"          | "the converter exited with 4"
+  emptied  | "converter empty out/1.up"  | "the output is empty"
+  misnamed | "converter remove out/1.up" | "the output can't be read: no such file or folder"
+  doubted  | "verifier exit 1"           | "the converter left more than its output"
+}
+
+test "a second file is only the reason if the converter has otherwise succeeded" {
+  with_job(() => {
+    slip = each(Slip.all)
+    expect convert_with(["converter file out/part", slip.order], verifies: true) == slip.detail
+  })
+}
