@@ -27,6 +27,7 @@ None.
 15. A failure or a recall that's waiting is recorded before `retire` starts another lot.
 16. No command erases another's answered entry, even if a lock is removed or the ledger is moved
     while it runs. After a failure's answer, no original that it holds is removed.
+17. A file never counts as converted if its converter left anything beside the output.
 
 ## Other rules
 - The related lots are all that the same converter version made, whatever their layout, and the one

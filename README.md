@@ -70,6 +70,10 @@ The converter is run as `PROGRAM INPUT OUTPUT`, on a copy of the original. An ou
 An output that changes after that is no longer verified, so its lot is held and the file has to be
 converted again. Both programs run with your rights.
 
+A converter has to leave nothing else in its output's folder, even something hidden or empty.
+Otherwise the file isn't converted, and the reason is `the converter left more than its output`.
+Scratch files can go beside the input. Those are discarded, as is whatever a verifier leaves.
+
 After a recall, `convert` refuses any converter that's byte for byte the recalled version's. So a
 wrapper has to be edited before it's used again, even if what it runs has been mended. The lots that
 other versions made with it stay as they are, and `recall` names those versions.
@@ -102,6 +106,8 @@ history. Its samples and verdicts stand, so it may have an accepted lot that's n
 ## Limits
 - **The lot that `retire` has in hand may still go.** A `fail` or a `recall` waits for it, even if
   it's about that very lot. On a network disk, `retire` may only see those that wait on its machine.
+- **What a converter writes elsewhere isn't noticed.** Only its output's folder is checked, so a
+  second page that it puts beside the input is discarded.
 - **The clock is trusted.** A lot that's accepted while it's slow has its wait cut by as much.
 - **Output folders don't copy permissions.** Only each file does. That matters if you made `outputs`
   yourself, and rely on folders to keep people out.

@@ -74,6 +74,12 @@ pub fn Programs.make_draft(self, trees: Trees, name: Str, suffix: Str, scratch: 
     output: copy_output(trees, name, output, "{scratch}/draft"),
   }
 
+  // Anything else may be part of the conversion, and would go with the work folder.
+  written = trees.outputs.list_names("{scratch}/out") catch e { fail unreadable("output", e) }
+  if written.size != 1 {
+    fail Unconvertible { reason: "the converter left more than its output" }
+  }
+
   if @verifier is some(verifier) {
     // The converter may have changed its copy.
     if copy_original(trees, name, "{scratch}/in", input) != original {
