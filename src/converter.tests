@@ -1,6 +1,8 @@
 // What a converter or a verifier leaves behind, and what happens to an original meanwhile.
-import server/scenarios { CommandResult, read_file, write_file }
-import ./stage { letgo, ok, rows, with_job }
+import file_details
+import io
+import server/scenarios { CommandResult, main_host, read_file, start_command, wait, write_file }
+import ./stage { letgo, move_folder, ok, rows, with_job }
 
 with scenarios
 
@@ -60,5 +62,42 @@ test "a second file is only the reason if the converter has otherwise succeeded"
   with_job(() => {
     slip = each(Slip.all)
     expect convert_with(["converter file out/part", slip.order], verifies: true) == slip.detail
+  })
+}
+
+fn make_private(path: Path) {
+  main_host().run_function(() => {
+    {
+      file_details.chmod(path, 0o600)
+      file_details.chown(path, 1234, 1234)
+    } catch e {
+      panic("{e}")
+    }
+  })
+}
+
+// Returns the mode and the owner.
+fn permissions(path: Path) -> (Int, Int)? {
+  found = try main_host().run_function(() => {
+    file_details.metadata(path, follow: false) catch e { panic("{e}") }
+  })
+
+  (found.mode, found.user)
+}
+
+test "a private original that's away when its converter ends gets no output until it's back" {
+  with_job(() => {
+    make_private("job/originals/b/1")
+    running = start_command("job convert b --version v1 --run ./slow")
+    wait(10s)
+    move_folder("job/originals/b/1", "away")
+    code = running.wait_for_exit(5m)
+    expect permissions("job/outputs/b/1.up") is none
+    expect code == 1 and running.stdout() == "converted 1 of 2 files\n"
+    expect running.stderr().contains("b/1") and rows("ledger")[4][3] == "lost"
+
+    move_folder("away", "job/originals/b/1")
+    expect ok("convert b --version v1 --run ./slow") == "converted 1 of 1 file\n"
+    expect permissions("job/outputs/b/1.up") == (0o600, 1234)
   })
 }
