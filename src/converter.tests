@@ -1,8 +1,9 @@
 // What a converter or a verifier leaves behind, and what happens to an original meanwhile.
 import file_details
 import io
+import sim
 import server/scenarios { CommandResult, main_host, read_file, start_command, wait, write_file }
-import ./stage { letgo, move_folder, ok, rows, with_job }
+import ./stage { drop_command, letgo, move_folder, ok, rows, with_job }
 
 with scenarios
 
@@ -99,5 +100,122 @@ test "a private original that's away when its converter ends gets no output unti
     move_folder("away", "job/originals/b/1")
     expect ok("convert b --version v1 --run ./slow") == "converted 1 of 1 file\n"
     expect permissions("job/outputs/b/1.up") == (0o600, 1234)
+  })
+}
+
+// What takes the place of b/1. A twin has the same bytes, and the usual permissions.
+type StandIn = nothing | twin | link | folder | pipe | other_parent | linked_parent
+
+fn StandIn.moved(self) -> Path {
+  if self is :other_parent | :linked_parent { "job/originals/b" } else { "job/originals/b/1" }
+}
+
+fn StandIn.arrive(self) {
+  move_folder(@moved(), "job/originals/away")
+  if self is :twin | :other_parent { return write_file("job/originals/b/1", "five") }
+  main_host().run_function(() => {
+    {
+      match self {
+        :link => file_details.make_symlink("../away", @moved())
+        :linked_parent => file_details.make_symlink("away", @moved())
+        :folder => io.make_folders(@moved())
+        :pipe => file_details.make_pipe(@moved(), 0o666)
+        else => {}
+      }
+    } catch e {
+      panic("{e}")
+    }
+  })
+}
+
+fn StandIn.leave(self) {
+  if self is not :nothing { move_folder(@moved(), "gone") }
+  move_folder("job/originals/away", @moved())
+}
+
+// Runs a scene in which the private b/1 and a/1 are the files of the layout c.
+fn with_private_file(scene: fn()) {
+  with_job(() => {
+    make_private("job/originals/b/1")
+    for name in ["a/1", "b/1"] { _ = ok("add c {name} --move") }
+    scene()
+  })
+}
+
+test "a file isn't converted if anything else is at its name when its converter ends" {
+  with_private_file(() => {
+    stand_in = each(StandIn.all)
+    options = each("", "--verify ./verify", "--timeout 30s")
+    running = start_command("job convert c --version v1 --run ./slow {options}")
+    wait(10s)
+    stand_in.arrive()
+    expect running.wait_for_exit(5m) == 1 and running.stderr().contains("b/1")
+    expect rows("ledger")[0][3] == if options == "--timeout 30s" { "waiting" } else { "converted" }
+    expect permissions("job/outputs/b/1.up") is none
+    expect rows("ledger")[4][3..]
+      == if stand_in is :twin | :other_parent {
+        ["waiting", "v1: the original changed during the conversion"]
+      } else {
+        ["lost", "its original is missing"]
+      }
+  })
+}
+
+test "a run says nothing of a dropped file, whatever has taken its place" {
+  with_private_file(() => {
+    running = start_command("job convert c --version v1 --run ./slow")
+    wait(10s)
+    _ = ok(drop_command("b/1"))
+    each(StandIn.all).arrive()
+    expect running.wait_for_exit(5m) == 0 and running.stderr() == ""
+    expect running.stdout() == "converted 1 of 1 file\n"
+  })
+}
+
+test "an original that's back before its converter ends is converted" {
+  with_private_file(() => {
+    stand_in = each(StandIn.all)
+    running = start_command("job convert c --version v1 --run ./slow")
+    wait(10s)
+    stand_in.arrive()
+    stand_in.leave()
+    expect running.wait_for_exit(5m) == 0 and permissions("job/outputs/b/1.up") == (0o600, 1234)
+  })
+}
+
+// Lets the running programs get as far as their nth file operation from now, and acts before that.
+// Returns false if they don't have that many left.
+fn at_operation(operation: Int, act: fn()) -> Bool {
+  (_, paused) = sim.pause_at_file_operation(
+    operation,
+    1m,
+    () => wait(2s),
+    _ => {
+      act()
+      wait(3s)
+    },
+  )
+
+  paused is not none
+}
+
+test "however briefly an original is away, its output has no other file's permissions" {
+  with_job(() => {
+    make_private("job/originals/b/1")
+    _ = ok("add c b/1 --move")
+    running = start_command("job convert c --version v1 --run ./slow")
+    wait(59500ms)
+
+    stand_in = each(StandIn.nothing, StandIn.twin, StandIn.other_parent)
+    operation = each(1..=100)
+    if not at_operation(operation, () => stand_in.arrive()) { return }
+
+    // So no moment before the output is in place was left out.
+    if operation == 100 { expect permissions("job/outputs/b/1.up") is not none }
+    if not at_operation(each(2, 4, 8, 16, 200), () => stand_in.leave()) { stand_in.leave() }
+
+    code = running.wait_for_exit(5m)
+    expect code is some(0 | 1)
+    expect permissions("job/outputs/b/1.up") == if code == 0 { (0o600, 1234) } else { none }
   })
 }
