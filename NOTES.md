@@ -28,6 +28,7 @@ None.
 16. No command erases another's answered entry, even if a lock is removed or the ledger is moved
     while it runs. After a failure's answer, no original that it holds is removed.
 17. A file never counts as converted if its converter left anything beside the output.
+18. An output only takes its permissions from the original that it was made from.
 
 ## Other rules
 - The related lots are all that the same converter version made, whatever their layout, and the one
@@ -86,7 +87,9 @@ None.
   added again meanwhile. If it's in the batch in hand, the converter may still be run on a copy.
 - `convert` refuses a layout whose files have all been dropped, as it does any that has no files.
 - An output is never overwritten or removed. An earlier one moves to `outputs/.letgo/superseded`.
-- An output has its original's permissions. If `init` makes `outputs` and `ledger`, they're private.
+- An original that's away when its converter ends, and is back when its batch is recorded, waits and
+  isn't lost. That it changed is then the reason, even if the converter failed too.
+- If `init` makes `outputs` and `ledger`, they're private.
 - Only regular files are originals. No link among them is followed, and emptied folders stay.
 - `add` reports and leaves out a folder that's another job's originals, outputs or ledger. That goes
   by the mark, which stays after a job is finished. `init` can't see a job above its own folders.

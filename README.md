@@ -74,6 +74,10 @@ A converter has to leave nothing else in its output's folder, even something hid
 Otherwise the file isn't converted, and the reason is `the converter left more than its output`.
 Scratch files can go beside the input. Those are discarded, as is whatever a verifier leaves.
 
+An output has its original's permissions. If the original that was copied is no longer at its name
+when its converter ends, the file isn't converted. It's `lost`, or if another file is there, it
+waits with the reason `the original changed during the conversion`.
+
 After a recall, `convert` refuses any converter that's byte for byte the recalled version's. So a
 wrapper has to be edited before it's used again, even if what it runs has been mended. The lots that
 other versions made with it stay as they are, and `recall` names those versions.

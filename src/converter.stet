@@ -3,6 +3,7 @@ import error
 import exec
 import file_details
 import io
+import unix
 import ./digests
 import ./events { Converter }
 import ./folders { Trees }
@@ -38,7 +39,7 @@ pub fn Programs.identify(self) -> Converter {
 pub fn Programs.make_draft(self, trees: Trees, name: Str, suffix: Str, scratch: Str) -> Draft {
   // The output is only taken once the converter, and then any verifier, have succeeded.
   claim if succeeds { copy_output returned result.output }
-  claim before copy_output(_, _, _, _) { Programs.run(role: "the converter") returned _ }
+  claim before copy_output(_, _, _, _, _) { Programs.run(role: "the converter") returned _ }
   claim if succeeds and @verifier is not none {
     last Programs.run(_, _, role, _, _) returned _ and role == "the verifier"
   }
@@ -56,7 +57,7 @@ pub fn Programs.make_draft(self, trees: Trees, name: Str, suffix: Str, scratch: 
   claim before Programs.run(_, _, role, _, _) { role != "the verifier" or copy_output returned _ }
   claim copy_output.calls.size <= 1
   claim if succeeds and @verifier is not none {
-    last copy_output(_, _, copied, _) returned _
+    last copy_output(_, _, _, copied, _) returned _
       and after Programs.run returned _ { digests.find(name: copied) returned some(result.output) }
   }
 
@@ -66,12 +67,24 @@ pub fn Programs.make_draft(self, trees: Trees, name: Str, suffix: Str, scratch: 
   output = "{scratch}/out/{file_name}{suffix}"
   trees.outputs.make_folders("{scratch}/out", durable: false)
 
-  original = copy_original(trees, name, "{scratch}/in", input)
-  @run(@converter, "the converter", trees.path_to(input), trees.path_to(output))
+  // While it's open, no new file can pass for it.
+  source = trees.originals.open(name) catch e { fail unreadable("original", e) }
+  original = copy_original(trees, source, "{scratch}/in", input)
+  @run(
+    @converter,
+    "the converter",
+    trees.path_to(input),
+    trees.path_to(output),
+  ) catch Unconvertible(failure) {
+    _ = expect_in_place(trees.originals, name, source)
+    fail failure
+  }
+
+  _ = expect_in_place(trees.originals, name, source)
   draft = Draft {
     path: "{scratch}/draft",
     original,
-    output: copy_output(trees, name, output, "{scratch}/draft"),
+    output: copy_output(trees, name, source, output, "{scratch}/draft"),
   }
 
   // Anything else may be part of the conversion, and would go with the work folder.
@@ -82,9 +95,7 @@ pub fn Programs.make_draft(self, trees: Trees, name: Str, suffix: Str, scratch: 
 
   if @verifier is some(verifier) {
     // The converter may have changed its copy.
-    if copy_original(trees, name, "{scratch}/in", input) != original {
-      fail Unconvertible { reason: "the original changed during the conversion" }
-    }
+    if copy_original(trees, source, "{scratch}/in", input) != original { fail original_changed() }
 
     @run(verifier, "the verifier", trees.path_to(input), trees.path_to(output))
 
@@ -102,9 +113,7 @@ pub fn Programs.make_draft(self, trees: Trees, name: Str, suffix: Str, scratch: 
   draft
 }
 
-fn copy_original(trees: Trees, name: Str, folder: Str, path: Str) -> Digest {
-  source = trees.originals.open(name) catch e { fail unreadable("original", e) }
-
+fn copy_original(trees: Trees, source: io.File, folder: Str, path: Str) -> Digest {
   trees.outputs.remove_tree(folder, durable: false)
   trees.outputs.make_folders(folder, durable: false)
   digests.copy_file(source, trees.outputs.create_new(path, replacing: none)) catch e {
@@ -118,16 +127,46 @@ fn unreadable(role: Str, cause: io.Error) -> Unconvertible {
   Unconvertible { reason: "the {role} can't be read: {cause.reason}" }
 }
 
+fn original_changed() -> Unconvertible {
+  Unconvertible { reason: "the original changed during the conversion" }
+}
+
+// Fails unless the name is still this open file's.
+fn expect_in_place(folder: io.Folder, name: Str, original: io.File) -> unix.Metadata {
+  found = file_details.metadata_in(folder, name) catch e {
+    fail if e.reason is :link { original_changed() } else { unreadable("original", e) }
+  }
+
+  present = found else fail original_changed()
+  if not present.is_same_file(file_details.metadata_of(original)) { fail original_changed() }
+  present
+}
+
 // The draft is a new file, so it isn't a link to anything, and has the original's permissions.
-fn copy_output(trees: Trees, name: Str, output: Str, draft: Str) -> Digest {
+fn copy_output(trees: Trees, name: Str, original: io.File, output: Str, draft: Str) -> Digest {
   claim if succeeds {
     any io.File.size(_) returned size { size != 0 }
   }
 
   source = trees.outputs.open(output) catch e { fail unreadable("output", e) }
   if source.size() == 0 { fail Unconvertible { reason: "the output is empty" } }
-  target = trees.outputs.create_new(draft, replacing: name, replacing_in: trees.originals)
-  digests.copy_file(source, target)
+  digests.copy_file(source, create_draft(trees, name, original, draft))
+}
+
+// Permissions, with their ACL and attributes, can only be copied by name. So the original has to
+// have its name before and after, with the same change time, which a move away and back would set.
+fn create_draft(trees: Trees, name: Str, original: io.File, draft: Str) -> io.File {
+  trees.originals.with_parent(name, (folder, own_name) => {
+    seen = expect_in_place(folder, own_name, original)
+    target = trees.outputs.create_new(draft, replacing: own_name, replacing_in: folder)
+    if expect_in_place(folder, own_name, original).changed != seen.changed {
+      fail original_changed()
+    }
+
+    target
+  }) catch io.Error { reason: :missing | :link | :is_folder | :not_folder | :not_file, .. } {
+    fail original_changed()
+  }
 }
 
 fn Programs.run(self, program: Path, role: Str, input: Path, output: Path) {

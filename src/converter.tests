@@ -212,7 +212,7 @@ test "however briefly an original is away, its output has no other file's permis
 
     // So no moment before the output is in place was left out.
     if operation == 100 { expect permissions("job/outputs/b/1.up") is not none }
-    if not at_operation(each(2, 4, 8, 16, 200), () => stand_in.leave()) { stand_in.leave() }
+    if not at_operation(each(1, 2, 3, 4, 6, 12, 200), () => stand_in.leave()) { stand_in.leave() }
 
     code = running.wait_for_exit(5m)
     expect code is some(0 | 1)

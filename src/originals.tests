@@ -210,10 +210,10 @@ test "an original that can't be looked at is reported, and its position stays" {
   })
 }
 
-test "a file that a check finds lost during its conversion stays lost, and gets its output" {
+test "a file that a check finds lost after its converter has ended stays lost, and gets its output" {
   with_job(() => {
-    running = start_command("job convert b --version v1 --run ./slow")
-    wait(10s)
+    running = start_command("job convert b --version v1 --run ./slow --jobs 1")
+    wait(70s)
     remove_file("job/originals/b/1")
     expect refused("check").contains("b/1")
     expect running.wait_for_exit(5m) == 1 and positions().ends_with("-:lost 1:converted")
@@ -224,8 +224,8 @@ test "a file that a check finds lost during its conversion stays lost, and gets 
 test "a check finds a missing original while other commands move its file about" {
   with_job(() => {
     _ = ok("convert a --version v1 --run ./good")
-    running = start_command("job convert b --version v2 --run ./slow")
-    wait(10s)
+    running = start_command("job convert b --version v2 --run ./slow --jobs 1")
+    wait(70s)
     for name in ["a/1", "b/1"] { remove_file("job/originals/{name}") }
     wait(each(49s, 49.8s, 49.9s, 50s, 51s))
     (checked, _) =
