@@ -219,3 +219,14 @@ test "however briefly an original is away, its output has no other file's permis
     expect permissions("job/outputs/b/1.up") == if code == 0 { (0o600, 1234) } else { none }
   })
 }
+
+test "a read-only folder beside the input stops neither this run nor the next" {
+  with_job(() => {
+    write_file(
+      "job/originals/b/1",
+      "converter folder in/pages\nconverter file in/pages/p\nconverter 555 in/pages",
+    )
+    expect ok("convert b --version v1 --run ./messy") == "converted 2 of 2 files\n"
+    expect ok("convert a --version v2 --run ./good") == "converted 4 of 4 files\n"
+  })
+}
