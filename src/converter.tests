@@ -2,6 +2,7 @@
 import file_details
 import io
 import sim
+import system
 import server/scenarios { CommandResult, main_host, read_file, start_command, wait, write_file }
 import ./stage { drop_command, letgo, move_folder, ok, rows, with_job }
 
@@ -228,5 +229,71 @@ test "a read-only folder beside the input stops neither this run nor the next" {
     )
     expect ok("convert b --version v1 --run ./messy") == "converted 2 of 2 files\n"
     expect ok("convert a --version v2 --run ./good") == "converted 4 of 4 files\n"
+  })
+}
+
+fn set_mode(path: Path, mode: Int) {
+  main_host().run_function(() => file_details.chmod(path, mode) catch e { panic("{e}") })
+}
+
+// Runs a scene beside the read-only folder that a messy program's links lead to. That has to stay
+// as it is, and the work folder has to be gone afterward.
+fn with_outside_folder(scene: fn()) {
+  with_job(() => {
+    write_file("outside/inner/kept", "kept")
+    for path in ["outside/inner", "outside"] { set_mode(system.any_path(path), 0o555) }
+    scene()
+    expect permissions("outside") == (0o555, 0) and permissions("outside/inner") == (0o555, 0)
+    expect read_file("outside/inner/kept") == "kept"
+    expect permissions("job/outputs/.letgo/work") is none
+  })
+}
+
+test "no mode on a working folder, or on one inside it, stops a run or changes its result" {
+  with_outside_folder(() => {
+    (role, folder) = each(("converter", "in"), ("verifier", "in"), ("verifier", "out"))
+    locked = each(
+      ["{folder}/pages/deep"],
+      ["{folder}/pages/deep", "{folder}/pages", "in", "out"],
+      ["in/.."],
+    )
+    mode = each("000", "300", "444", "555")
+    code = each(0, 4)
+    orders = [
+      "folder {folder}/pages/deep",
+      "file {folder}/pages/deep/p",
+      "000 {folder}/pages/deep/p",
+      "link {folder}/pages/deep/link",
+    ].map(order => "{role} {order}")
+      + locked.map(path => "{role} {mode} {path}")
+      + ["{role} exit {code}"]
+
+    detail = convert_with(orders.map(order => order[..]), role == "verifier" or each(true, false))
+    expect detail == if code == 0 { "" } else { "the {role} exited with 4" }
+  })
+}
+
+test "a working folder that has been swapped for a link isn't followed" {
+  with_outside_folder(() => {
+    (role, folder) = (each("converter", "verifier"), each("in", "out"))
+    detail = convert_with(["{role} remove {folder}", "{role} link {folder}"], verifies: true)
+    expect detail.is_empty() == (folder == "in")
+  })
+}
+
+test "what an earlier run left in the work folder is removed, whatever its mode" {
+  with_outside_folder(() => {
+    if each(true, false) { _ = ok("convert b --version v1 --run ./good") }
+    work: Path = "job/outputs/.letgo/work"
+    write_file("job/outputs/.letgo/work/0-0/in/pages/p", "page")
+    main_host().run_function(() => {
+      file_details.make_symlink("/here/outside", "{work}/0-0/in/link") catch e { panic("{e}") }
+    })
+
+    mode = each(0o000, 0o300, 0o444, 0o555)
+    folders: List<Path> = ["{work}/0-0/in/pages", "{work}/0-0/in", "{work}/0-0", work]
+    for folder in folders[..each(1..=4)] { set_mode(folder, mode) }
+    _ = ok("convert b --version v1 --run ./good")
+    expect rows("ledger")[4..].all(row => row[3] == "converted")
   })
 }
