@@ -86,6 +86,9 @@ None.
 - A run that's under way says nothing of a file that's dropped, and doesn't count it, even if it's
   added again meanwhile. If it's in the batch in hand, the converter may still be run on a copy.
 - `convert` refuses a layout whose files have all been dropped, as it does any that has no files.
+- No permissions in the work folder stop a `convert`. What this user can't remove from it, such as
+  another user's folder, stays. Each run then names the work folder, and its exit code is as usual.
+  An output that can't be read still isn't converted.
 - An output is never overwritten or removed. An earlier one moves to `outputs/.letgo/superseded`.
 - An original that's away when its converter ends, and is back when its batch is recorded, waits and
   isn't lost. That it changed is then the reason, even if the converter failed too.

@@ -72,7 +72,9 @@ converted again. Both programs run with your rights.
 
 A converter has to leave nothing else in its output's folder, even something hidden or empty.
 Otherwise the file isn't converted, and the reason is `the converter left more than its output`.
-Scratch files can go beside the input. Those are discarded, as is whatever a verifier leaves.
+Scratch files can go beside the input. Those are discarded, as is whatever a verifier leaves,
+whatever its mode. If something can't be, such as another user's folder, it stays in
+`outputs/.letgo/work`, and `convert` says so and carries on.
 
 An output has its original's permissions. If the original that was copied is no longer at its name
 when its converter ends, the file isn't converted. It's `lost`, or if another file is there, it

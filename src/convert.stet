@@ -15,8 +15,8 @@ import ./ledger { Ledger }
 import ./outcome { Outcome }
 import ./refusals { Refusal }
 import ./rules
+import ./work
 
-const work_folder = "{own_folder}/work"
 const superseded_folder = "{own_folder}/superseded"
 
 // A batch has this many files for each converter that runs at once, to share the cost of the syncs.
@@ -45,8 +45,20 @@ pub fn convert_layout(job: Job, layout: Str, programs: Programs, workers: Worker
   }
 
   names = run.begin()
-  for batch in names.chunks(workers * files_per_worker) { run.convert_batch(batch) }
-  run.trees.outputs.remove_tree(work_folder)
+  _ = work.discard(run.trees.outputs, work.folder)
+  for batch in names.chunks(workers * files_per_worker) {
+    // A converter that outlived a killed run can't write to names that it never heard.
+    folder = "{work.folder}/{codec.hex(Random.bytes(8))}"
+    run.convert_batch(batch, folder)
+    _ = work.discard(run.trees.outputs, folder)
+  }
+
+  // That's in no run's way, so it doesn't change the exit code.
+  if not work.discard(run.trees.outputs, work.folder, durable: true) {
+    Log.line(
+      "letgo: {run.trees.path_to(work.folder).display()} has something that this user can't remove"
+    )
+  }
 
   run.result.say(
     "converted {run.converted.with_commas()} of {run.tried.with_noun("file", "files")}"
@@ -117,9 +129,11 @@ fn Run.was_dropped(self, name: Str) -> Bool {
   not @ledger.book.has_file(name) or @ledger.book.files[name].rank >= @rank_limit
 }
 
-fn Run.convert_batch(edit self, chosen: [Text]) {
+fn Run.convert_batch(edit self, chosen: [Text], folder: Str) {
+  proved require folder.starts_with(work.folder)
+
   names = chosen.filter(name => not @was_dropped(name))
-  attempts = @make_drafts(names)
+  attempts = @make_drafts(names, folder)
   identity = @programs.identify()
   turn = @ledger.take_turn()
   if @ledger.book.converters.get(@programs.version) != identity {
@@ -161,14 +175,12 @@ fn Run.convert_batch(edit self, chosen: [Text]) {
   }
 }
 
-fn Run.make_drafts(self, names: [Text]) -> List<Attempt> {
-  @trees.outputs.remove_tree(work_folder, durable: false)
-  @trees.outputs.make_folders(work_folder, mode: 0o700, durable: false)
+fn Run.make_drafts(self, names: [Text], folder: Str) -> List<Attempt> {
+  proved require folder.starts_with(work.folder)
 
-  // A converter that outlived a killed run can't write to names that it never heard.
-  batch = codec.hex(Random.bytes(8))
+  @trees.outputs.make_folders(work.folder, mode: 0o700, durable: false)
   tasks.map_index(names.size, max_tasks: @workers, at => {
-    scratch = "{work_folder}/{batch}-{at}"
+    scratch = "{folder}/{at}"
     Attempt.made(
       @programs.make_draft(@trees, names[at], @ledger.book.policy.suffix, scratch)
     ) catch Unconvertible(failure) {

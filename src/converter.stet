@@ -8,6 +8,7 @@ import ./digests
 import ./events { Converter }
 import ./folders { Trees }
 import ./lots { Digest }
+import ./work
 
 // Each program is run as `PROGRAM INPUT OUTPUT`, and exits with 0 if all is well.
 pub data Programs { version: Text, converter: Path, verifier: Path?, timeout: Duration }
@@ -35,8 +36,10 @@ pub fn Programs.identify(self) -> Converter {
   }
 }
 
-// Converts the original called `name`. `scratch` is an unused name below the outputs.
+// Converts the original called `name`. `scratch` is an unused name in the work folder.
 pub fn Programs.make_draft(self, trees: Trees, name: Str, suffix: Str, scratch: Str) -> Draft {
+  proved require scratch.starts_with(work.folder)
+
   // The output is only taken once the converter, and then any verifier, have succeeded.
   claim if succeeds { copy_output returned result.output }
   claim before copy_output(_, _, _, _, _) { Programs.run(role: "the converter") returned _ }
@@ -69,7 +72,7 @@ pub fn Programs.make_draft(self, trees: Trees, name: Str, suffix: Str, scratch: 
 
   // While it's open, no new file can pass for it.
   source = trees.originals.open(name) catch e { fail unreadable("original", e) }
-  original = copy_original(trees, source, "{scratch}/in", input)
+  original = copy_original(trees, source, input)
   @run(
     @converter,
     "the converter",
@@ -81,10 +84,11 @@ pub fn Programs.make_draft(self, trees: Trees, name: Str, suffix: Str, scratch: 
   }
 
   _ = expect_in_place(trees.originals, name, source)
+  open_up_output(trees, scratch)
   draft = Draft {
-    path: "{scratch}/draft",
+    path: "{scratch}.draft",
     original,
-    output: copy_output(trees, name, source, output, "{scratch}/draft"),
+    output: copy_output(trees, name, source, output, "{scratch}.draft"),
   }
 
   // Anything else may be part of the conversion, and would go with the work folder.
@@ -95,9 +99,12 @@ pub fn Programs.make_draft(self, trees: Trees, name: Str, suffix: Str, scratch: 
 
   if @verifier is some(verifier) {
     // The converter may have changed its copy.
-    if copy_original(trees, source, "{scratch}/in", input) != original { fail original_changed() }
+    is_cleared = work.discard(trees.outputs, "{scratch}/in")
+    fresh = if is_cleared { input } else { "{scratch}/fresh/{file_name}" }
+    if copy_original(trees, source, fresh) != original { fail original_changed() }
 
-    @run(verifier, "the verifier", trees.path_to(input), trees.path_to(output))
+    @run(verifier, "the verifier", trees.path_to(fresh), trees.path_to(output))
+    open_up_output(trees, scratch)
 
     // Otherwise there's no telling which bytes it was satisfied with.
     left = digests.find(trees.outputs, output) catch e { fail unreadable("output", e) }
@@ -106,16 +113,20 @@ pub fn Programs.make_draft(self, trees: Trees, name: Str, suffix: Str, scratch: 
     }
   }
 
-  for used in ["in", "out"] {
-    trees.outputs.remove_tree("{scratch}/{used}", durable: false)
-  }
-
+  _ = work.discard(trees.outputs, scratch)
   draft
 }
 
-fn copy_original(trees: Trees, source: io.File, folder: Str, path: Str) -> Digest {
-  trees.outputs.remove_tree(folder, durable: false)
-  trees.outputs.make_folders(folder, durable: false)
+// A program may have taken away the rights to the folders on the way to its output.
+fn open_up_output(trees: Trees, scratch: Str) {
+  proved require scratch.starts_with(work.folder)
+
+  work.open_up(trees.outputs, scratch)
+  work.open_up(trees.outputs, "{scratch}/out")
+}
+
+fn copy_original(trees: Trees, source: io.File, path: Str) -> Digest {
+  trees.outputs.make_folders(folders.parent_of(path), durable: false)
   digests.copy_file(source, trees.outputs.create_new(path, replacing: none)) catch e {
     // One bad original mustn't stop every run at the same place, though a full disk should.
     if e.path == source.name { fail unreadable("original", e) }

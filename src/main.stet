@@ -3,6 +3,7 @@
 // Reads the command line, runs one command, and turns its failure into an exit code.
 import cli
 import error
+import file_details
 import io
 import system
 import ./audit
@@ -25,11 +26,17 @@ import ./setup
 claim never uses io.Folder.remove except [retire.remove_original]
 claim before io.Folder.remove_tree(_, path, _) { path.starts_with(".letgo/work") }
 
+// No mode is changed outside that folder.
+claim before file_details.set_metadata<io.Folder>(_, path, _, _, _, _, _) {
+  path.starts_with(".letgo/work")
+}
+
 // Nothing else changes a file, and the one function that moves any never replaces another.
 claim never uses io.Folder.rename_new except [convert.move_into_place]
 
 claim never uses files except [
   files.read,
+  file_details.set_metadata,
   io.File.lock,
   io.File.sync,
   io.Folder.create_new,
