@@ -91,7 +91,9 @@ None.
   An output that can't be read still isn't converted.
 - An output is never overwritten or removed. An earlier one moves to `outputs/.letgo/superseded`.
 - An original that's away when its converter ends, and is back when its batch is recorded, waits and
-  isn't lost. That it changed is then the reason, even if the converter failed too.
+  isn't lost.
+- If an original isn't at its name when its converter ends, that's the reason which is given, even
+  if the converter failed too.
 - If `init` makes `outputs` and `ledger`, they're private.
 - Only regular files are originals. No link among them is followed, and emptied folders stay.
 - `add` reports and leaves out a folder that's another job's originals, outputs or ledger. That goes

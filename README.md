@@ -119,7 +119,7 @@ history. Its samples and verdicts stand, so it may have an accepted lot that's n
   yourself, and rely on folders to keep people out.
 - **Restoring the whole `ledger` folder can't be noticed.** Back it up, but an older copy forgets
   the verdicts, the recalls and the removals since. So move it between commands. A command that's
-  writing when you do so, or when you remove `turn.lock`, stops and has to be run again.
+  writing when you do so, or when you remove `turn.lock`, may stop and ask to be run again.
 
 ## What's proved
 A *digest* is a file's SHA-256. A file is *owed* an inspection once it's drawn, fails or has its
@@ -169,7 +169,8 @@ These hold for the commands:
 - **A draw is fair,** for a lot of any size, if the system's random numbers are. Every choice of
   files is equally likely (src/fairness.stet).
 - **An output is only taken** after the converter, and then any verifier, has exited with 0 and left
-  nothing running. Its digest is read before and after the verifier, and has to be the same.
+  nothing running. Its digest is read before and after the verifier, and has to be the same. Its
+  folder was listed after the converter had ended, and had just one name in it.
 - **No conversion is recorded for a recalled converter,** which is any that has the same digest as a
   recalled version's. That the digest is of the program which ran is only tested.
 - **A stopped version gets no further.** None of its lots gets a sample, is accepted or begins a
@@ -186,7 +187,10 @@ These hold for the commands:
   inspection. The file has just been checked again, and the original's size and change time were the
   same before and after that. That `retire` only takes the lot's unretired files, and so spares a
   new file that has a retired one's name, is only tested.
-- **Only the work folder is removed as a whole,** and an output is never moved over a file.
+- **`retire` looks for a waiting failure or recall** once it has a lot's turn, and only goes on to
+  remove originals if it found none. That it finds every one that's waiting is only tested.
+- **Only the work folder is removed as a whole,** and an output is never moved over a file. Clearing
+  that folder only changes the mode of what was just seen to be a folder in it.
 - **A removal only records a file as retired** if its original was seen to be gone, whoever took it.
 
 ## What's only tested
@@ -198,6 +202,12 @@ else, and don't cover what your converter or verifier does. So these are tested:
   then shows where each file is. The tests try kills, power cuts and disk errors on a simulated
   machine, and test/kills.py kills the real program.
 - That every command sees what's whole beyond an older head, and keeps it.
+- That a waiting failure goes ahead of the next lot, whoever else is waiting (src/turns.tests), and
+  that no answered entry is erased, whenever a lock is removed or the ledger is swapped for a copy
+  (src/lost_turns.tests). test/waiting.py does both to the real program.
+- That an output has its own original's permissions, whatever takes that one's name and whenever,
+  and that no mode in the work folder stops a run (src/converter.tests). test/leftovers.py runs the
+  real program without root's rights.
 - That `check` looks for every original and names just the right files, and that the other commands
   record an original which they find missing. src/originals.tests generates stories for this.
 - That `ledger`, `convert` and `check` pass over a dropped file, even in a run that's under way,
