@@ -33,10 +33,14 @@ pub type Journal { folder: Path, size: Size = 0, hash: Sha256 = Sha256.new(), ta
 // The right to append, which one run has at a time. It's lost if someone removes the lock, or puts
 // another folder in the journal's place. All of a turn's writes go to the folder that it began in,
 // so that no other gets a head without its lines.
-pub type Turn { folder: io.Folder, lock: io.File, lock_path: Path }
+pub type Turn { folder: io.Folder, lock: io.File, path: Path }
 
 fn Turn.is_held(self) -> Bool {
-  io.stat(@lock_path) is some(present) and present.is_same_file(@lock.stat())
+  are_same(io.stat(@path), @folder.stat()) and are_same(@folder.stat(lock_name), @lock.stat())
+}
+
+fn are_same(named: io.Stat?, opened: io.Stat?) -> Bool {
+  named is some(a) and opened is some(b) and a.is_same_file(b)
 }
 
 pub fn Turn.confirm(self) {
@@ -72,12 +76,11 @@ pub fn Journal.take_turn(self) -> Turn {
   // Locks aren't fair, so a run that takes many turns could keep an inspector waiting. Whoever
   // is next holds the gate, which keeps the current run from going again first.
   _gate = folders.lock("{@folder}/gate.lock")
-  lock_path: Path = "{@folder}/{lock_name}"
   loop {
     folder = io.Folder.open_to_edit(@folder)
     lock = folder.open_to_write(lock_name, durable: false)
     lock.lock()
-    turn = Turn { folder, lock, lock_path }
+    turn = Turn { folder, lock, path: @folder }
     if turn.is_held() { return turn }
   }
 }

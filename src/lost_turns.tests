@@ -1,5 +1,6 @@
 // Commands whose locks are removed, or whose ledger is swapped for a copy, while they run.
 import file_details
+import io
 import sim
 import server/scenarios {
   main_host, move_clock, read_file, remove_file, set_disk_fault, start_command, wait, write_file,
@@ -79,7 +80,7 @@ fn race_with_failure(command: Str, entry: Str, most_operations: Int) -> Int {
 }
 
 test "whenever a retire loses its turn, a failure waits, or no original goes after it" {
-  with_due_lot(() => { _ = race_with_failure("retire", `"type":"failed"`, 260) })
+  with_due_lot(() => { _ = race_with_failure("retire", `"type":"failed"`, 300) })
 }
 
 test "whenever a command loses its turn, it erases no answered entry, and has none erased" {
@@ -129,7 +130,7 @@ test "a failure that was waiting before the upset goes ahead of a retire that st
 test "a retire whose ledger is swapped for an earlier copy stops, and leaves that one sound" {
   with_due_lot(() => {
     copy_ledger()
-    operation = each(1..=260)
+    operation = each(1..=300)
     (_, left) = sim.pause_at_file_operation(
       operation,
       1m,
@@ -140,7 +141,7 @@ test "a retire whose ledger is swapped for an earlier copy stops, and leaves tha
       },
     )
 
-    if operation == 260 { expect left is none }  // So no moment was left out.
+    if operation == 300 { expect left is none }  // So no moment was left out.
 
     // It may have taken its turn in the copy. If not, only one that it had in hand may still go.
     count = left else return
@@ -149,5 +150,32 @@ test "a retire whose ledger is swapped for an earlier copy stops, and leaves tha
     } else {
       expect rows("lots")[0][5] == "accepted" and originals().size >= count - 1
     }
+  })
+}
+
+test "a failure that's waiting follows the ledger to a copy that's made of hard links" {
+  with_due_lot(() => {
+    set_disk_fault(:stalled("job/originals/b/2"))
+    retiring = start_command("job retire")
+    wait(1s)
+    failing = start_command("job {fail_command(1, "b/1")}")
+    wait(1s)
+
+    // As after `cp -al`, the locks are the same files in both.
+    main_host().run_function(() => {
+      {
+        io.make_folders("elsewhere")
+        for name in io.list_names("job/ledger") {
+          file_details.make_hard_link("job/ledger/{name}", "elsewhere/{name}")
+        }
+      } catch e {
+        panic("{e}")
+      }
+    })
+
+    link_to_copy()
+    set_disk_fault(:ok)
+    expect failing.wait_for_exit(5m) == 0 and rows("lots")[0][5] == "rejected"
+    expect retiring.wait_for_exit(5m) == 1 and originals() == names
   })
 }
