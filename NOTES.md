@@ -6,29 +6,26 @@ None.
 ## Rules that must always hold
 1. No original is removed until its verified replacement and its lot's acceptance are on the disk,
    and the waiting period is over.
-2. A lot is accepted only when every file in its sample has passed.
+2. A lot is accepted only when every file in its sample has passed. If its outputs change after
+   that, it's inspected again.
 3. Restarting never redraws a sample.
-4. A failed inspection is never forgotten. It puts related, unretired lots on hold, and tightens
-   sampling.
-5. A lot whose outputs change after inspection is inspected again.
-6. After any crash, the ledger shows where each file really is.
-7. A failure or a recall that's whole in the ledger's history is never forgotten, however old the
-   head is.
+4. A failure or a recall that's whole in the ledger's history is never forgotten, however old the
+   head is. No command erases another's answered entry of any kind, even if a lock is removed or the
+   ledger is moved while it runs.
+5. A failure puts related, unretired lots on hold, and once it's answered, no original that it holds
+   is removed. A failure or a recall that's waiting is recorded before `retire` starts another lot.
+6. Every failure tightens sampling, which only eases after the full run of accepted lots.
+7. While a version is stopped, it converts nothing, none of its lots is accepted, and none of their
+   originals is removed. Only a recorded resume or recall ends a stop, and no crash, restart or
+   older head does.
 8. No file is converted by a program that has been recalled, whatever it's called now.
-9. `check` never exits with 0 while an added file has lost its original without being retired,
-   unless the file has been dropped.
-10. While a version is stopped, it converts nothing, none of its lots is accepted, and none of their
-    originals is removed.
-11. Only a recorded resume or recall ends a stop. No crash, restart or older head does.
-12. Sampling only eases after the full run of accepted lots, and any new failure tightens it again.
-13. Dropping a file never removes or changes an original or an output.
-14. A dropped file stays out of the job, through any crash, restart or older head, until an `add`
-    takes it again.
-15. A failure or a recall that's waiting is recorded before `retire` starts another lot.
-16. No command erases another's answered entry, even if a lock is removed or the ledger is moved
-    while it runs. After a failure's answer, no original that it holds is removed.
-17. A file never counts as converted if its converter left anything beside the output.
-18. An output only takes its permissions from the original that it was made from.
+9. After any crash, the ledger shows where each file really is.
+10. `check` never exits with 0 while an added file has lost its original without being retired,
+    unless the file has been dropped.
+11. Dropping a file never removes or changes an original or an output. The file stays out of the
+    job, through any crash, restart or older head, until an `add` takes it again.
+12. A file never counts as converted if its converter left anything beside the output.
+13. An output only takes its permissions from the original that it was made from.
 
 ## Other rules
 - The related lots are all that the same converter version made, whatever their layout, and the one
