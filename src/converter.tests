@@ -3,8 +3,10 @@ import file_details
 import io
 import sim
 import system
-import server/scenarios { CommandResult, main_host, read_file, start_command, wait, write_file }
-import ./stage { drop_command, letgo, move_folder, ok, rows, with_job }
+import server/scenarios { CommandResult, read_file, start_command, wait, write_file }
+import ./stage {
+  by_hand, drop_command, letgo, make_link, move_folder, ok, rows, set_mode, with_job,
+}
 
 with scenarios
 
@@ -68,22 +70,13 @@ test "a second file is only the reason if the converter has otherwise succeeded"
 }
 
 fn make_private(path: Path) {
-  main_host().run_function(() => {
-    {
-      file_details.chmod(path, 0o600)
-      file_details.chown(path, 1234, 1234)
-    } catch e {
-      panic("{e}")
-    }
-  })
+  set_mode(path, 0o600)
+  by_hand(() => file_details.chown(path, 1234, 1234))
 }
 
 // Returns the mode and the owner.
 fn permissions(path: Path) -> (Int, Int)? {
-  found = try main_host().run_function(() => {
-    file_details.metadata(path, follow: false) catch e { panic("{e}") }
-  })
-
+  found = try by_hand(() => file_details.metadata(path, follow: false))
   (found.mode, found.user)
 }
 
@@ -113,20 +106,14 @@ fn StandIn.moved(self) -> Path {
 
 fn StandIn.arrive(self) {
   move_folder(@moved(), "job/originals/away")
-  if self is :twin | :other_parent { return write_file("job/originals/b/1", "five") }
-  main_host().run_function(() => {
-    {
-      match self {
-        :link => file_details.make_symlink("../away", @moved())
-        :linked_parent => file_details.make_symlink("away", @moved())
-        :folder => io.make_folders(@moved())
-        :pipe => file_details.make_pipe(@moved(), 0o666)
-        else => {}
-      }
-    } catch e {
-      panic("{e}")
-    }
-  })
+  match self {
+    :nothing => {}
+    :twin | :other_parent => write_file("job/originals/b/1", "five")
+    :link => make_link("../away", @moved())
+    :linked_parent => make_link("away", @moved())
+    :folder => by_hand(() => io.make_folders(@moved()))
+    :pipe => by_hand(() => file_details.make_pipe(@moved(), 0o666))
+  }
 }
 
 fn StandIn.leave(self) {
@@ -232,10 +219,6 @@ test "a read-only folder beside the input stops neither this run nor the next" {
   })
 }
 
-fn set_mode(path: Path, mode: Int) {
-  main_host().run_function(() => file_details.chmod(path, mode) catch e { panic("{e}") })
-}
-
 // Runs a scene beside the read-only folder that a messy program's links lead to. That has to stay
 // as it is, and the work folder has to be gone afterward.
 fn with_outside_folder(scene: fn()) {
@@ -286,9 +269,7 @@ test "what an earlier run left in the work folder is removed, whatever its mode"
     if each(true, false) { _ = ok("convert b --version v1 --run ./good") }
     work: Path = "job/outputs/.letgo/work"
     write_file("job/outputs/.letgo/work/0-0/in/pages/p", "page")
-    main_host().run_function(() => {
-      file_details.make_symlink("/here/outside", "{work}/0-0/in/link") catch e { panic("{e}") }
-    })
+    make_link("/here/outside", "{work}/0-0/in/link")
 
     mode = each(0o000, 0o300, 0o444, 0o555)
     folders: List<Path> = ["{work}/0-0/in/pages", "{work}/0-0/in", "{work}/0-0", work]

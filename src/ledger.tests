@@ -1,12 +1,11 @@
-import file_details
 import io
 import tasks
 import server/scenarios {
   main_host, move_clock, power_loss, read_file, remove_file, start_command, wait, write_file,
 }
 import ./stage {
-  accept, append_events, events_path, fail_command, head_path, letgo, move_folder, ok, positions,
-  rows, sampled_files, saved, stages, with_job, with_lots,
+  accept, append_events, events_path, fail_command, head_path, letgo, make_link, move_folder, ok,
+  positions, rows, sampled_files, saved, stages, with_job, with_lots,
 }
 
 with scenarios
@@ -50,15 +49,8 @@ test "a removal isn't settled while its originals can't be looked at" {
 
 test "an original that's hidden behind a link isn't taken to be retired" {
   with_interrupted_removal(() => {
-    main_host().run_function(() => {
-      {
-        io.rename("job/originals/b", "job/originals/moved")
-        file_details.make_symlink("moved", "job/originals/b")
-      } catch e {
-        panic("{e}")
-      }
-    })
-
+    move_folder("job/originals/b", "job/originals/moved")
+    make_link("moved", "job/originals/b")
     expect positions().ends_with("2:accepted 2:accepted")
   })
 }

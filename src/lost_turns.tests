@@ -2,12 +2,10 @@
 import file_details
 import io
 import sim
-import server/scenarios {
-  main_host, move_clock, read_file, remove_file, set_disk_fault, start_command, wait, write_file,
-}
+import server/scenarios { move_clock, remove_file, set_disk_fault, start_command, wait, write_file }
 import ./stage {
-  accept, drop_command, events_path, fail_command, head_path, letgo, move_folder, ok, rows, saved,
-  with_job,
+  accept, by_hand, drop_command, events_path, fail_command, has_original, head_path, letgo,
+  make_link, move_folder, ok, rows, saved, with_job,
 }
 
 with scenarios
@@ -28,19 +26,15 @@ fn copy_ledger() {
 
 fn link_to_copy() {
   move_folder("job/ledger", "former")
-  main_host().run_function(() => {
-    file_details.make_symlink("../elsewhere", "job/ledger") catch e { panic("{e}") }
-  })
+  make_link("../elsewhere", "job/ledger")
 }
 
 const names: List<Text> = ["b/1", "b/2"]
 
-fn originals() -> List<Text> {
-  names.filter(name => read_file("job/originals/{name}") is not none)
-}
+fn originals() -> List<Text> { names.filter(name => has_original(name)) }
 
-// Runs a scene in which lot 1, of b/1 and b/2, is due.
-fn with_due_lot(scene: fn()) {
+// Runs a scene in which b/1 and b/2 are lot 1, which is due, and layout a's files are waiting.
+fn with_only_lot_due(scene: fn()) {
   with_job(() => {
     _ = ok("convert b --version v1 --run ./good")
     accept(1)
@@ -80,11 +74,11 @@ fn race_with_failure(command: Str, entry: Str, most_operations: Int) -> Int {
 }
 
 test "whenever a retire loses its turn, a failure waits, or no original goes after it" {
-  with_due_lot(() => { _ = race_with_failure("retire", `"type":"failed"`, 300) })
+  with_only_lot_due(() => { _ = race_with_failure("retire", `"type":"failed"`, 300) })
 }
 
 test "whenever a command loses its turn, it erases no answered entry, and has none erased" {
-  with_due_lot(() => {
+  with_only_lot_due(() => {
     // What's beyond the head is cut off if it's torn, and copied if it stands.
     (head, events) = (saved(head_path), saved(events_path))
     match each("none", "torn", "whole") {
@@ -101,14 +95,14 @@ test "whenever a command loses its turn, it erases no answered entry, and has no
 }
 
 test "whenever a failure or a recall loses its turn, it's still recorded" {
-  with_due_lot(() => {
+  with_only_lot_due(() => {
     command = each("fail 1 b/2", "recall v1")
     expect race_with_failure("{command} --by Kim --reason late", `"reason":"late"`, 80) == 0
   })
 }
 
 test "a failure that was waiting before the upset goes ahead of a retire that starts after it" {
-  with_due_lot(() => {
+  with_only_lot_due(() => {
     set_disk_fault(:stalled("job/originals/b/2"))
     checking = start_command("job check")
     wait(1s)
@@ -128,7 +122,7 @@ test "a failure that was waiting before the upset goes ahead of a retire that st
 }
 
 test "a retire whose ledger is swapped for an earlier copy stops, and leaves that one sound" {
-  with_due_lot(() => {
+  with_only_lot_due(() => {
     copy_ledger()
     operation = each(1..=300)
     (_, left) = sim.pause_at_file_operation(
@@ -154,7 +148,7 @@ test "a retire whose ledger is swapped for an earlier copy stops, and leaves tha
 }
 
 test "a failure that's waiting follows the ledger to a copy that's made of hard links" {
-  with_due_lot(() => {
+  with_only_lot_due(() => {
     set_disk_fault(:stalled("job/originals/b/2"))
     retiring = start_command("job retire")
     wait(1s)
@@ -162,14 +156,10 @@ test "a failure that's waiting follows the ledger to a copy that's made of hard 
     wait(1s)
 
     // As after `cp -al`, the locks are the same files in both.
-    main_host().run_function(() => {
-      {
-        io.make_folders("elsewhere")
-        for name in io.list_names("job/ledger") {
-          file_details.make_hard_link("job/ledger/{name}", "elsewhere/{name}")
-        }
-      } catch e {
-        panic("{e}")
+    by_hand(() => {
+      io.make_folders("elsewhere")
+      for name in io.list_names("job/ledger") {
+        file_details.make_hard_link("job/ledger/{name}", "elsewhere/{name}")
       }
     })
 

@@ -7,8 +7,8 @@ import server/scenarios {
   wait, write_file,
 }
 import ./stage {
-  accept, append_events, drop_command, fail_command, ledger_files, letgo, ok, positions, refused,
-  rows, sampled_files, with_job, with_lots,
+  accept, append_events, by_hand, drop_command, fail_command, has_original, ledger_files, letgo, ok,
+  positions, refused, rows, sampled_files, with_due_lot, with_job, with_lots,
 }
 
 with scenarios
@@ -29,8 +29,6 @@ type Step =
   | check
 
 type Steps = List<Step> where it.size <= 10
-
-fn has_original(name: Str) -> Bool { read_file("job/originals/{name}") is not none }
 
 fn row_of(name: Str) -> List<Text>? { rows("ledger").first_where(row => row[0] == name) }
 
@@ -133,9 +131,7 @@ test "any command that finds an original missing makes its file lost" {
 }
 
 test "an original that goes missing during a retire, before its own turn, is lost and not retired" {
-  with_lots(() => {
-    accept(2)
-    move_clock(24h)
+  with_due_lot(() => {
     operation = each(1..=240)
     (result, was_removed) = sim.pause_at_file_operation(
       operation,
@@ -145,7 +141,7 @@ test "an original that goes missing during a retire, before its own turn, is los
         is_early = has_original("b/1")
         if is_early {
           // Unlike `remove_file`, this leaves a file that's open readable, as Linux does.
-          main_host().run_function(() => io.remove("job/originals/b/2") catch e { panic("{e}") })
+          by_hand(() => io.remove("job/originals/b/2"))
         }
 
         is_early

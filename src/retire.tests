@@ -6,22 +6,11 @@ import server/scenarios {
   start_command, write_file,
 }
 import ./stage {
-  accept, append_events, fail_command, letgo, ok, positions, refused, rows, sampled_files, stages,
-  with_lots,
+  accept, append_events, by_hand, fail_command, has_original, letgo, ok, positions, refused, rows,
+  sampled_files, stages, with_due_lot, with_lots,
 }
 
 with scenarios
-
-// Runs a scene in which lot 2, of b/1 and b/2, was accepted a day ago.
-fn with_due_lot(scene: fn()) {
-  with_lots(() => {
-    accept(2)
-    move_clock(24h)
-    scene()
-  })
-}
-
-fn has_original(name: Str) -> Bool { read_file("job/originals/{name}") is not none }
 
 test "originals go only after acceptance and the wait" {
   with_lots(() => {
@@ -192,10 +181,7 @@ test "a failure that's reported after an interrupted retire saves what's left" {
 test "an output that was put back without a sync is made durable before its original goes" {
   with_due_lot(() => {
     remove_file("job/outputs/b/1.up")
-    main_host().run_function(() => {
-      io.save("job/outputs/b/1.up", "FIVE", durable: false) catch e { panic("{e}") }
-    })
-
+    by_hand(() => io.save("job/outputs/b/1.up", "FIVE", durable: false))
     _ = ok("retire")
     power_loss()
     expect_true_ledger()

@@ -1,17 +1,12 @@
-import file_details
 import server/scenarios {
-  check_all_or_nothing, check_concurrent, main_host, read_file, remove_file, run_command,
-  write_file,
+  check_all_or_nothing, check_concurrent, read_file, remove_file, run_command, write_file,
 }
 import ./stage {
-  accept, ledger_files, letgo, move_folder, ok, refused, rows, stages, with_archive, with_lots,
+  accept, ledger_files, letgo, make_link, move_folder, ok, refused, rows, set_mode, stages,
+  with_archive, with_lots,
 }
 
 with scenarios
-
-fn link(target: Path, at: Path) {
-  main_host().run_function(() => file_details.make_symlink(target, at) catch e { panic("{e}") })
-}
 
 test "a job is created once" {
   with_archive(() => {
@@ -61,7 +56,7 @@ test "a job needs originals, and an empty place for outputs" {
 
 test "the outputs can't be among the originals" {
   with_archive(() => {
-    link("originals/a", "job/outputs")
+    make_link("originals/a", "job/outputs")
     expect refused("init") == "none of originals, outputs and ledger may be inside another"
   })
 }
@@ -70,7 +65,7 @@ test "two jobs can't share a folder" {
   with_archive(() => {
     _ = ok("init")
     write_file("second/readme", "")
-    link("../job/originals", "second/originals")
+    make_link("../job/originals", "second/originals")
     expect run_command("second init").stderr.contains("belongs to another job")
   })
 }
@@ -78,7 +73,7 @@ test "two jobs can't share a folder" {
 test "the folder of a pilot job isn't taken over by a job for the whole archive" {
   with_archive(() => {
     write_file("pilot/readme", "")
-    link("../job/originals/b", "pilot/originals")
+    make_link("../job/originals/b", "pilot/originals")
     expect run_command("pilot init").exit_code == 0
 
     _ = ok("init")
@@ -120,15 +115,11 @@ test "a file keeps its first layout, unless it's moved" {
 test "a link isn't an original, and a pattern that finds nothing is reported" {
   with_archive(() => {
     _ = ok("init")
-    link("1", "job/originals/b/link")
+    make_link("1", "job/originals/b/link")
     expect refused("add new 'b/*'") == `"b/link" was left out, since it isn't a regular file`
     expect refused("add new 'c/*'").starts_with("no originals match")
     expect layouts() == "b/1=new b/2=new"
   })
-}
-
-fn set_mode(path: Path, mode: Int) {
-  main_host().run_function(() => file_details.chmod(path, mode) catch e { panic("{e}") })
 }
 
 test "lost+found doesn't keep the other originals from being added" {

@@ -3,7 +3,7 @@ import file_details
 import io
 import system
 import tasks
-import server/scenarios { CommandResult, main_host, read_file, run_command }
+import server/scenarios { CommandResult, main_host, move_clock, read_file, run_command }
 import ./journal { Journal }
 import ./main
 
@@ -153,6 +153,15 @@ pub fn with_lots(scene: fn(), options: Str = "") {
   })
 }
 
+// Runs a scene in which lot 2, of b/1 and b/2, was accepted a day ago. Lot 1 has no sample.
+pub fn with_due_lot(scene: fn()) {
+  with_lots(() => {
+    accept(2)
+    move_clock(24h)
+    scene()
+  })
+}
+
 pub fn sampled_files(lot: Int) -> List<Text> { rows("sample {lot}").map(row => row[1]) }
 
 // Passes every file in the lot's sample.
@@ -168,21 +177,26 @@ pub fn fail_command(lot: Int, file: Str) -> Text {
 
 pub fn drop_command(file: Str) -> Text { "drop {file} --by Kim --reason 'not a statement'" }
 
-pub fn move_folder(from: Path, to: Path) {
-  main_host().run_function(() => io.rename(from, to) catch e { panic("{e}") })
+pub fn has_original(name: Str) -> Bool { read_file("job/originals/{name}") is not none }
+
+// Acts on the machine's files as a person at its shell would. That isn't expected to fail.
+pub fn by_hand<R, E: Shown>(act: fn() -> R fails E) -> R {
+  main_host().run_function(() => act() catch e { panic("{e}") })
 }
+
+pub fn move_folder(from: Path, to: Path) { by_hand(() => io.rename(from, to)) }
+
+pub fn make_link(target: Path, at: Path) { by_hand(() => file_details.make_symlink(target, at)) }
+
+pub fn set_mode(path: Path, mode: Int) { by_hand(() => file_details.chmod(path, mode)) }
 
 // Adds events to the ledger without asking the rules. A test begins on 2027-03-01.
 pub fn append_events(day: Str, events: [Str]) {
   lines = events.map(event => `{"at":"` + day + `T12:00:00Z","event":` + event + "}\n").join("")
-  main_host().run_function(() => {
+  by_hand(() => {
     var log = Journal.new("job/ledger")
-    {
-      turn = log.take_turn()
-      log.read_on(_ => {})
-      log.append(turn, lines)
-    } catch e {
-      panic("{e}")
-    }
+    turn = log.take_turn()
+    log.read_on(_ => {})
+    log.append(turn, lines)
   })
 }

@@ -1,13 +1,12 @@
 // Commands that wait for each other at the ledger.
 import server/scenarios {
-  HostProcess, becomes_true, move_clock, read_file, remove_file, set_disk_fault, start_command,
-  wait,
+  HostProcess, becomes_true, move_clock, remove_file, set_disk_fault, start_command, wait,
 }
-import ./stage { accept, events_path, fail_command, letgo, ok, positions, saved, stages, with_lots }
+import ./stage {
+  accept, events_path, fail_command, has_original, ok, saved, stages, with_due_lot, with_lots,
+}
 
 with scenarios
-
-fn has_original(name: Str) -> Bool { read_file("job/originals/{name}") is not none }
 
 // Runs a scene in which lots 1 and 2 are due, and a retire has been suspended with lot 1 in hand.
 fn with_lot_in_hand(scene: fn(HostProcess)) {
@@ -81,9 +80,7 @@ test "the next lot goes just if no failure or recall is waiting, whoever else is
 }
 
 test "a failure that's answered after the lock was removed stands, and keeps the originals" {
-  with_lots(() => {
-    accept(2)
-    move_clock(24h)
+  with_due_lot(() => {
     set_disk_fault(:stalled("job/originals/b/2"))
     retiring = start_command("job retire")
     wait(5s)
