@@ -5,7 +5,8 @@ import sim
 import system
 import server/scenarios { CommandResult, read_file, start_command, wait, write_file }
 import ./stage {
-  by_hand, drop_command, letgo, make_link, move_folder, ok, rows, set_mode, with_job,
+  at_each_file_operation, by_hand, drop_command, letgo, make_link, move_folder, ok, rows, set_mode,
+  with_job,
 }
 
 with scenarios
@@ -171,22 +172,6 @@ test "an original that's back before its converter ends is converted" {
   })
 }
 
-// Lets the running programs get as far as their nth file operation from now, and acts before that.
-// Returns false if they don't have that many left.
-fn at_operation(operation: Int, act: fn()) -> Bool {
-  (_, paused) = sim.pause_at_file_operation(
-    operation,
-    1m,
-    () => wait(2s),
-    _ => {
-      act()
-      wait(3s)
-    },
-  )
-
-  paused is not none
-}
-
 test "however briefly an original is away, its output has no other file's permissions" {
   with_job(() => {
     make_private("job/originals/b/1")
@@ -195,12 +180,23 @@ test "however briefly an original is away, its output has no other file's permis
     wait(59500ms)
 
     stand_in = each(StandIn.nothing, StandIn.twin, StandIn.other_parent)
-    operation = each(1..=100)
-    if not at_operation(operation, () => stand_in.arrive()) { return }
+    (_, arrived) = at_each_file_operation(
+      () => wait(2s),
+      () => {
+        stand_in.arrive()
+        wait(3s)  // This outlasts the other wait, so the run goes no further before the next pause.
+      },
+    )
 
-    // So no moment before the output is in place was left out.
-    if operation == 100 { expect permissions("job/outputs/b/1.up") is not none }
-    if not at_operation(each(1, 2, 3, 4, 6, 12, 200), () => stand_in.leave()) { stand_in.leave() }
+    if arrived is none {
+      expect permissions("job/outputs/b/1.up") is not none  // So the moments reached that far.
+      return
+    }
+
+    operations_away = each(1, 2, 3, 4, 6, 12, 200)
+    (_, left) =
+      sim.pause_at_file_operation(operations_away, 1m, () => wait(2s), _ => stand_in.leave())
+    if left is none { stand_in.leave() }
 
     code = running.wait_for_exit(5m)
     expect code is some(0 | 1)

@@ -4,8 +4,8 @@ import io
 import sim
 import server/scenarios { move_clock, remove_file, set_disk_fault, start_command, wait, write_file }
 import ./stage {
-  accept, by_hand, drop_command, events_path, fail_command, has_original, head_path, letgo,
-  make_link, move_folder, ok, rows, saved, with_job,
+  accept, at_each_file_operation, by_hand, drop_command, events_path, fail_command, has_original,
+  head_path, letgo, make_link, move_folder, ok, rows, saved, with_job,
 }
 
 with scenarios
@@ -45,21 +45,17 @@ fn with_only_lot_due(scene: fn()) {
 
 // Pauses the command before each of its file operations in turn, upsets the ledger, and has b/1
 // fail. If the command answers too, the history has to have `entry`. Returns its exit code.
-fn race_with_failure(command: Str, entry: Str, most_operations: Int) -> Int {
+fn race_with_failure(command: Str, entry: Str) -> Int {
   upset = each(Upset.all)
-  operation = each(1..=most_operations)
-  (result, meanwhile) = sim.pause_at_file_operation(
-    operation,
-    1m,
+  (result, meanwhile) = at_each_file_operation(
     () => letgo(command),
-    _ => {
+    () => {
       cause(upset)
       failing = start_command("job {fail_command(1, "b/1")}")
       (failing, if failing.wait_for_exit(1s) is none { [] } else { originals() })
     },
   )
 
-  if operation == most_operations { expect meanwhile is none }  // So no moment was left out.
   (failing, left_at_answer) = meanwhile else return result.exit_code
   expect failing.wait_for_exit(5m) == 0 and failing.stdout().starts_with("lot 1 rejected")
   expect left_at_answer.all(name => originals().has(name))
@@ -74,7 +70,7 @@ fn race_with_failure(command: Str, entry: Str, most_operations: Int) -> Int {
 }
 
 test "whenever a retire loses its turn, a failure waits, or no original goes after it" {
-  with_only_lot_due(() => { _ = race_with_failure("retire", `"type":"failed"`, 300) })
+  with_only_lot_due(() => { _ = race_with_failure("retire", `"type":"failed"`) })
 }
 
 test "whenever a command loses its turn, it erases no answered entry, and has none erased" {
@@ -90,14 +86,14 @@ test "whenever a command loses its turn, it erases no answered entry, and has no
       else => {}
     }
 
-    _ = race_with_failure(drop_command("a/1"), `"type":"dropped"`, 130)
+    _ = race_with_failure(drop_command("a/1"), `"type":"dropped"`)
   })
 }
 
 test "whenever a failure or a recall loses its turn, it's still recorded" {
   with_only_lot_due(() => {
     command = each("fail 1 b/2", "recall v1")
-    expect race_with_failure("{command} --by Kim --reason late", `"reason":"late"`, 80) == 0
+    expect race_with_failure("{command} --by Kim --reason late", `"reason":"late"`) == 0
   })
 }
 
@@ -124,18 +120,13 @@ test "a failure that was waiting before the upset goes ahead of a retire that st
 test "a retire whose ledger is swapped for an earlier copy stops, and leaves that one sound" {
   with_only_lot_due(() => {
     copy_ledger()
-    operation = each(1..=300)
-    (_, left) = sim.pause_at_file_operation(
-      operation,
-      1m,
+    (_, left) = at_each_file_operation(
       () => letgo("retire"),
-      _ => {
+      () => {
         link_to_copy()
         originals().size
       },
     )
-
-    if operation == 300 { expect left is none }  // So no moment was left out.
 
     // It may have taken its turn in the copy. If not, only one that it had in hand may still go.
     count = left else return

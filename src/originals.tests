@@ -7,8 +7,9 @@ import server/scenarios {
   wait, write_file,
 }
 import ./stage {
-  accept, append_events, by_hand, drop_command, fail_command, has_original, ledger_files, letgo, ok,
-  positions, refused, rows, sampled_files, with_due_lot, with_job, with_lots,
+  accept, append_events, at_each_file_operation, by_hand, drop_command, fail_command, has_original,
+  ledger_files, letgo, ok, positions, refused, rows, sampled_files, with_due_lot, with_job,
+  with_lots,
 }
 
 with scenarios
@@ -132,23 +133,17 @@ test "any command that finds an original missing makes its file lost" {
 
 test "an original that goes missing during a retire, before its own turn, is lost and not retired" {
   with_due_lot(() => {
-    operation = each(1..=240)
-    (result, was_removed) = sim.pause_at_file_operation(
-      operation,
-      1m,
+    (result, was_removed) = at_each_file_operation(
       () => letgo("retire"),
-      _ => {
+      () => {
         is_early = has_original("b/1")
-        if is_early {
-          // Unlike `remove_file`, this leaves a file that's open readable, as Linux does.
-          by_hand(() => io.remove("job/originals/b/2"))
-        }
 
+        // Unlike `remove_file`, this leaves a file that's open readable, as Linux does.
+        if is_early { by_hand(() => io.remove("job/originals/b/2")) }
         is_early
       },
     )
 
-    if operation == 240 { expect was_removed != true }  // So no moment was left out.
     if was_removed == true {
       expect result.exit_code == 1 and positions().ends_with("-:lost")
     }

@@ -6,8 +6,8 @@ import server/scenarios {
   start_command, write_file,
 }
 import ./stage {
-  accept, append_events, by_hand, fail_command, has_original, letgo, ok, positions, refused, rows,
-  sampled_files, stages, with_due_lot, with_lots,
+  accept, append_events, at_each_file_operation, by_hand, fail_command, has_original, letgo, ok,
+  positions, refused, rows, sampled_files, stages, with_due_lot, with_lots,
 }
 
 with scenarios
@@ -210,19 +210,15 @@ test "no original goes once a related failure has been acknowledged" {
 test "a file that changes at any moment before its own turn keeps its original" {
   with_due_lot(() => {
     path = each("job/outputs/b/2.up", "job/originals/b/2")
-    operation = each(1..=240)
-    (result, was_edited) = sim.pause_at_file_operation(
-      operation,
-      1m,
+    (result, was_edited) = at_each_file_operation(
       () => letgo("retire"),
-      _ => {
+      () => {
         is_early = has_original("b/1")
         if is_early { write_file(path, "edited") }
         is_early
       },
     )
 
-    if operation == 240 { expect was_edited != true }  // So no moment was left out.
     if was_edited == true {
       expect result.exit_code == 1 and has_original("b/2")
       expect rows("ledger")[5][3] is "held" | "waiting"

@@ -1,6 +1,7 @@
 // What the scenario tests share: a simulated machine with a small archive on it.
 import file_details
 import io
+import sim
 import system
 import tasks
 import server/scenarios { CommandResult, main_host, move_clock, read_file, run_command }
@@ -189,6 +190,31 @@ pub fn move_folder(from: Path, to: Path) { by_hand(() => io.rename(from, to)) }
 pub fn make_link(target: Path, at: Path) { by_hand(() => file_details.make_symlink(target, at)) }
 
 pub fn set_mode(path: Path, mode: Int) { by_hand(() => file_details.chmod(path, mode)) }
+
+// Reruns the test for each file operation that the programs make during `work`, and pauses them
+// just before it for `interrupt`. Returns both results. One more run isn't paused, and has no
+// second one.
+pub fn at_each_file_operation<A, B>(
+  work: concurrent fn() -> A,
+  interrupt: concurrent fn() -> B,
+) -> (A, B?) {
+  count = count_file_operations(work)
+  operation = each(1..=count + 1)
+  (result, meanwhile) = sim.pause_at_file_operation(operation, 1m, work, _ => interrupt())
+  expect (meanwhile is none) == (operation > count)  // So no moment was left out.
+  (result, meanwhile)
+}
+
+// This takes a run of the test for itself, so `work` leaves no trace in the others.
+fn count_file_operations<A>(work: concurrent fn() -> A) -> Int {
+  digits = sim.in_own_run(() => {
+    earlier = sim.file_operations()
+    _ = work()
+    concat(["{sim.file_operations() - earlier}"])
+  })
+
+  digits.to_int() else panic("it's a count")
+}
 
 // Adds events to the ledger without asking the rules. A test begins on 2027-03-01.
 pub fn append_events(day: Str, events: [Str]) {
