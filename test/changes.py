@@ -1,20 +1,11 @@
 #!/usr/bin/env python3
 """Changes one byte among four full lots, and keeps the file's size and times as they were."""
 import os
-import subprocess
 from pathlib import Path
 
+from stage import accept_every_lot, letgo, rows
+
 NAMES = [f"{number:04}.txt" for number in range(2000)]
-
-
-def letgo(*arguments, code=0):
-    run = subprocess.run([os.environ["PROGRAM"], "job", *arguments], capture_output=True, text=True)
-    assert run.returncode == code, (arguments, run.returncode, run.stderr)
-    return run.stdout
-
-
-def rows(*arguments):
-    return [line.split("\t") for line in letgo(*arguments).splitlines()[1:]]
 
 
 def change_last_byte(path):
@@ -31,9 +22,7 @@ for at, name in enumerate(NAMES):
 letgo("init", "--sample", "1", "--wait", "0s")
 letgo("add", "plain", "*")
 letgo("convert", "plain", "--version", "v1", "--run", "/bin/cp", "--jobs", "4")
-for lot, *_ in rows("lots"):
-    for sample, name, *_ in rows("sample", lot):
-        letgo("pass", sample, name, "--by", "ann")
+accept_every_lot()
 
 change_last_byte(Path("job/outputs/1999.txt"))
 letgo("check", code=1)

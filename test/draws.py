@@ -1,19 +1,13 @@
 #!/usr/bin/env python3
 """Draws the first sample of one full lot again and again, from copies of the same ledger."""
 import collections
-import os
 import shutil
-import subprocess
 from pathlib import Path
+
+from stage import letgo, rows
 
 NAMES = [f"{number}.txt" for number in range(500)]
 DRAWS = 800
-
-
-def letgo(*arguments):
-    command = [os.environ["PROGRAM"], "job", *arguments]
-    return subprocess.run(command, check=True, stdout=subprocess.PIPE, text=True).stdout
-
 
 Path("job/originals").mkdir(parents=True)
 for name in NAMES:
@@ -27,7 +21,7 @@ shutil.copytree("job/ledger", "unsampled")
 samples = set()
 for _ in range(DRAWS):
     shutil.copytree("unsampled", "job/ledger", dirs_exist_ok=True)
-    sample = frozenset(line.split("\t")[1] for line in letgo("sample", "1").splitlines()[1:])
+    sample = frozenset(row[1] for row in rows("sample", "1"))
     assert len(sample) == 20, sample
     samples.add(sample)
 

@@ -1,22 +1,13 @@
 #!/usr/bin/env python3
 """Takes 3,000 real files through a whole job, and kills convert and retire again and again."""
 import json
-import os
 import subprocess
 import time
 from pathlib import Path
 
-PROGRAM = os.environ["PROGRAM"]
+from stage import accept_every_lot, command, letgo, rows
+
 NAMES = [f"{year}/{number}.txt" for year in range(2000, 2006) for number in range(500)]
-
-
-def letgo(*arguments):
-    run = subprocess.run([PROGRAM, "job", *arguments], check=True, stdout=subprocess.PIPE, text=True)
-    return run.stdout
-
-
-def rows(*arguments):
-    return [line.split("\t") for line in letgo(*arguments).splitlines()[1:]]
 
 
 def expect_true_ledger():
@@ -32,7 +23,7 @@ def finish_despite_kills(*arguments):
     """Gives each run longer than the last, so that one finishes however slow the machine is."""
     lifetime = 0.005
     while True:
-        run = subprocess.Popen([PROGRAM, "job", *arguments], stdout=subprocess.DEVNULL)
+        run = subprocess.Popen(command(*arguments), stdout=subprocess.DEVNULL)
         time.sleep(lifetime)
         run.kill()
         code = run.wait()
@@ -54,10 +45,7 @@ letgo("add", "plain", "**")
 finish_despite_kills("convert", "plain", "--version", "v1", "--run", "/bin/cp")
 assert [row[3] for row in rows("lots")] == ["500"] * 6
 
-for lot, *_ in rows("lots"):
-    for sample, name, *_ in rows("sample", lot):
-        letgo("pass", sample, name, "--by", "ann")
-
+accept_every_lot()
 finish_despite_kills("retire")
 assert {row[3] for row in rows("ledger")} == {"retired"}
 left = [path.name for path in Path("job/originals").rglob("*") if path.is_file()]

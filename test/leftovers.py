@@ -2,10 +2,10 @@
 """Converts without root's rights, with programs that leave folders which are hard to remove."""
 import ctypes
 import os
-import subprocess
 from pathlib import Path
 
-PROGRAM = os.environ["PROGRAM"]
+from stage import letgo, run
+
 IS_ROOT = os.geteuid() == 0
 PR_CAPBSET_DROP, CAP_DAC_OVERRIDE, CAP_DAC_READ_SEARCH, CAP_FOWNER = 24, 1, 2, 3
 WORK = Path("job/outputs/.letgo/work")
@@ -16,12 +16,6 @@ if IS_ROOT:
         assert ctypes.CDLL(None).prctl(PR_CAPBSET_DROP, right, 0, 0, 0) == 0
 
 
-def letgo(*arguments):
-    run = subprocess.run([PROGRAM, "job", *arguments], capture_output=True, text=True)
-    assert run.returncode == 0, run
-    return run
-
-
 def convert(layout, *scripts):
     """Each original is a script, which is run as both its converter and its verifier."""
     for number, script in enumerate(scripts):
@@ -29,9 +23,9 @@ def convert(layout, *scripts):
             f'set -e; top=$PWD; echo BALANCE > "$1"; cd "${{0%/*}}"; mkdir pages; : > pages/p; {script}'
         )
     letgo("add", layout, f"{layout}*")
-    run = letgo("convert", layout, "--version", "v1", "--run", "/bin/bash", "--verify", "/bin/bash")
-    assert run.stdout.startswith(f"converted {len(scripts)} of {len(scripts)} "), run
-    return run.stderr
+    ended = run("convert", layout, "--version", "v1", "--run", "/bin/bash", "--verify", "/bin/bash")
+    assert ended.stdout.startswith(f"converted {len(scripts)} of {len(scripts)} "), ended
+    return ended.stderr
 
 
 Path("job/originals").mkdir(parents=True)

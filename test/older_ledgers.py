@@ -3,11 +3,11 @@
 import hashlib
 import json
 import os
-import subprocess
 import tempfile
 from pathlib import Path
 
-PROGRAM = os.environ["PROGRAM"]
+from stage import rows, run
+
 TOP = os.getcwd()
 ID = "0123456789abcdef" * 2
 POLICY = dict(suffix=".new", lot_size=500, normal_sample=20, tightened_sample=50, wait=0)
@@ -35,12 +35,11 @@ def enter_job(originals, *later_events):
         Path("job", name).write_text(text)
 
 
-def expect_run(code, answer, complaint, rows, converter="/bin/sh"):
-    command = [PROGRAM, "job", "convert", "stmt", "--version", "v1", "--run", converter]
-    run = subprocess.run(command, capture_output=True, text=True)
-    assert (run.returncode, run.stdout) == (code, f"{answer}\n") and complaint in run.stderr, run
-    listing = subprocess.check_output([PROGRAM, "job", "ledger"], text=True)
-    assert [line.split("\t")[3:] for line in listing.splitlines()[1:]] == rows, listing
+def expect_run(code, answer, complaint, positions, converter="/bin/sh"):
+    ended = run("convert", "stmt", "--version", "v1", "--run", converter, code=code)
+    assert ended.stdout == f"{answer}\n" and complaint in ended.stderr, ended
+    listed = rows("ledger")
+    assert [row[3:] for row in listed] == positions, listed
 
 
 CONVERTED = ["converted", ""]

@@ -9,18 +9,14 @@ import subprocess
 import time
 from pathlib import Path
 
-PROGRAM = os.environ["PROGRAM"]
+from stage import accept_every_lot, command, letgo, rows
+
 FAIL = ["--by", "ann", "--reason", "wrong total"]
 started = []
 
 
-def letgo(*arguments):
-    run = subprocess.run([PROGRAM, "job", *arguments], check=True, stdout=subprocess.PIPE, text=True)
-    return run.stdout
-
-
 def start(*arguments):
-    started.append(subprocess.Popen([PROGRAM, "job", *arguments], stdout=subprocess.PIPE, text=True))
+    started.append(subprocess.Popen(command(*arguments), stdout=subprocess.PIPE, text=True))
     return started[-1]
 
 
@@ -43,9 +39,7 @@ def retire_with_lot_in_hand(folder):
     letgo("init", "--lot-size", "1", "--wait", "0s")
     letgo("add", "plain", "*")
     letgo("convert", "plain", "--version", "v1", "--run", "/bin/cp")
-    for lot, name in [("1", "a"), ("2", "b")]:
-        letgo("sample", lot)
-        letgo("pass", f"{lot}.1", name, "--by", "ann")
+    accept_every_lot()
 
     # The lock that a removal takes holds it just after its check, however slow the machine is.
     removal_lock = os.open("job/outputs/.letgo", os.O_RDONLY)
@@ -60,7 +54,7 @@ def retire_with_lot_in_hand(folder):
 
 
 def positions():
-    return [line.split("\t")[3] for line in letgo("ledger").splitlines()[1:]]
+    return [row[3] for row in rows("ledger")]
 
 
 def swap_ledger():
@@ -72,8 +66,8 @@ def swap_ledger():
 top = Path.cwd()
 try:
     retiring = retire_with_lot_in_hand(top / "crowd")
-    for command in [["sample", "2"], ["check"], ["fail", "2", "b", *FAIL]]:
-        wait_until_open(start(*command), "gate.lock")
+    for arguments in [["sample", "2"], ["check"], ["fail", "2", "b", *FAIL]]:
+        wait_until_open(start(*arguments), "gate.lock")
     retiring.send_signal(signal.SIGCONT)
     assert [process.wait(60) for process in started] == [0] * 4
     assert positions() == ["retired", "waiting"] and Path("job/originals/b").exists()
