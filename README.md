@@ -202,9 +202,10 @@ else, and don't cover what your converter or verifier does. So these are tested:
   then shows where each file is. The tests try kills, power cuts and disk errors on a simulated
   machine, and test/kills.py kills the real program.
 - That every command sees what's whole beyond an older head, and keeps it.
-- That a waiting failure goes ahead of the next lot, whoever else is waiting (src/turns.tests), and
-  that no answered entry is erased, whenever a lock is removed or the ledger is swapped for a copy
-  (src/lost_turns.tests). test/waiting.py does both to the real program.
+- That a waiting failure goes ahead of the next lot, whoever else is waiting
+  (src/failures_during_retire.tests), and that no answered entry is erased, whenever a lock is
+  removed or the ledger is swapped for a copy (src/lost_turns.tests). test/waiting.py does both to
+  the real program.
 - That an output has its own original's permissions, whatever takes that one's name and whenever,
   and that no mode in the work folder stops a run (src/converter.tests). test/leftovers.py runs the
   real program without root's rights.

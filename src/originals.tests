@@ -1,6 +1,5 @@
 // Whatever has happened to the originals, `check` and the ledger have to agree with the disk.
 import io
-import sim
 import tasks
 import server/scenarios {
   check_all_or_nothing, main_host, move_clock, power_loss, read_file, remove_file, start_command,

@@ -1,10 +1,5 @@
 import io
-import sim
-import tasks
-import server/scenarios {
-  becomes_true, main_host, move_clock, power_loss, read_file, remove_file, set_disk_fault,
-  start_command, write_file,
-}
+import server/scenarios { main_host, move_clock, power_loss, read_file, remove_file, write_file }
 import ./stage {
   accept, append_events, at_each_file_operation, by_hand, fail_command, has_original, letgo, ok,
   positions, refused, rows, sampled_files, stages, with_due_lot, with_lots,
@@ -132,7 +127,7 @@ test "a late failure in a file's earlier lot keeps its original until it has pas
   })
 }
 
-test "so does a late failure that an earlier release recorded" {
+test "a late failure that an earlier release recorded keeps its file's original" {
   with_second_lot(file => {
     append_events("2027-03-01", [
       `{"type":"failed","lot":1,"file":"` + file + `","by":"ann","reason":"wrong total"}`,
@@ -188,25 +183,6 @@ test "an output that was put back without a sync is made durable before its orig
   })
 }
 
-test "no original goes once a related failure has been acknowledged" {
-  with_due_lot(() => {
-    (_, _, left) = simulate(
-      only: [],
-      () => tasks.all(
-        () => ok("retire"),
-        () => ok("retire"),
-        () => {
-          _ = ok(fail_command(1, "a/1"))
-          ["b/1", "b/2"].filter(name => has_original(name))
-        },
-      ),
-    )
-
-    expect left.all(name => has_original(name))
-    expect stages() == if left.is_empty() { "rejected retired" } else { "rejected held" }
-  })
-}
-
 test "a file that changes at any moment before its own turn keeps its original" {
   with_due_lot(() => {
     path = each("job/outputs/b/2.up", "job/originals/b/2")
@@ -223,18 +199,5 @@ test "a file that changes at any moment before its own turn keeps its original" 
       expect result.exit_code == 1 and has_original("b/2")
       expect rows("ledger")[5][3] is "held" | "waiting"
     }
-  })
-}
-
-test "a failure that's reported during a retire goes ahead of the next lot" {
-  with_due_lot(() => {
-    accept(1)
-    move_clock(24h)
-    set_disk_fault(:slow(1s))
-    running = start_command("job retire")
-    expect becomes_true(5m, () => not has_original("a/1"))
-
-    _ = ok(fail_command(2, "b/1"))
-    expect running.wait_for_exit(5m) == 0 and has_original("b/1") and has_original("b/2")
   })
 }

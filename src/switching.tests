@@ -115,7 +115,7 @@ test "an earlier release's tightened sample stands, though it would now be a nor
   })
 }
 
-test "so does its normal sample of a lot that was held for another version's and layout's failure" {
+test "an earlier release's normal sample stands in a lot held for another version's failure" {
   with_policy("", () => {
     _ = reject(new_lot("x", "v1"))
     _ = ok("convert aside --version v2 --run ./better")
