@@ -3,6 +3,8 @@ import server/scenarios {
   CommandResult, check_all_or_nothing, check_concurrent, move_clock, power_loss, read_file,
   remove_file, start_command, wait, write_file,
 }
+import ./events { Added, Changed, Event, NotConverted }
+import ./histories { added, converted, registered, with_history }
 import ./stage {
   accept, drop_command, events_path, fail_command, head_path, ledger_files, letgo, ok, positions,
   refused, rows, sampled_files, saved, stages, with_job, with_lots,
@@ -30,6 +32,14 @@ test "a dropped file isn't listed, converted or looked for, and the others keep 
 
     remove_file("job/originals/a/2")
     expect ok("check") == "1 of 1 lot unchanged\n"
+  })
+}
+
+test "a file that has left its lot can be dropped" {
+  left: List<Event> = [:changed(Changed { lot: 1, file: "a.txt", change: :original_changed })]
+  with_history(500, [added("stmt", "ab"), registered("v1"), converted(1, "ab"), left], () => {
+    write_file("job/originals/a.txt", "a scratch note")
+    expect ok("drop a.txt --by Kim --reason 'a scratch file'") == "a.txt dropped\n"
   })
 }
 
@@ -147,6 +157,35 @@ test "an add takes a dropped file as a new one, which comes last and has no deta
 
     _ = ok("convert {layout} --version v2 --run ./better")
     expect read_file("job/outputs/a/2.up") == "AMENDED"
+  })
+}
+
+test "a file that was added by mistake is dropped, and can be added again" {
+  history: List<List<Event>> = [
+    [:added(Added { layout: "stmt", files: ["a.txt", "b.txt", "Thumbs.db"] })],
+    registered("v1") + converted(1, "ab"),
+    [
+      :not_converted(NotConverted {
+        file: "Thumbs.db",
+        version: "v1",
+        reason: "the converter exited with 1",
+      }),
+    ],
+  ]
+
+  with_history(500, history, () => {
+    write_file("job/originals/Thumbs.db", "thumbnails")
+    write_file("renamed", "converter v1")
+    listing = "file\tlayout\tlot\tposition\tdetail\n"
+      + "a.txt\tstmt\t1\tconverted\t\nb.txt\tstmt\t1\tconverted\t\n"
+
+    expect ok(drop_command("Thumbs.db")) == "Thumbs.db dropped\n"
+    expect refused(drop_command("a.txt")) == "only a waiting file can be dropped"
+    expect ok("ledger") == listing
+    expect ok("convert stmt --version v1 --run ./renamed") == "converted 0 of 0 files\n"
+    expect refused(drop_command("Thumbs.db")) == "the ledger has no such file"
+    expect ok("add misc '*.db'") == "added 1 file to misc\n"
+    expect ok("ledger") == listing + "Thumbs.db\tmisc\t-\twaiting\t\n"
   })
 }
 

@@ -3,6 +3,10 @@ import tasks
 import server/scenarios {
   check_all_or_nothing, power_loss, read_file, remove_file, start_command, wait, write_file,
 }
+import ./events { Event, Recalled }
+import ./histories {
+  accepted, added, converted, failed, passed, registered, sampled, single_lots, with_history,
+}
 import ./stage {
   accept, append_events, fail_command, letgo, ok, rows, sampled_files, with_archive, stages,
   refused, saved, events_path, head_path, ledger_files,
@@ -91,6 +95,23 @@ test "a lot counts once, and only for a full sample that was drawn since the fai
 
     accept(new_lot("x", "v2"))
     expect detail(probe) == "needs a sample"
+  })
+}
+
+test "a version that has had five accepted lots since its failure is normal" {
+  var history: List<List<Event>> = [single_lots("abcdefgh"), accepted(1, "a"), failed(2, "b")]
+  for at, letter in ["c", "d", "e", "f", "g"] { history.push(accepted(at + 3, letter)) }
+  with_history(1, history, () => {
+    expect ok("lots").lines()[1..] == [
+      "1\tstmt\tv1\t1\t0\theld\tneeds a tightened sample, since lot 2 failed",
+      "2\tstmt\tv1\t1\t0\trejected\t1 file failed",
+      "3\tstmt\tv1\t1\t0\taccepted\tmay be retired from 2020-01-06T09:14:00.000Z",
+      "4\tstmt\tv1\t1\t0\taccepted\tmay be retired from 2020-01-06T09:16:00.000Z",
+      "5\tstmt\tv1\t1\t0\taccepted\tmay be retired from 2020-01-06T09:18:00.000Z",
+      "6\tstmt\tv1\t1\t0\taccepted\tmay be retired from 2020-01-06T09:20:00.000Z",
+      "7\tstmt\tv1\t1\t0\taccepted\tmay be retired from 2020-01-06T09:22:00.000Z",
+      "8\tstmt\tv1\t1\t0\tconverted\tneeds a sample",
+    ]
   })
 }
 
@@ -227,6 +248,17 @@ test "no run of lots that an earlier release accepted ends a stop, or lets their
   })
 }
 
+test "a version whose third lot had failed already is stopped" {
+  history = [single_lots("abcd"), failed(1, "a"), failed(2, "b"), failed(3, "c"), accepted(4, "d")]
+  with_history(1, history, () => {
+    expect ok("retire") == "no lot is due\n"
+
+    write_file("renamed", "converter v1")
+    result = letgo("convert stmt --version v1b --run ./renamed")
+    expect result.exit_code == 1 and result.stdout == "" and result.stderr.contains("stopped")
+  })
+}
+
 test "neither a power failure nor an older head ends a stop" {
   with_last_chance(() => {
     head = saved(head_path)
@@ -319,6 +351,25 @@ test "a resume gives each lot the stage that it would have had, and the count st
   })
 }
 
+test "a third failed lot stops the version, until it's resumed" {
+  with_history(1, [single_lots("abcde"), failed(1, "a"), failed(2, "b"), accepted(4, "d")], () => {
+    expect ok("fail 3 c.txt --by Kim --reason 'wrong total'").lines() == [
+      "lot 3 rejected: 1 file failed",
+      "lot 4 stopped: v1 has to be resumed or recalled",
+      "v1 stopped: too many lots failed",
+    ]
+    expect refused("sample 5").contains("stopped") and letgo("sample 5").stdout == ""
+    expect ok("resume v1 --by Lee --reason 'the three originals were bad scans'") == "v1 resumed\n"
+    expect ok("lots").lines()[1..] == [
+      "1\tstmt\tv1\t1\t0\trejected\t1 file failed",
+      "2\tstmt\tv1\t1\t0\trejected\t1 file failed",
+      "3\tstmt\tv1\t1\t0\trejected\t1 file failed",
+      "4\tstmt\tv1\t1\t0\theld\tneeds a tightened sample, since lot 3 failed",
+      "5\tstmt\tv1\t1\t0\tconverted\tneeds a tightened sample",
+    ]
+  })
+}
+
 test "whatever fails, a resume is saved completely or not at all" {
   with_policy("--stop-after 1", () => {
     for _ in 0..2 { _ = new_lot("x", "v1") }
@@ -373,6 +424,31 @@ test "versions are listed by first use, and then layouts by first lot" {
       "layout y tightened - 1",
       "layout x tightened - 0",
       "layout w normal - -",
+    ]
+  })
+}
+
+test "the standings leave out a lot that was drawn too early, or whose sample was too small" {
+  history: List<List<Event>> = [
+    added("stmt", "abcdefg") + added("card", "mn"),
+    registered("v1") + converted(1, "ab"),
+    registered("v2") + converted(2, "cd", "v2") + sampled(2, "cd"),
+    failed(1, "a") + failed(1, "b") + passed(2, "cd"),
+    converted(3, "ef", "v2") + accepted(3, "ef"),
+    converted(4, "g", "v2") + accepted(4, "g"),
+    converted(5, "mn", layout: "card") + accepted(5, "mn"),
+    registered("v3"),
+    [:recalled(Recalled { version: "v3", by: "Lee", reason: "vendor notice" })],
+  ]
+
+  with_history(2, history, () => {
+    expect ok("standing").lines() == [
+      "kind\tname\tstanding\tfailed\taccepted",
+      "version\tv1\ttightened\t1\t1",
+      "version\tv2\tnormal\t-\t-",
+      "version\tv3\trecalled\t-\t-",
+      "layout\tstmt\ttightened\t-\t1",
+      "layout\tcard\tnormal\t-\t-",
     ]
   })
 }
