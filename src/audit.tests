@@ -1,4 +1,6 @@
-import server/scenarios { main_host, move_clock, read_file, remove_file, write_file }
+import server/scenarios { CommandResult, main_host, move_clock, read_file, remove_file, write_file }
+import ./events { Changed, Event }
+import ./histories { added, converted, registered, sampled, with_history }
 import ./stage {
   accept, append_events, letgo, ok, positions, refused, rows, sampled_files, stages, with_job,
   with_lots,
@@ -151,6 +153,16 @@ test "a drawn file can't pass once it has left its lot, even if it was the only 
     _ = ok("add c 'a/[67]'")
     _ = ok("convert c --version v1 --run ./good")
     expect sampled_files(2) == ["a/5", "a/6", "a/7"]
+  })
+}
+
+test "a file that left its lot under an earlier release can't pass in its sample" {
+  left: List<Event> = [:changed(Changed { lot: 1, file: "a.txt", change: :output_gone })]
+  history = [added("stmt", "a"), registered("v1"), converted(1, "a"), sampled(1, "a"), left]
+  with_history(500, history, () => {
+    remove_file("job/outputs/a.txt.new")
+    expect letgo("pass 1.1 a.txt --by Kim")
+      == CommandResult { exit_code: 1, stderr: "letgo: that sample isn't open for verdicts\n" }
   })
 }
 

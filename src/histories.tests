@@ -3,7 +3,7 @@ import codec
 import json
 import sha256
 import server/scenarios { write_file }
-import ./events { Added, Converted, Converter, Entry, Event, Failed, Passed, Sampled }
+import ./events { Added, Converted, Converter, Entry, Event, Failed, Passed, Recalled, Sampled }
 import ./stage { events_path, head_path, ok, with_archive }
 
 fn digest(text: Str) -> Text { codec.hex(sha256.sha256(text)) }
@@ -15,8 +15,10 @@ pub fn added(layout: Str, letters: Str) -> List<Event> {
   [:added(Added { layout, files: names(letters) })]
 }
 
-pub fn registered(version: Str) -> List<Event> {
-  [:registered(Converter { version, program: digest("converter {version}"), verifier: none })]
+// The converter's bytes are "converter v1" if `release` is v1, which is the version by default.
+pub fn registered(version: Str, release: Str? = none) -> List<Event> {
+  program = digest("converter {release else version}")
+  [:registered(Converter { version, program, verifier: none })]
 }
 
 pub fn converted(lot: Int, letters: Str, version: Str = "v1", layout: Str = "stmt") -> List<Event> {
@@ -32,6 +34,10 @@ pub fn converted(lot: Int, letters: Str, version: Str = "v1", layout: Str = "stm
 
 pub fn failed(lot: Int, letter: Str) -> List<Event> {
   [:failed(Failed { lot, file: "{letter}.txt", by: "Kim", reason: "wrong total" })]
+}
+
+pub fn recalled(version: Str) -> List<Event> {
+  [:recalled(Recalled { version, by: "Lee", reason: "vendor notice" })]
 }
 
 pub fn sampled(lot: Int, letters: Str) -> List<Event> {
@@ -53,14 +59,19 @@ pub fn single_lots(letters: Str) -> List<Event> {
   events
 }
 
-// Runs a scene on a job with this history, whose events come a minute apart.
-pub fn with_history(lot_size: Int, history: [List<Event>], scene: fn()) {
+pub const usual_samples = `"normal_sample":20,"tightened_sample":50`
+
+// Runs a scene on a job with this history, whose events come a minute apart. `settings` has the
+// policy's other members, as JSON.
+pub fn with_history(
+  lot_size: Int,
+  history: [List<Event>],
+  scene: fn(),
+  settings: Str = usual_samples,
+) {
   with_archive(() => {
     _ = ok("init")
-    var lines = `{"suffix":".new","lot_size":`
-      + "{lot_size}"
-      + `,"normal_sample":20,"tightened_sample":50,"wait":0}`
-      + "\n"
+    var lines = `{"suffix":".new","wait":0,"lot_size":` + "{lot_size},{settings}\}\n"
     var at = Moment.from_seconds(1_578_301_200)
     for events in history {
       for event in events {

@@ -1,5 +1,9 @@
 import io
-import server/scenarios { main_host, move_clock, power_loss, read_file, remove_file, write_file }
+import server/scenarios {
+  CommandResult, main_host, move_clock, power_loss, read_file, remove_file, write_file,
+}
+import ./events { Event, Retiring }
+import ./histories { accepted, added, converted, failed, recalled, registered, with_history }
 import ./stage {
   accept, append_events, at_each_file_operation, by_hand, fail_command, has_original, letgo, ok,
   positions, refused, rows, sampled_files, stages, with_due_lot, with_lots,
@@ -141,6 +145,26 @@ test "a late failure that an earlier release recorded keeps its file's original"
   })
 }
 
+test "a lot that retire holds for an earlier release's failure has that file in its next sample" {
+  history = [
+    added("stmt", "abc") + registered("v1") + converted(1, "abc") + recalled("v1"),
+    registered("v2") + converted(2, "abc", "v2") + accepted(2, "ab") + failed(1, "c"),
+  ]
+
+  with_history(500, history, settings: `"normal_sample":1,"tightened_sample":2`, () => {
+    expect letgo("retire") == CommandResult {
+      exit_code: 1,
+      stderr: "letgo: lot 2: c.txt: it failed in lot 1, so this lot needs a new sample\n",
+    }
+
+    expect ok("sample 2").lines()[1..] == [
+      "2.2\ta.txt\tpending\tjob/originals/a.txt\tjob/outputs/a.txt.new",
+      "2.2\tb.txt\tpending\tjob/originals/b.txt\tjob/outputs/b.txt.new",
+      "2.2\tc.txt\tpending\tjob/originals/c.txt\tjob/outputs/c.txt.new",
+    ]
+  })
+}
+
 // Each of lot 2's files is listed as retired just if its original is gone, and then has its output.
 fn expect_true_ledger() {
   for (row, output) in [(rows("ledger")[4], "FIVE"), (rows("ledger")[5], "SIX")] {
@@ -160,6 +184,18 @@ test "whatever fails, the ledger says which originals are gone, and a rerun fini
     power_loss()
     expect positions().ends_with("2:retired 2:retired")
     expect_true_ledger()
+  })
+}
+
+test "a retire that follows an interrupted one only counts the originals that were left" {
+  history = [
+    added("stmt", "ab") + registered("v1") + converted(1, "ab") + accepted(1, "ab"),
+    [Event.retiring(Retiring { lot: 1 })],
+  ]
+
+  with_history(500, history, () => {
+    remove_file("job/originals/a.txt")
+    expect ok("retire") == "lot 1: retired 1 of 1 original\n" and not has_original("b.txt")
   })
 }
 

@@ -1,6 +1,8 @@
 import server/scenarios {
   check_all_or_nothing, check_concurrent, read_file, remove_file, run_command, write_file,
 }
+import ./events { Event, Lost }
+import ./histories { added, converted, registered, with_history }
 import ./stage {
   accept, ledger_files, letgo, make_link, move_folder, ok, refused, rows, set_mode, stages,
   with_archive, with_lots,
@@ -109,6 +111,15 @@ test "a file keeps its first layout, unless it's moved" {
     expect layouts() == "a/1=old a/2=old a/3=new a/4=new b/1=new b/2=new"
     expect ok("add old 'a/[23]' --move") == "added 1 file to old\n"
     expect layouts() == "a/1=old a/2=old a/3=old a/4=new b/1=new b/2=new"
+  })
+}
+
+test "a lost file is moved along with the waiting ones, and a converted file isn't" {
+  lost: List<Event> = [:lost(Lost { file: "b.txt" })]
+  with_history(500, [added("stmt", "abc"), registered("v1"), converted(1, "a"), lost], () => {
+    for name in ["b.txt", "c.txt"] { write_file("job/originals/{name}", "balance") }
+    expect ok("add card '*.txt' --move") == "added 2 files to card\n"
+    expect layouts() == "a.txt=stmt b.txt=card c.txt=card"
   })
 }
 

@@ -1,11 +1,13 @@
 // Easing after a clean run, and stopping a version that keeps failing.
 import tasks
 import server/scenarios {
-  check_all_or_nothing, power_loss, read_file, remove_file, start_command, wait, write_file,
+  CommandResult, check_all_or_nothing, power_loss, read_file, remove_file, start_command, wait,
+  write_file,
 }
-import ./events { Event, Recalled }
+import ./events { Event }
 import ./histories {
-  accepted, added, converted, failed, passed, registered, sampled, single_lots, with_history,
+  accepted, added, converted, failed, passed, recalled, registered, sampled, single_lots,
+  usual_samples, with_history,
 }
 import ./stage {
   accept, append_events, fail_command, letgo, ok, rows, sampled_files, with_archive, stages,
@@ -304,6 +306,22 @@ test "a stopped version converts nothing, under any name or with any program" {
   })
 }
 
+test "a converter that's both stopped and recalled is refused for both, under a third name" {
+  history = [
+    added("stmt", "a") + registered("v1") + registered("v1b", release: "v1"),
+    converted(1, "a") + failed(1, "a") + recalled("v1b"),
+  ]
+
+  with_history(500, history, settings: "{usual_samples},\"stop_after\":1", () => {
+    write_file("renamed", "converter v1")
+    expect letgo("convert stmt --version v2 --run ./renamed") == CommandResult {
+      exit_code: 1,
+      stderr: "letgo: \"v1\" is stopped, which bars its name and its converter, "
+        + "and this converter has been recalled as well\n",
+    }
+  })
+}
+
 test "a stop ends a run of the same converter, and leaves that version's lots as they are" {
   with_policy("--stop-after 1", () => {
     _ = new_lot("x", "v1")
@@ -437,8 +455,7 @@ test "the standings leave out a lot that was drawn too early, or whose sample wa
     converted(3, "ef", "v2") + accepted(3, "ef"),
     converted(4, "g", "v2") + accepted(4, "g"),
     converted(5, "mn", layout: "card") + accepted(5, "mn"),
-    registered("v3"),
-    [:recalled(Recalled { version: "v3", by: "Lee", reason: "vendor notice" })],
+    registered("v3") + recalled("v3"),
   ]
 
   with_history(2, history, () => {

@@ -1,5 +1,5 @@
 #!/usr/bin/env python3
-"""Converts with a real shell, which leaves extra files or moves the original meanwhile."""
+"""Has a real shell play converters and verifiers that misbehave."""
 from stage import enter_job, expect_conversion
 
 GOOD = 'echo BALANCE 10 > "$1"\n'
@@ -37,3 +37,17 @@ expect_conversion(1, "converted 0 of 1 file", "ann.txt", [changed])
 unpack = 'd="${0%/*}/pages"\nmkdir "$d"\necho BALANCE 10 > "$d/p"\ncat "$d/p" > "$1"\n'
 enter_job({"a.tar": unpack, "b.tar": unpack + 'chmod 555 "$d"\n', "c.tar": unpack + 'chmod 000 "$d"\n'})
 expect_conversion(0, "converted 3 of 3 files", "", [CONVERTED] * 3)
+
+# Here each original is the script that verifies it.
+enter_job({
+    "ann.txt": 'echo checked > "$1.log"\n',
+    "bo.txt": 'echo signed >> "$1"\n',
+    "cy.txt": "exit 5\n",
+})
+positions = [
+    CONVERTED,
+    ["waiting", "v1: the verifier changed the output"],
+    ["waiting", "v1: the verifier exited with 5"],
+]
+programs = ["--run", "/bin/cp", "--verify", "/bin/sh"]
+expect_conversion(1, "converted 1 of 3 files", "bo.txt", positions, programs)

@@ -17,4 +17,4 @@ enter_job(
 Path("job/outputs/ann.txt.new").write_text("BALANCE 10\n")
 Path("convert").write_text(upper)
 Path("convert").chmod(0o755)
-expect_conversion(1, "converted 0 of 0 files", "skipped", [["waiting", ""]], converter="./convert")
+expect_conversion(1, "converted 0 of 0 files", "skipped", [["waiting", ""]], ["--run", "./convert"])

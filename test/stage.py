@@ -60,9 +60,9 @@ def enter_job(originals, *later_events):
         Path("job", name).write_text(text)
 
 
-def expect_conversion(code, answer, complaint, positions, converter="/bin/sh"):
+def expect_conversion(code, answer, complaint, positions, programs=("--run", "/bin/sh")):
     """Converts stmt. `positions` has each file's position and detail afterward."""
-    ended = run("convert", "stmt", "--version", "v1", "--run", converter, code=code)
+    ended = run("convert", "stmt", "--version", "v1", *programs, code=code)
     assert ended.stdout == f"{answer}\n" and complaint in ended.stderr, ended
     listed = rows("ledger")
     assert [row[3:] for row in listed] == positions, listed
