@@ -14,7 +14,7 @@ None.
    ledger is moved while it runs.
 5. A failure puts related, unretired lots on hold, and once it's answered, no original that it holds
    is removed. A failure or a recall that's waiting is recorded before `retire` starts another lot.
-6. Every failure tightens sampling, which only eases after the full run of accepted lots.
+6. Every failure tightens sampling, which only eases after the full streak of accepted lots.
 7. While a version is stopped, it converts nothing, none of its lots is accepted, and none of their
    originals is removed. Only a recorded resume or recall ends a stop, and no crash, restart or
    older head does.
@@ -32,10 +32,10 @@ None.
   that has the failed file now. Any other lot of the same layout isn't held.
 - One failure rejects a lot, and tightens both the version that failed and the layout that it failed
   on. A recall tightens the layout of each of its version's lots.
-- Another failed file in a rejected lot starts both runs of accepted lots again, but isn't another
+- Another failed file in a rejected lot starts both streaks of accepted lots again, but isn't another
   failed lot. So a version can be tightened with no failed lots.
-- Owed files count toward the size that a sample needs for its lot to count in a run.
-- A lot stays in a run until a failure or a recall starts that run again, whatever holds the lot.
+- Owed files count toward the size that a sample needs for its lot to count in a streak.
+- A lot stays in a streak until a failure or a recall starts that again, whatever holds the lot.
 - In an earlier release's history, a lot that was accepted after its version would have been stopped
   counts for its layout, and not for its version. One that was still being inspected counts for both
   if it's accepted after the resume, and its sample was drawn since the latest failure.

@@ -123,7 +123,7 @@ history. Its samples and verdicts stand, so it may have an accepted lot that's n
 
 ## What's proved
 A *digest* is a file's SHA-256. A file is *owed* an inspection once it's drawn, fails or has its
-output edited, until it passes. A *run* is the accepted lots that count toward easing a version or a
+output edited, until it passes. A *streak* is the accepted lots that count toward easing a version or a
 layout.
 
 A version goes by its name. A failure, a stop or a recall of one version leaves the lots that the
@@ -141,10 +141,10 @@ These hold for everything that the ledger can record (src/book.stet and src/rule
   that's read may instead have the number that an earlier release would have drawn.
 - **Failures.** A rejected lot stays rejected, and remembers which files failed. A failure takes
   back the acceptance or the inspection of each of that version's lots that still has originals. It
-  tightens that version and that layout, and starts their runs again.
+  tightens that version and that layout, and starts their streaks again.
 - **Easing.** A new sample has the tightened size if its version or its layout is tightened, or its
-  lot is held for a failure, and the normal size otherwise. A lot only counts in a run of its own
-  version or layout, once it's accepted on a large enough sample that was drawn during that run.
+  lot is held for a failure, and the normal size otherwise. A lot only counts in a streak of its own
+  version or layout, once it's accepted on a large enough sample that was drawn during that streak.
   That every such lot does count, and goes on counting, is only tested.
 - **Stops.** A version that isn't recalled is stopped when `--stop-after` of its lots have failed,
   and no sooner. It stays so until it's resumed or recalled. A resume changes no lot, and leaves the

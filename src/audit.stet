@@ -33,8 +33,8 @@ pub fn check_all(job: Job) -> Outcome {
       }
 
       {
-        if ledger.book.is_waiting(name) {
-          check_waiting(edit ledger, turn, trees, name, edit result)
+        if ledger.book.needs_conversion(name) {
+          check_unconverted(edit ledger, turn, trees, name, edit result)
         } else if ledger.book.is_retired(name) and folders.has_file(trees.originals, name) {
           result.warn("{name}: it's retired, but a file of its name is among the originals")
         }
@@ -51,7 +51,13 @@ pub fn check_all(job: Job) -> Outcome {
 }
 
 // A lost file goes on being reported, and so does its output, which may be the only copy.
-fn check_waiting(edit ledger: Ledger, turn: Turn, trees: Trees, name: Str, edit report: Outcome) {
+fn check_unconverted(
+  edit ledger: Ledger,
+  turn: Turn,
+  trees: Trees,
+  name: Str,
+  edit report: Outcome,
+) {
   claim if succeeds and report.problems.size == old report.problems.size {
     look_for_original(name: name) returned true
   }

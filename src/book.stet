@@ -33,9 +33,10 @@ pub type Book {
   pub readonly next_rank: Int = 0,
   pub readonly lots: List<Lot> = [],  // numbered from 1
   pub readonly converters: Map<Text, Converter> = Map(),
-  // The files that have been drawn, have failed or have a changed output, and haven't passed since.
-  // Each is in the next sample of its lot, so a new sample is never a way around a bad file.
-  pub readonly unanswered: Set<Text> = Set(),
+  // The files that are owed an inspection: they've been drawn, have failed or have a changed
+  // output, and haven't passed since. Each is in the next sample of its lot, so a new sample is
+  // never a way around a bad file.
+  pub readonly owed: Set<Text> = Set(),
   // The unretired files whose originals were missing when they were last looked for.
   pub readonly lost: Set<Text> = Set(),
   pub readonly version_streaks: Streaks = Streaks.new(),
@@ -58,12 +59,12 @@ pub type Book {
     not @recalled_versions.has(lot.version) or lot.stage is :rejected
   }
 
-  // Only a file's latest lot can answer for it, so no other lot's acceptance removes its original.
+  // Only a file's latest lot can stand for it, so no other lot's acceptance removes its original.
   claim every at in 0..@lots.size { rules.is_latest_for_its_files(@lots[at], at + 1, @files) }
 
-  // No lot answers for a dropped file, so no acceptance removes its original. Nor is it lost.
+  // No lot stands for a dropped file, so no acceptance removes its original. Nor is it lost.
   claim every lot in @lots {
-    every name in @dropped { not rules.answers_for(lot, name) }
+    every name in @dropped { not rules.stands_for(lot, name) }
   }
 
   claim every name in @dropped { not @lost.has(name) }
@@ -194,11 +195,9 @@ pub fn Book.apply(edit self, event: Event, now: Moment) {
 
   // A file that's drawn, fails or is edited is owed an inspection, and only its own pass ends that.
   claim if succeeds { rules.owes_inspections(self, event) }
-  claim every name in old @unanswered {
-    @unanswered.has(name) or rules.is_pass_for(old self, event, name)
-  }
+  claim every name in old @owed { @owed.has(name) or rules.is_pass_for(old self, event, name) }
 
-  claim if event is :retiring(_) { @unanswered == old @unanswered }
+  claim if event is :retiring(_) { @owed == old @owed }
 
   // A file whose original is missing is lost, and stays so until that's back.
   claim if succeeds { rules.notes_losses(self, event) }
@@ -329,11 +328,14 @@ pub fn Book.file_names(self) -> List<Text> {
   names
 }
 
-// Whether the file has yet to be converted, or has to be converted again. It may be lost.
-pub fn Book.is_waiting(self, name: Str) -> Bool { @has_file(name) and @current_lot(name) is none }
+// Whether the file has yet to be converted, or has to be converted again. Its position is then
+// `waiting` or `lost`.
+pub fn Book.needs_conversion(self, name: Str) -> Bool {
+  @has_file(name) and @current_lot(name) is none
+}
 
 fn Book.add(edit self, added: Added) {
-  if added.files.any(name => @has_file(name) and not @is_waiting(name)) {
+  if added.files.any(name => @has_file(name) and not @needs_conversion(name)) {
     fail Refusal.already_converted
   }
 
@@ -352,7 +354,7 @@ fn Book.add(edit self, added: Added) {
 
 fn Book.drop_file(edit self, name: Str) {
   if not @has_file(name) { fail Refusal.unknown_file }
-  if not @is_waiting(name) or @lost.has(name) { fail Refusal.not_waiting }
+  if not @needs_conversion(name) or @lost.has(name) { fail Refusal.not_waiting }
   @dropped.add(name)
 }
 
@@ -390,7 +392,7 @@ pub fn Book.conversion_refusal(self, name: Str, layout: Str, version: Str) -> Re
   if not @converters.has(version) { return :unknown_version }
   if @recalled_versions.has(version) { return :recalled }
   if file.layout != layout { return :other_layout }
-  if not @is_waiting(name) { return :already_converted }
+  if not @needs_conversion(name) { return :already_converted }
 
   // The same output could otherwise go through new lots until a sample happened to miss it.
   if file.lots.any(
@@ -455,8 +457,8 @@ pub fn Book.sampling_plan(self, number: Int) -> Plan {
   lot = @lot(number)
   names = lot.kept_files()
   Plan {
-    required: names.filter(name => @unanswered.has(name)),
-    candidates: names.filter(name => not @unanswered.has(name)),
+    required: names.filter(name => @owed.has(name)),
+    candidates: names.filter(name => not @owed.has(name)),
     count: @policy.sample_size(@is_tightened(lot)),
   }
 }
@@ -480,7 +482,7 @@ fn Book.begin_inspection(edit self, sampled: Sampled) {
 
   at = @index_of(sampled.lot)
   @lots[at].begin_inspection(sampled.files)
-  @unanswered.extend(sampled.files)
+  @owed.extend(sampled.files)
   @version_streaks.note_draw(@lots[at].version, sampled.lot)
   @layout_streaks.note_draw(@lots[at].layout, sampled.lot)
 }
@@ -488,7 +490,7 @@ fn Book.begin_inspection(edit self, sampled: Sampled) {
 fn Book.pass(edit self, verdict: Passed, now: Moment) {
   at = @index_of(verdict.lot)
   @lots[at].pass(verdict.round, verdict.file, now)
-  @unanswered.swap_remove(verdict.file)
+  @owed.swap_remove(verdict.file)
 
   lot = @lots[at]
   if lot.stage is :accepted(_)
@@ -512,7 +514,7 @@ fn Book.fail_file(edit self, verdict: Failed) {
   version = @lots[at].version
   @count_failure(version, is_first_in_lot: @lots[at].failed.is_empty())
   @lots[at].fail_file(verdict.file)
-  @unanswered.add(verdict.file)
+  @owed.add(verdict.file)
   @layout_streaks.tighten(@lots[at].layout)
   for other in 0..@lots.size {
     invariant every done in 0..other {
@@ -549,7 +551,7 @@ fn Book.reopen(edit self, reopened: Reopened) {
   proved require @removal is none
 
   Reopened { lot: number, file: name, failed_lot } = reopened
-  if not @lot(failed_lot).failed.has(name) or not @unanswered.has(name) { fail Refusal.no_failure }
+  if not @lot(failed_lot).failed.has(name) or not @owed.has(name) { fail Refusal.no_failure }
   if not @lot(number).keeps(name) { fail Refusal.not_a_member }
   @lots[@index_of(number)].hold(:related_failure(failed_lot))
 }
@@ -591,13 +593,13 @@ fn Book.note_change(edit self, changed: Changed) {
   @lots[@index_of(changed.lot)].note_change(changed.file, changed.change)
 
   // The edit may have been a correction, so someone has to look at what the converter makes of it.
-  if changed.change is :output_edited(_) | :output_changed(_) { @unanswered.add(changed.file) }
+  if changed.change is :output_edited(_) | :output_changed(_) { @owed.add(changed.file) }
   if changed.change is :original_gone { @lost.add(changed.file) }
 }
 
 fn Book.note_loss(edit self, name: Str) {
   if not @has_file(name) { fail Refusal.unknown_file }
-  if not @is_waiting(name) { fail Refusal.already_converted }
+  if not @needs_conversion(name) { fail Refusal.already_converted }
   @lost.add(name)
 }
 

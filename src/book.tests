@@ -133,7 +133,9 @@ test "what's left of a partly retired lot can still be held or rejected" {
   expect not state.is_due(1, start + 48h) and state.sampling_plan(1).candidates == ["a2"]
 
   state.reject(1, "a1")
-  expect state.is_retired("a1") and not state.is_waiting("a1") and state.is_waiting("a2")
+  expect state.is_retired("a1")
+    and not state.needs_conversion("a1")
+    and state.needs_conversion("a2")
 }
 
 test "a version never gets another try at a file, however many lots it has been through since" {

@@ -5,7 +5,7 @@ import sim
 import system
 import server/scenarios { CommandResult, read_file, start_command, wait, write_file }
 import ./stage {
-  at_each_file_operation, by_hand, drop_command, letgo, make_link, move_folder, ok, rows, set_mode,
+  at_each_file_operation, by_hand, drop_command, letgo, make_link, move_path, ok, rows, set_mode,
   with_job,
 }
 
@@ -86,13 +86,13 @@ test "a private original that's away when its converter ends gets no output unti
     make_private("job/originals/b/1")
     running = start_command("job convert b --version v1 --run ./slow")
     wait(10s)
-    move_folder("job/originals/b/1", "away")
+    move_path("job/originals/b/1", "away")
     code = running.wait_for_exit(5m)
     expect permissions("job/outputs/b/1.up") is none
     expect code == 1 and running.stdout() == "converted 1 of 2 files\n"
     expect running.stderr().contains("b/1") and rows("ledger")[4][3] == "lost"
 
-    move_folder("away", "job/originals/b/1")
+    move_path("away", "job/originals/b/1")
     expect ok("convert b --version v1 --run ./slow") == "converted 1 of 1 file\n"
     expect permissions("job/outputs/b/1.up") == (0o600, 1234)
   })
@@ -106,7 +106,7 @@ fn StandIn.moved(self) -> Path {
 }
 
 fn StandIn.arrive(self) {
-  move_folder(@moved(), "job/originals/away")
+  move_path(@moved(), "job/originals/away")
   match self {
     :nothing => {}
     :twin | :other_parent => write_file("job/originals/b/1", "five")
@@ -118,8 +118,8 @@ fn StandIn.arrive(self) {
 }
 
 fn StandIn.leave(self) {
-  if self is not :nothing { move_folder(@moved(), "gone") }
-  move_folder("job/originals/away", @moved())
+  if self is not :nothing { move_path(@moved(), "gone") }
+  move_path("job/originals/away", @moved())
 }
 
 // Runs a scene in which the private b/1 and a/1 are the files of the layout c.

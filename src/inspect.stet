@@ -1,4 +1,5 @@
-// The inspectors' commands: drawing a sample, and recording verdicts on it.
+// The commands that judge a converter's work: `sample`, `pass` and `fail` for a lot, and `recall`
+// and `resume` for a whole version.
 import ./audit
 import ./book { Book }
 import ./events { Failed, Passed, Recalled, Resumed, Sampled }

@@ -4,7 +4,7 @@ import server/scenarios {
   main_host, move_clock, power_loss, read_file, remove_file, start_command, wait, write_file,
 }
 import ./stage {
-  accept, append_events, events_path, fail_command, head_path, letgo, make_link, move_folder, ok,
+  accept, append_events, events_path, fail_command, head_path, letgo, make_link, move_path, ok,
   positions, rows, sampled_files, saved, stages, with_job, with_lots,
 }
 
@@ -49,7 +49,7 @@ test "a removal isn't settled while its originals can't be looked at" {
 
 test "an original that's hidden behind a link isn't taken to be retired" {
   with_interrupted_removal(() => {
-    move_folder("job/originals/b", "job/originals/moved")
+    move_path("job/originals/b", "job/originals/moved")
     make_link("moved", "job/originals/b")
     expect positions().ends_with("2:accepted 2:accepted")
   })
@@ -57,10 +57,10 @@ test "an original that's hidden behind a link isn't taken to be retired" {
 
 test "a file that was settled as retired while its folder was away is reported once it's back" {
   with_interrupted_removal(() => {
-    move_folder("job/originals/b", "away")
+    move_path("job/originals/b", "away")
     expect positions().ends_with("2:retired 2:retired")
 
-    move_folder("away", "job/originals/b")
+    move_path("away", "job/originals/b")
     result = letgo("check")
     expect result.exit_code == 1 and result.stderr.contains("b/2")
     expect result.stdout == "2 of 2 lots unchanged\n" and not result.stderr.contains("b/1")

@@ -75,8 +75,8 @@ type Action =
   | convert(layout: Label, Convert)  // convert a layout's waiting files
   | sample(lot: Int)  // show a lot's sample, and draw it if there's none
   | pass(sample: SampleName, file: Text, Pass)  // record that a sampled file's output is right
-  | fail(lot: Int, file: Text, Fail)  // record that an output is wrong, sampled or not
-  | recall(version: Label, Fail)  // reject all of a faulty converter's lots
+  | fail(lot: Int, file: Text, Fault)  // record that an output is wrong, sampled or not
+  | recall(version: Label, Fault)  // reject all of a faulty converter's lots
   | resume(version: Label, Resume)  // let a stopped version go on, with tightened samples
   | check  // compare the files with the ledger, and reopen the lots that have changed
   | retire(Retire)  // remove the originals of the accepted lots whose wait is over
@@ -145,12 +145,13 @@ data Pass {
 
 Pass is cli.Cli { by as "--by NAME" }
 
-data Fail {
+// The options of both `fail` and `recall`.
+data Fault {
   by: Words,      // the inspector
   reason: Words,  // what's wrong
 }
 
-Fail is cli.Cli {
+Fault is cli.Cli {
   by as "--by NAME"
   reason as "--reason TEXT"
 }

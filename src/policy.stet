@@ -19,7 +19,9 @@ pub data Policy {
 
 pub Policy is Json { is_saved = true }
 
-// Returns the output's path below the outputs. One suffix for the whole job keeps any two apart.
+// Returns the output's path below the outputs. No two files get the same path, but one's output can
+// have the name of another's folder, as `c` and `c.d/e` do with the suffix `.d`. The one that comes
+// second then isn't converted.
 pub fn Policy.output_of(self, name: Str) -> Text { "{name}{@suffix}" }
 
 pub fn Policy.sample_size(self, is_tightened: Bool) -> Count {

@@ -62,7 +62,7 @@ fn retire_lot(
   claim before remove_original(_, _, _, _, _) { folders.sync_with_parents returned _ }
 
   // An earlier release left a lot accepted when one of its files failed in an earlier lot.
-  if names.first_where(name => ledger.book.unanswered.has(name)) is some(file) {
+  if names.first_where(name => ledger.book.owed.has(name)) is some(file) {
     failed_lot = ledger.book.last_failure(file) else panic("any other cause holds the file's lot")
     ledger.record(turn, :reopened(Reopened { lot: number, file, failed_lot }))
     ledger.commit(turn)
@@ -111,7 +111,7 @@ fn remove_original(ledger: Ledger, turn: Turn, trees: Trees, number: Int, name: 
   proved require not ledger.book.stopped_versions.has(ledger.book.lots[number - 1].version)
 
   // The file has passed since it was last drawn, failed or edited, in whichever lot that was.
-  proved require not ledger.book.unanswered.has(name)
+  proved require not ledger.book.owed.has(name)
 
   claim before io.Folder.remove(tree, removed, _) {
     tree.name == trees.originals.name

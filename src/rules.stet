@@ -140,13 +140,13 @@ spec fn accepts_in_full(state: Book, event: Event, number: Int, owner: Owner) ->
       or lot.sample.size >= state.policy.lot_size)
 }
 
-spec fn is_short_of_a_run(state: Book, streaks: Streaks, name: Text) -> Bool {
+spec fn is_short_of_a_streak(state: Book, streaks: Streaks, name: Text) -> Bool {
   streaks.by_name.get(name) is some(streak) and streak.accepted.size < state.policy.relax_after
 }
 
 pub spec fn needs_tightened_sample(state: Book, lot: Lot) -> Bool {
-  is_short_of_a_run(state, state.version_streaks, lot.version)
-    or is_short_of_a_run(state, state.layout_streaks, lot.layout)
+  is_short_of_a_streak(state, state.version_streaks, lot.version)
+    or is_short_of_a_streak(state, state.layout_streaks, lot.layout)
     or lot.stage is :held(:related_failure(_))
 }
 
@@ -164,7 +164,7 @@ pub spec fn has_taken_effect(state: Book, verdict: Failed) -> Bool {
 // A lot counts at its first failed file, and the count starts again if the version was normal.
 pub spec fn counts_failure(before: Book, after: Book, verdict: Failed) -> Bool {
   lot = before.lots.get(verdict.lot - 1) else return false
-  earlier = if is_short_of_a_run(before, before.version_streaks, lot.version) {
+  earlier = if is_short_of_a_streak(before, before.version_streaks, lot.version) {
     before.failed_lots.get(lot.version) else 0
   } else {
     0
@@ -238,10 +238,10 @@ pub spec fn keeps_versions(before: Book, after: Book) -> Bool {
 
 pub spec fn owes_inspections(state: Book, event: Event) -> Bool {
   match event {
-    :sampled(sampled) => every name in sampled.files { state.unanswered.has(name) }
-    :failed(verdict) => state.unanswered.has(verdict.file)
-    :changed(changed) => changed.change is not :output_edited(_) | :output_changed(_)
-      or state.unanswered.has(changed.file)
+    :sampled(sampled) => every name in sampled.files { state.owed.has(name) }
+    :failed(verdict) => state.owed.has(verdict.file)
+    :changed(changed) =>
+      changed.change is not :output_edited(_) | :output_changed(_) or state.owed.has(changed.file)
     else => true
   }
 }
@@ -275,7 +275,7 @@ pub spec fn has_original(lot: Lot, name: Text) -> Bool {
 }
 
 pub spec fn has_owed_files(state: Book, lot: Lot, sample: [Text]) -> Bool {
-  every name in state.unanswered { not has_original(lot, name) or sample.has(name) }
+  every name in state.owed { not has_original(lot, name) or sample.has(name) }
 }
 
 pub spec fn has_enough_others(state: Book, lot: Lot, sample: [Text]) -> Bool {
@@ -300,7 +300,7 @@ spec fn has_others(state: Book, lot: Lot, sample: [Text], is_tightened: Bool) ->
 pub spec fn other_files(state: Book, lot: Lot) -> [Text] {
   lot.members.keys()
     .filter(name => has_original(lot, name))
-    .filter(name => not state.unanswered.has(name))
+    .filter(name => not state.owed.has(name))
 }
 
 spec fn has_retired(lot: Lot, name: Text) -> Bool {
@@ -372,7 +372,7 @@ pub spec fn is_latest_for_its_files(lot: Lot, number: Int, files: Map<Text, File
   }
 }
 
-pub spec fn answers_for(lot: Lot, name: Text) -> Bool {
+pub spec fn stands_for(lot: Lot, name: Text) -> Bool {
   lot.members.get(name) is some(member) and (lot.stage is not :rejected or member.fate is not :kept)
 }
 
@@ -381,7 +381,7 @@ pub spec fn is_waiting(state: Book, name: Text) -> Bool {
   state.files.has(name)
     and not state.dropped.has(name)
     and not state.lost.has(name)
-    and every lot in state.lots { not answers_for(lot, name) }
+    and every lot in state.lots { not stands_for(lot, name) }
 }
 
 pub spec fn remembers_lots(before: File, after: File?) -> Bool {

@@ -1,4 +1,4 @@
-// Creating a job, and telling it which files to convert.
+// The commands that create a job and say which files are in it: `init`, `add` and `drop`.
 import error
 import glob
 import io
@@ -41,7 +41,7 @@ pub fn add_files(job: Job, layout: Str, pattern: Str, moves: Bool) -> Outcome {
 
   names = found.filter(name => {
     if not ledger.book.has_file(name) { return true }
-    moves and ledger.book.files[name].layout != layout and ledger.book.is_waiting(name)
+    moves and ledger.book.files[name].layout != layout and ledger.book.needs_conversion(name)
   })
 
   // This keeps the ledger's lines to a length that other tools can read.

@@ -4,7 +4,7 @@ import server/scenarios {
 import ./events { Event, Lost }
 import ./histories { added, converted, registered, with_history }
 import ./stage {
-  accept, ledger_files, letgo, make_link, move_folder, ok, refused, rows, set_mode, stages,
+  accept, ledger_files, letgo, make_link, move_path, ok, refused, rows, set_mode, stages,
   with_archive, with_lots,
 }
 
@@ -93,7 +93,7 @@ test "nothing that another job keeps among the originals is added, and all the r
 
     place = each("theirs", "a/theirs")
     among_originals = Path.inside("job/originals", place) else panic("it's a plain path")
-    move_folder("second/{each("originals", "outputs", "ledger")}", among_originals)
+    move_path("second/{each("originals", "outputs", "ledger")}", among_originals)
     _ = ok("init")
     _ = letgo("add new '{each("**", "**/*", "{place}/*", "{place}/.letgo/job")}'")
     _ = ok("add new '[ab]/[1-4]'")
@@ -172,9 +172,9 @@ test "a folder that isn't the job's own is refused" {
 }
 
 fn swap_folders(first: Path, second: Path) {
-  move_folder(first, "aside")
-  move_folder(second, first)
-  move_folder("aside", second)
+  move_path(first, "aside")
+  move_path(second, first)
+  move_path("aside", second)
 }
 
 test "the originals and the outputs aren't taken for each other" {

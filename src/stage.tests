@@ -185,7 +185,7 @@ pub fn by_hand<R, E: Shown>(act: fn() -> R fails E) -> R {
   main_host().run_function(() => act() catch e { panic("{e}") })
 }
 
-pub fn move_folder(from: Path, to: Path) { by_hand(() => io.rename(from, to)) }
+pub fn move_path(from: Path, to: Path) { by_hand(() => io.rename(from, to)) }
 
 pub fn make_link(target: Path, at: Path) { by_hand(() => file_details.make_symlink(target, at)) }
 

@@ -1,4 +1,4 @@
-// Easing after a clean run, and stopping a version that keeps failing.
+// Easing after a streak of accepted lots, and stopping a version that keeps failing.
 import tasks
 import server/scenarios {
   CommandResult, check_all_or_nothing, power_loss, read_file, remove_file, start_command, wait,
@@ -45,7 +45,7 @@ fn reject(lot: Int, file: Int = 1) -> Text {
 
 fn detail(lot: Int) -> Text { rows("lots")[lot - 1][6] }
 
-test "a run of accepted lots eases its version and its layout, until the next failure" {
+test "a streak of accepted lots eases its version and its layout, until the next failure" {
   with_policy("--relax-after 2", () => {
     _ = reject(new_lot("x", "v1"))
     probes = [new_lot("y", "v1"), new_lot("x", "v2")]
@@ -222,13 +222,13 @@ test "a lot counts toward a stop at its first failed file, even if it's retired"
 test "failed lots add up until the version is back to normal" {
   with_policy("--stop-after 2 --relax-after 2", () => {
     _ = reject(new_lot("x", "v1"))
-    run = each(1, 2)
-    for _ in 0..run { accept(new_lot("x", "v1")) }
-    expect reject(new_lot("x", "v1")).ends_with("{stop_line}\n") == (run == 1)
+    streak = each(1, 2)
+    for _ in 0..streak { accept(new_lot("x", "v1")) }
+    expect reject(new_lot("x", "v1")).ends_with("{stop_line}\n") == (streak == 1)
   })
 }
 
-test "no run of lots that an earlier release accepted ends a stop, or lets their originals go" {
+test "no streak of lots that an earlier release accepted ends a stop, or lets their originals go" {
   with_policy("--stop-after 1 --relax-after 1", () => {
     for _ in 0..2 { _ = new_lot("x", "v1") }
     _ = reject(1)

@@ -2,7 +2,7 @@
 import server/scenarios { move_clock, remove_file, start_command, write_file }
 import ./stage {
   accept, at_each_file_operation, events_path, fail_command, has_original, letgo, make_link,
-  move_folder, ok, rows, saved, with_job,
+  move_path, ok, rows, saved, with_job,
 }
 
 pub type Upset = lock_removed | ledger_swapped
@@ -20,7 +20,7 @@ pub fn copy_ledger() {
 }
 
 pub fn link_to_copy() {
-  move_folder("job/ledger", "former")
+  move_path("job/ledger", "former")
   make_link("../elsewhere", "job/ledger")
 }
 
