@@ -4,8 +4,8 @@ import ./book { Book }
 import ./digests
 import ./events { Changed, Found, Lost }
 import ./folders { Job, Trees }
-import ./journal { Turn }
 import ./ledger { Ledger }
+import ./locks { Turn }
 import ./lots { Change, Digest, Member }
 import ./outcome { Outcome }
 import ./rules

@@ -10,8 +10,8 @@ import ./book { Book }
 import ./converter { Draft, Programs, Unconvertible }
 import ./events { Converted, Converter, NotConverted }
 import ./folders { Job, Trees, own_folder }
-import ./journal { Turn }
 import ./ledger { Ledger }
+import ./locks { Turn }
 import ./outcome { Outcome }
 import ./refusals { Refusal }
 import ./rules
@@ -40,10 +40,7 @@ type Run {
 
 pub fn convert_layout(job: Job, layout: Str, programs: Programs, workers: Workers) -> Outcome {
   var run = Run { ledger: Ledger.open(job), trees: job.open_trees(), layout, programs, workers }
-  _lock = folders.lock("{job.ledger}/convert.lock", 0s) catch io.Error { reason: :busy, .. } {
-    fail error.other("another convert is running")
-  }
-
+  _lock = locks.lock_for_convert(job)
   names = run.begin()
   _ = work.discard(run.trees.outputs, work.folder)
   for batch in names.chunks(workers * files_per_worker) {

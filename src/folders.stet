@@ -25,23 +25,11 @@ pub fn Trees.path_to(self, below: Str) -> Path {
   @outputs_path.inside(below) else panic("the name was made from one in a listing")
 }
 
-// A removal holds this until it ends, and whoever settles one waits for it. It's not among the
-// ledger's files, so it holds whatever is done to those.
-pub fn Trees.lock_for_removal(self) -> io.Lock { @outputs.subfolder(own_folder).lock() }
-
 // A new folder is private, since it will hold statements or their names. To share one, make it
 // beforehand.
 pub fn make_if_missing(folder: Path) {
   if not io.exists(folder) { io.make_private_folders(folder) }
   io.sync_parent(folder)
-}
-
-// Holds the lock until the result is dropped. `io.lock` would make a file that only this user can
-// open, which would shut out the other inspectors.
-pub fn lock(path: Path, wait: Duration = forever) -> io.File {
-  file = io.open_to_write(path, durable: false)
-  file.lock(wait)
-  file
 }
 
 // Marks the originals and the outputs as this job's. It's safe to repeat after a crash.

@@ -8,7 +8,7 @@ import codec
 import io
 import json { Json }
 import sha256 { Sha256 }
-import ./folders
+import ./locks { LostTurn, Turn }
 
 pub data Damaged { reason: LogLine }
 
@@ -16,12 +16,8 @@ Damaged is Shown {
   fn text(self) -> LogLine { "the ledger is damaged, and has to be restored: {@reason}" }
 }
 
-// Another run may have had a turn during this one's. What it was writing may not have been saved.
-pub data LostTurn {}
-
 const lines_name = "events.jsonl"
 const head_name = "head.json"
-const lock_name = "turn.lock"
 
 data Head { size: Size, sha256: Text }
 Head is Json { is_saved = true }
@@ -29,23 +25,6 @@ Head is Json { is_saved = true }
 // `size` and `hash` cover the lines that this run has read or written, and `tail` is what it last
 // saw after them.
 pub type Journal { folder: Path, size: Size = 0, hash: Sha256 = Sha256.new(), tail: List<u8> = [] }
-
-// The right to append, which one run has at a time. It's lost if someone removes the lock, or puts
-// another folder in the journal's place. All of a turn's writes go to the folder that it began in,
-// so that no other gets a head without its lines.
-pub type Turn { folder: io.Folder, lock: io.File, path: Path }
-
-fn Turn.is_held(self) -> Bool {
-  are_same(io.stat(@path), @folder.stat()) and are_same(@folder.stat(lock_name), @lock.stat())
-}
-
-fn are_same(named: io.Stat?, opened: io.Stat?) -> Bool {
-  named is some(a) and opened is some(b) and a.is_same_file(b)
-}
-
-pub fn Turn.confirm(self) {
-  if not @is_held() { fail LostTurn {} }
-}
 
 pub fn Journal.new(folder: Path) -> Journal { Journal { folder } }
 
@@ -70,19 +49,6 @@ pub fn Journal.create(edit self, turn: Turn, first_line: Str) {
   @tail = io.read(@lines_path()) catch io.Error { reason: :missing, .. } { [] }
   if @tail.count(byte => byte == '\n') > 1 { fail Damaged { reason: "head.json is missing" } }
   @append(turn, "{first_line}\n")
-}
-
-pub fn Journal.take_turn(self) -> Turn {
-  // Locks aren't fair, so a run that takes many turns could keep an inspector waiting. Whoever
-  // is next holds the gate, which keeps the current run from going again first.
-  _gate = folders.lock("{@folder}/gate.lock")
-  loop {
-    folder = io.Folder.open_to_edit(@folder)
-    lock = folder.open_to_write(lock_name, durable: false)
-    lock.lock()
-    turn = Turn { folder, lock, path: @folder }
-    if turn.is_held() { return turn }
-  }
 }
 
 // Passes on each committed line that this run hasn't seen. Those never change, so it needs no turn.
@@ -136,7 +102,7 @@ pub fn Journal.read_tail(edit self) -> List<u8> {
   @tail.clear()
   file = io.open(@lines_path())
   if file.size() != @size {
-    file.lock(shared: true)  // This waits for a batch that's being written.
+    locks.lock_lines_to_read(file)
     file.sync()
     @tail = file.reader(at: @size).read_all()
   }
@@ -180,11 +146,10 @@ pub fn Journal.append(edit self, turn: Turn, lines: Str) {
   @save_head(turn, lines)
 }
 
-// A turn can be lost at any moment. So the file has a lock of its own while it's written, and is
-// only written if it has nothing that this run hasn't seen.
+// A turn can be lost at any moment, so the file is only written if it has nothing that this run
+// hasn't seen.
 fn Journal.open_as_last_seen(self, turn: Turn) -> io.Appender {
-  turn.confirm()
-  lines = turn.folder.open_appender(lines_name)
+  lines = locks.lock_lines_to_write(turn, lines_name)
   if lines.size != @size + @tail.size or lines.file.reader(at: @size).read_all() != @tail {
     fail LostTurn {}
   }

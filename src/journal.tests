@@ -7,12 +7,12 @@ with Fs, Disk, FileInfo, FileControl = FakeDisk.new(), Random = FakeRandom.new()
 fn create() {
   io.make_folders("log")
   var journal = Journal.new("log")
-  journal.create(journal.take_turn(), "first")
+  journal.create(locks.take_turn("log"), "first")
 }
 
 fn add(lines: Str) {
   var journal = Journal.new("log")
-  turn = journal.take_turn()
+  turn = locks.take_turn("log")
   journal.read_on(_ => {})
   _ = journal.read_tail()
   journal.append(turn, lines)

@@ -8,7 +8,8 @@ import json
 import ./book { Book }
 import ./events { Entry, Event, Retired }
 import ./folders { Job }
-import ./journal { Damaged, Journal, Turn }
+import ./journal { Damaged, Journal }
+import ./locks { Turn }
 import ./policy { Policy }
 import ./refusals { Refusal }
 import ./rules
@@ -73,12 +74,12 @@ fn unreadable() -> Damaged {
 pub fn Ledger.take_turn(edit self) -> Turn {
   require @is_committed()
 
-  turn = @log.take_turn()
+  turn = locks.take_turn(@job.ledger)
   @log.read_on(line => replay(edit @book, line))
   standing = tail.replay(edit @book, @log.read_tail())
   if not standing.is_empty() { @log.replace_tail(turn, standing) }
   if @book.removal is some(removal) {
-    _removing = @job.open_trees().lock_for_removal()
+    _removing = locks.lock_for_removal(@job.open_trees())
     _ = @settle_removal(turn, @book.lot(removal.lot).kept_files())
   }
 

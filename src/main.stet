@@ -12,9 +12,9 @@ import ./converter { Programs }
 import ./digests
 import ./folders { Job }
 import ./inspect { SampleName }
-import ./journal { Damaged, LostTurn }
+import ./journal { Damaged }
 import ./ledger
-import ./notices
+import ./locks { LostTurn }
 import ./outcome { Outcome }
 import ./policy { Count, Policy, Suffix }
 import ./refusals { Refusal }
@@ -37,7 +37,6 @@ claim never uses io.Folder.rename_new except [convert.move_into_place]
 claim never uses files except [
   files.read,
   file_details.set_metadata,
-  io.File.lock,
   io.File.sync,
   io.Folder.create_new,
   io.Folder.make_folders,
@@ -50,14 +49,15 @@ claim never uses files except [
   converter.Programs.run,
   digests.copy_file,
   folders.Job.mark_trees,
-  folders.Trees.lock_for_removal,
-  folders.lock,
   folders.make_if_missing,
   journal.Journal.append,
   journal.Journal.replace_tail,
-  journal.Journal.take_turn,
-  notices.are_down,
-  notices.post,
+  locks.are_notices_down,
+  locks.lock_for_convert,
+  locks.lock_for_removal,
+  locks.lock_lines_to_read,
+  locks.post_notice,
+  locks.take_turn,
 ]
 
 // Converts records in lots, and removes the originals of those that pass a random inspection.
@@ -201,24 +201,20 @@ fn run(job: Job, action: Action) -> Outcome {
     }
     :sample(lot) => inspect.show_sample(job, lot)
     :pass(sample, file, options) => inspect.pass_file(job, sample, file, options.by)
-    :fail(lot, file, options) =>
-      with_notice(job, () => inspect.fail_file(job, lot, file, options.by, options.reason))
-    :recall(version, options) =>
-      with_notice(job, () => inspect.recall_version(job, version, options.by, options.reason))
+    :fail(lot, file, Fault { by, reason }) => {
+      _notice = locks.post_notice(job)
+      locks.retry_after_lost_turns(() => inspect.fail_file(job, lot, file, by, reason))
+    }
+    :recall(version, Fault { by, reason }) => {
+      _notice = locks.post_notice(job)
+      locks.retry_after_lost_turns(() => inspect.recall_version(job, version, by, reason))
+    }
     :resume(version, options) => inspect.resume_version(job, version, options.by, options.reason)
     :check => audit.check_all(job)
     :retire(options) => retire.retire_due_lots(job, options.dry_run)
     :lots => reports.list_lots(ledger.read_book(job))
     :ledger => reports.list_files(ledger.read_book(job))
     :standing => reports.list_standings(ledger.read_book(job))
-  }
-}
-
-// Holds `retire` off until a failure or a recall has been recorded. Repeating one changes nothing.
-fn with_notice<E>(job: Job, command: fn() -> Outcome fails E | LostTurn) -> Outcome {
-  _notice = notices.post(job)
-  loop {
-    return command() catch LostTurn(_) { continue }
   }
 }
 

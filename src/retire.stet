@@ -4,9 +4,8 @@ import io
 import ./audit
 import ./events { Reopened, Retiring }
 import ./folders { Job, Trees }
-import ./journal { Turn }
 import ./ledger { Ledger }
-import ./notices
+import ./locks { Turn }
 import ./outcome { Outcome }
 
 pub fn retire_due_lots(job: Job, is_dry_run: Bool) -> Outcome {
@@ -16,8 +15,8 @@ pub fn retire_due_lots(job: Job, is_dry_run: Bool) -> Outcome {
 
   // Since the lot's turn began, it has looked for a waiting failure or recall, and found none.
   claim before retire_lot(_, _, _, _, _, _) {
-    last notices.are_down returned true
-      and after Ledger.take_turn returned _ { notices.are_down called }
+    last locks.are_notices_down returned true
+      and after Ledger.take_turn returned _ { locks.are_notices_down called }
   }
 
   var ledger = Ledger.open(job), result = Outcome.new()
@@ -44,10 +43,10 @@ fn take_turn_after_failures(edit ledger: Ledger) -> Turn {
   loop {
     {
       turn = ledger.take_turn()
-      if notices.are_down(ledger.job, 0s) { return turn }
+      if locks.are_notices_down(ledger.job, 0s) { return turn }
     }
 
-    _ = notices.are_down(ledger.job, forever)
+    _ = locks.are_notices_down(ledger.job, forever)
   }
 }
 
@@ -74,7 +73,7 @@ fn retire_lot(
 
   // The outputs were synced when they were made, but may have been restored or moved since.
   folders.sync_with_parents(trees.outputs, names.map(name => ledger.book.policy.output_of(name)))
-  _removing = trees.lock_for_removal()
+  _removing = locks.lock_for_removal(trees)
   ledger.record(turn, :retiring(Retiring { lot: number }))
   ledger.commit(turn)
 

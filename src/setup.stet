@@ -7,6 +7,7 @@ import ./events { Added, Dropped }
 import ./folders { Job }
 import ./journal { Journal }
 import ./ledger { Ledger }
+import ./locks
 import ./outcome { Outcome, printable }
 import ./policy { Policy }
 
@@ -18,7 +19,7 @@ pub fn create_job(job: Job, policy: Policy) {
 
   folders.make_if_missing(job.ledger)
   var log = Journal.new(job.ledger)
-  turn = log.take_turn()
+  turn = locks.take_turn(job.ledger)
   if log.exists() { fail error.other("this job has been created already") }
 
   folders.make_if_missing(job.outputs)
@@ -58,13 +59,13 @@ pub fn drop_file(job: Job, file: Str, by: Str, reason: Str) -> Outcome {
     files.read,
     io.Folder.open_to_edit,
     io.Folder.sync_all,
-    io.File.lock,
     io.File.sync,
     io.sync,
-    folders.Trees.lock_for_removal,
     Journal.append,
     Journal.replace_tail,
-    Journal.take_turn,
+    locks.lock_for_removal,
+    locks.lock_lines_to_read,
+    locks.take_turn,
   ]
 
   var ledger = Ledger.open(job)

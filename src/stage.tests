@@ -6,6 +6,7 @@ import system
 import tasks
 import server/scenarios { CommandResult, main_host, move_clock, read_file, run_command }
 import ./journal { Journal }
+import ./locks
 import ./main
 
 // Plays the converters and the verifier. A good conversion is the original in capitals.
@@ -221,7 +222,7 @@ pub fn append_events(day: Str, events: [Str]) {
   lines = events.map(event => `{"at":"` + day + `T12:00:00Z","event":` + event + "}\n").join("")
   by_hand(() => {
     var log = Journal.new("job/ledger")
-    turn = log.take_turn()
+    turn = locks.take_turn("job/ledger")
     log.read_on(_ => {})
     log.append(turn, lines)
   })
