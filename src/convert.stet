@@ -177,10 +177,8 @@ fn Run.make_drafts(self, names: [Text], folder: Str) -> List<Attempt> {
 
   @trees.outputs.make_folders(work.folder, mode: 0o700, durable: false)
   tasks.map_index(names.size, max_tasks: @workers, at => {
-    scratch = "{folder}/{at}"
-    Attempt.made(
-      @programs.make_draft(@trees, names[at], @ledger.book.policy.suffix, scratch)
-    ) catch Unconvertible(failure) {
+    scratch = work.Scratch.new("{folder}/{at}", names[at], @ledger.book.policy.suffix)
+    Attempt.made(@programs.make_draft(@trees, names[at], scratch)) catch Unconvertible(failure) {
       Attempt.failed(failure)
     }
   })

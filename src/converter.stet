@@ -8,7 +8,7 @@ import ./digests
 import ./events { Converter }
 import ./folders { Trees }
 import ./lots { Digest }
-import ./work
+import ./work { Scratch }
 
 // Each program is run as `PROGRAM INPUT OUTPUT`, and exits with 0 if all is well.
 pub data Programs { version: Text, converter: Path, verifier: Path?, timeout: Duration }
@@ -36,13 +36,14 @@ pub fn Programs.identify(self) -> Converter {
   }
 }
 
-// Converts the original called `name`. `scratch` is an unused name in the work folder.
-pub fn Programs.make_draft(self, trees: Trees, name: Str, suffix: Str, scratch: Str) -> Draft {
-  proved require scratch.starts_with(work.folder)
+// An original that's being converted. While it's open, no new file can pass for it.
+type Original { name: Text, file: io.File }
 
+// Converts the original called `name`.
+pub fn Programs.make_draft(self, trees: Trees, name: Str, scratch: Scratch) -> Draft {
   // The output is only taken once the converter, and then any verifier, have succeeded.
-  claim if succeeds { copy_output returned result.output }
-  claim before copy_output(_, _, _, _, _) { Programs.run(role: "the converter") returned _ }
+  claim if succeeds { take_output returned result.output }
+  claim before take_output(_, _, _, _) { Programs.run(role: "the converter") returned _ }
   claim if succeeds and @verifier is not none {
     last Programs.run(_, _, role, _, _) returned _ and role == "the verifier"
   }
@@ -51,132 +52,64 @@ pub fn Programs.make_draft(self, trees: Trees, name: Str, suffix: Str, scratch: 
   claim if succeeds {
     after Programs.run(_, _, role, _, _) returned _ {
       role != "the converter" or any io.Folder.list_names(tree, path) returned names {
-        tree.name == trees.outputs.name and path == "{scratch}/out" and names.size == 1
+        tree.name == trees.outputs.name and path == "{scratch.top}/out" and names.size == 1
       }
     }
   }
 
   // The output had the draft's digest both before and after the verifier ran.
-  claim before Programs.run(_, _, role, _, _) { role != "the verifier" or copy_output returned _ }
-  claim copy_output.calls.size <= 1
+  claim before Programs.run(_, _, role, _, _) { role != "the verifier" or take_output returned _ }
+  claim take_output.calls.size <= 1
   claim if succeeds and @verifier is not none {
-    last copy_output(_, _, _, copied, _) returned _
-      and after Programs.run returned _ { digests.find(name: copied) returned some(result.output) }
+    last take_output(_, _, taken, _) returned _
+      and after Programs.run returned _ { digests.find(name: taken) returned some(result.output) }
   }
 
-  // Converters often go by a file's name, so both files have their real ones.
-  file_name = name.cut_last('/').1 else name
-  input = "{scratch}/in/{file_name}"
-  output = "{scratch}/out/{file_name}{suffix}"
-  trees.outputs.make_folders("{scratch}/out", durable: false)
+  trees.outputs.make_folders(scratch.output_folder(), durable: false)
+  original = open_original(trees, name)
+  input_digest = copy_original(trees, original, scratch.input())
+  @run_converter(trees, original, scratch)
 
-  // While it's open, no new file can pass for it.
-  source = trees.originals.open(name) catch e { fail unreadable("original", e) }
-  original = copy_original(trees, source, input)
-  @run(
-    @converter,
-    "the converter",
-    trees.path_to(input),
-    trees.path_to(output),
-  ) catch Unconvertible(failure) {
-    _ = expect_in_place(trees.originals, name, source)
-    fail failure
-  }
+  output_digest = take_output(trees, original, scratch.output(), scratch.draft())
+  expect_lone_output(trees, scratch)
+  draft = Draft { path: scratch.draft(), original: input_digest, output: output_digest }
+  if @verifier is some(verifier) { @run_verifier(verifier, trees, original, scratch, draft) }
 
-  _ = expect_in_place(trees.originals, name, source)
-  open_up_output(trees, scratch)
-  draft = Draft {
-    path: "{scratch}.draft",
-    original,
-    output: copy_output(trees, name, source, output, "{scratch}.draft"),
-  }
-
-  // Anything else may be part of the conversion, and would go with the work folder.
-  written = trees.outputs.list_names("{scratch}/out") catch e { fail unreadable("output", e) }
-  if written.size != 1 {
-    fail Unconvertible { reason: "the converter left more than its output" }
-  }
-
-  if @verifier is some(verifier) {
-    // The converter may have changed its copy.
-    is_cleared = work.discard(trees.outputs, "{scratch}/in")
-    fresh = if is_cleared { input } else { "{scratch}/fresh/{file_name}" }
-    if copy_original(trees, source, fresh) != original { fail original_changed() }
-
-    @run(verifier, "the verifier", trees.path_to(fresh), trees.path_to(output))
-    open_up_output(trees, scratch)
-
-    // Otherwise there's no telling which bytes it was satisfied with.
-    left = digests.find(trees.outputs, output) catch e { fail unreadable("output", e) }
-    if left != draft.output {
-      fail Unconvertible { reason: "the verifier changed the output" }
-    }
-  }
-
-  _ = work.discard(trees.outputs, scratch)
+  _ = work.discard(trees.outputs, scratch.top)
   draft
 }
 
-// A program may have taken away the rights to the folders on the way to its output.
-fn open_up_output(trees: Trees, scratch: Str) {
-  proved require scratch.starts_with(work.folder)
-
-  work.open_up(trees.outputs, scratch)
-  work.open_up(trees.outputs, "{scratch}/out")
-}
-
-fn copy_original(trees: Trees, source: io.File, path: Str) -> Digest {
-  trees.outputs.make_folders(folders.parent_of(path), durable: false)
-  digests.copy_file(source, trees.outputs.create_new(path, replacing: none)) catch e {
-    // One bad original mustn't stop every run at the same place, though a full disk should.
-    if e.path == source.name { fail unreadable("original", e) }
-    fail e
-  }
-}
-
-fn unreadable(role: Str, cause: io.Error) -> Unconvertible {
-  Unconvertible { reason: "the {role} can't be read: {cause.reason}" }
-}
-
-fn original_changed() -> Unconvertible {
-  Unconvertible { reason: "the original changed during the conversion" }
-}
-
-// Fails unless the name is still this open file's.
-fn expect_in_place(folder: io.Folder, name: Str, original: io.File) -> unix.Metadata {
-  found = file_details.metadata_in(folder, name) catch e {
-    fail if e.reason is :link { original_changed() } else { unreadable("original", e) }
+// If the original has left its place meanwhile, that's the reason, even if the converter failed.
+fn Programs.run_converter(self, trees: Trees, original: Original, scratch: Scratch) {
+  (input, output) = (trees.path_to(scratch.input()), trees.path_to(scratch.output()))
+  @run(@converter, "the converter", input, output) catch Unconvertible(failure) {
+    _ = expect_in_place(trees.originals, original.name, original.file)
+    fail failure
   }
 
-  present = found else fail original_changed()
-  if not present.is_same_file(file_details.metadata_of(original)) { fail original_changed() }
-  present
+  _ = expect_in_place(trees.originals, original.name, original.file)
+  scratch.open_up_output(trees.outputs)
 }
 
-// The draft is a new file, so it isn't a link to anything, and has the original's permissions.
-fn copy_output(trees: Trees, name: Str, original: io.File, output: Str, draft: Str) -> Digest {
-  claim if succeeds {
-    any io.File.size(_) returned size { size != 0 }
-  }
+// Fails unless the verifier is satisfied with the very bytes that the draft's digests are of.
+fn Programs.run_verifier(
+  self,
+  verifier: Path,
+  trees: Trees,
+  original: Original,
+  scratch: Scratch,
+  draft: Draft,
+) {
+  // The converter may have changed its copy.
+  input = scratch.make_way_for_input(trees.outputs)
+  if copy_original(trees, original, input) != draft.original { fail original_changed() }
 
-  source = trees.outputs.open(output) catch e { fail unreadable("output", e) }
-  if source.size() == 0 { fail Unconvertible { reason: "the output is empty" } }
-  digests.copy_file(source, create_draft(trees, name, original, draft))
-}
+  @run(verifier, "the verifier", trees.path_to(input), trees.path_to(scratch.output()))
+  scratch.open_up_output(trees.outputs)
 
-// Permissions, with their ACL and attributes, can only be copied by name. So the original has to
-// have its name before and after, with the same change time, which a move away and back would set.
-fn create_draft(trees: Trees, name: Str, original: io.File, draft: Str) -> io.File {
-  trees.originals.with_parent(name, (folder, own_name) => {
-    seen = expect_in_place(folder, own_name, original)
-    target = trees.outputs.create_new(draft, replacing: own_name, replacing_in: folder)
-    if expect_in_place(folder, own_name, original).changed != seen.changed {
-      fail original_changed()
-    }
-
-    target
-  }) catch io.Error { reason: :missing | :link | :is_folder | :not_folder | :not_file, .. } {
-    fail original_changed()
+  left = digests.find(trees.outputs, scratch.output()) catch e { fail unreadable("output", e) }
+  if left != draft.output {
+    fail Unconvertible { reason: "the verifier changed the output" }
   }
 }
 
@@ -203,4 +136,78 @@ fn Programs.run(self, program: Path, role: Str, input: Path, output: Path) {
   }
 
   fail Unconvertible { reason: "{role} {problem}" }
+}
+
+fn open_original(trees: Trees, name: Str) -> Original {
+  Original { name, file: trees.originals.open(name) catch e { fail unreadable("original", e) } }
+}
+
+fn copy_original(trees: Trees, original: Original, path: Str) -> Digest {
+  trees.outputs.make_folders(folders.parent_of(path), durable: false)
+  digests.copy_file(original.file, trees.outputs.create_new(path, replacing: none)) catch e {
+    // One bad original mustn't stop every run at the same place, though a full disk should.
+    if e.path == original.file.name { fail unreadable("original", e) }
+    fail e
+  }
+}
+
+// Fails unless the name is still this open file's.
+fn expect_in_place(folder: io.Folder, name: Str, original: io.File) -> unix.Metadata {
+  found = file_details.metadata_in(folder, name) catch e {
+    fail if e.reason is :link { original_changed() } else { unreadable("original", e) }
+  }
+
+  present = found else fail original_changed()
+  if not present.is_same_file(file_details.metadata_of(original)) { fail original_changed() }
+  present
+}
+
+// Takes the output as the draft, if it's fit to be one. That's a new file, so it isn't a link to
+// anything.
+fn take_output(trees: Trees, original: Original, output: Str, draft: Str) -> Digest {
+  claim if succeeds {
+    any io.File.size(_) returned size { size != 0 }
+  }
+
+  source = open_output_unless_empty(trees, output)
+  target = create_with_permissions_of(original, trees, draft)
+  digests.copy_file(source, target)
+}
+
+fn open_output_unless_empty(trees: Trees, path: Str) -> io.File {
+  output = trees.outputs.open(path) catch e { fail unreadable("output", e) }
+  if output.size() == 0 { fail Unconvertible { reason: "the output is empty" } }
+  output
+}
+
+// Permissions, with their ACL and attributes, can only be copied by name. So this fails unless the
+// original has its name before and after, with the same change time, which any move would set.
+fn create_with_permissions_of(original: Original, trees: Trees, path: Str) -> io.File {
+  trees.originals.with_parent(original.name, (folder, own_name) => {
+    seen = expect_in_place(folder, own_name, original.file)
+    target = trees.outputs.create_new(path, replacing: own_name, replacing_in: folder)
+    if expect_in_place(folder, own_name, original.file).changed != seen.changed {
+      fail original_changed()
+    }
+
+    target
+  }) catch io.Error { reason: :missing | :link | :is_folder | :not_folder | :not_file, .. } {
+    fail original_changed()
+  }
+}
+
+// Anything else in the output's folder may be part of the conversion, and would be discarded.
+fn expect_lone_output(trees: Trees, scratch: Scratch) {
+  names = trees.outputs.list_names(scratch.output_folder()) catch e { fail unreadable("output", e) }
+  if names.size != 1 {
+    fail Unconvertible { reason: "the converter left more than its output" }
+  }
+}
+
+fn unreadable(role: Str, cause: io.Error) -> Unconvertible {
+  Unconvertible { reason: "the {role} can't be read: {cause.reason}" }
+}
+
+fn original_changed() -> Unconvertible {
+  Unconvertible { reason: "the original changed during the conversion" }
 }

@@ -5,8 +5,38 @@ import ./folders { own_folder }
 
 pub const folder = "{own_folder}/work"
 
+// One file's place in the work folder. Converters often go by a file's name, so its input and its
+// output have their real ones. Every path is below the outputs.
+pub type Scratch { pub readonly top: Text, file_name: Text, suffix: Text }
+  claim @top.starts_with(folder)
+
+// `top` has to be unused, and `name` is the original's.
+pub fn Scratch.new(top: Str, name: Str, suffix: Str) -> Scratch {
+  proved require top.starts_with(folder)
+
+  Scratch { top, file_name: name.cut_last('/').1 else name, suffix }
+}
+
+pub fn Scratch.input(self) -> Text { "{@top}/in/{@file_name}" }
+pub fn Scratch.output_folder(self) -> Text { "{@top}/out" }
+pub fn Scratch.output(self) -> Text { "{@output_folder()}/{@file_name}{@suffix}" }
+
+// It's beside the programs' folders, where their modes can't reach it.
+pub fn Scratch.draft(self) -> Text { "{@top}.draft" }
+
+// Discards the input, and returns a free path for another. That's the same one, if it could go.
+pub fn Scratch.make_way_for_input(self, outputs: io.Folder) -> Text {
+  if discard(outputs, "{@top}/in") { @input() } else { "{@top}/fresh/{@file_name}" }
+}
+
+// A program may have taken away the rights to the folders on the way to its output.
+pub fn Scratch.open_up_output(self, outputs: io.Folder) {
+  open_up(outputs, @top)
+  open_up(outputs, @output_folder())
+}
+
 // Gives a folder's owner all rights to it again, if that's this user.
-pub fn open_up(outputs: io.Folder, path: Str) {
+fn open_up(outputs: io.Folder, path: Str) {
   proved require path.starts_with(folder)
 
   // A file may be a hard link to one elsewhere, so only a folder is changed.
