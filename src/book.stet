@@ -1,7 +1,10 @@
 // The state of a whole job, which is what its events add up to. Nothing here touches the system.
 //
 // Every change goes through `Book.apply`, both when it's first made and when the ledger is read
-// again, so an event that breaks a rule is never saved.
+// again, so an event that breaks a rule is never saved. new_entries.stet has the further rules for
+// one that's first made.
+part new_entries
+
 import ./events {
   Added, Changed, Converted, Converter, Event, Failed, NotConverted, Passed, Reopened, Retired,
   Sampled,
@@ -112,6 +115,7 @@ pub fn Book.apply(edit self, event: Event, now: Moment) {
     event is :retiring(retiring) and retiring.lot == removal.lot and removal.began == now
   }
 
+  claim if succeeds and event is :retiring(retiring) { @removal?.lot == retiring.lot }
   claim if succeeds and event is :retired(retired) { rules.has_ended_removal(self, retired) }
 
   // Digests only count as verified if a conversion recorded them.
@@ -251,50 +255,6 @@ pub fn Book.apply(edit self, event: Event, now: Moment) {
   }
 }
 
-// Like `apply`, for an event that's happening now. An earlier release's ledger may break the rules
-// that this adds, and still has to open.
-pub fn Book.apply_new(edit self, event: Event, now: Moment) {
-  claim if succeeds and event is :sampled(sampled) {
-    rules.has_enough_others(old self, (old @lots)[sampled.lot - 1], sampled.files)
-  }
-
-  // None of a stopped version's lots is accepted, or begins to lose its originals.
-  claim every at in 0..old @lots.size {
-    not (old @stopped_versions).has((old @lots)[at].version)
-      or rules.gets_no_further((old @lots)[at], @lots[at])
-  }
-
-  claim if @removal is some(removal) and @removal != old @removal {
-    not @stopped_versions.has(@lots[removal.lot - 1].version)
-  }
-
-  // Nor does it convert anything, under any name.
-  claim if succeeds and event is :converted(converted) {
-    (old @converters).has(converted.version)
-      and not rules.runs_stopped_program(old self, converted.version)
-  }
-
-  match event {
-    :converted(converted) => if @converters.get(converted.version) is some(converter)
-        and @stop_against(converter) is not none {
-      fail Refusal.stopped
-    }
-    :sampled(sampled) => {
-      @refuse_if_stopped(sampled.lot)
-      if not @sampling_plan(sampled.lot).is_met_by(sampled.files) { fail Refusal.wrong_sample }
-    }
-    :passed(verdict) => @refuse_if_stopped(verdict.lot)
-    :retiring(retiring) => @refuse_if_stopped(retiring.lot)
-    else => {}
-  }
-
-  @apply(event, now)
-}
-
-fn Book.refuse_if_stopped(self, number: Int) {
-  if @stopped_versions.has(@lot(number).version) { fail Refusal.stopped }
-}
-
 // A stop leaves the lot's own stage as it was, and only keeps it from going further.
 pub fn Book.is_stopped(self, lot: Lot) -> Bool {
   @stopped_versions.has(lot.version) and lot.stage is not :rejected and lot.has_originals()
@@ -368,29 +328,15 @@ fn Book.register(edit self, converter: Converter) {
 
 // Returns the versions whose converter has this digest, in order of first use.
 pub fn Book.versions_running(self, program: Digest) -> List<Text> {
-  @converters.keys().filter(version => @converters[version].program == program)
+  @converters.keys().filter(version => @runs(version, program))
 }
 
-// Returns a stopped version that has this one's name, or else its converter.
-pub fn Book.stop_against(self, converter: Converter) -> Text? {
-  claim if result is none {
-    every version in @stopped_versions { @converters.get(version)?.program != converter.program }
-  }
-
-  if @stopped_versions.has(converter.version) { return converter.version }
-  for version in @stopped_versions {
-    if @converters.get(version)?.program == converter.program { return version }
-  }
-
-  none
-}
-
-// Returns why this version may not convert this file now, or none if it may.
+// Returns why this file isn't one for this version to convert now, or none if it is. Whether the
+// version may convert at all is for `bar_on`.
 pub fn Book.conversion_refusal(self, name: Str, layout: Str, version: Str) -> Refusal? {
-  if not @has_file(name) { return :unknown_file }
+  require @has_file(name)
+
   file = @files[name]
-  if not @converters.has(version) { return :unknown_version }
-  if @recalled_versions.has(version) { return :recalled }
   if file.layout != layout { return :other_layout }
   if not @needs_conversion(name) { return :already_converted }
 
@@ -417,6 +363,9 @@ pub fn Book.lot_to_fill(self, layout: Str, version: Str) -> Int {
 
 fn Book.admit(edit self, converted: Converted) {
   Converted { file: name, layout, version, lot: number, original, output } = converted
+  if not @has_file(name) { fail Refusal.unknown_file }
+  if not @converters.has(version) { fail Refusal.unknown_version }
+  if @recalled_versions.has(version) { fail Refusal.recalled }  // No release has allowed that.
   if @conversion_refusal(name, layout, version) is some(refusal) { fail refusal }
   if number != @lot_to_fill(layout, version) { fail Refusal.wrong_lot }
 

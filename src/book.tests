@@ -1,4 +1,6 @@
-import ./events { Added, Converted, Converter, Failed, Passed, Retired, Retiring, Sampled }
+import ./events {
+  Added, Changed, Converted, Converter, Failed, Passed, Recalled, Retired, Retiring, Sampled,
+}
 import ./policy { Policy }
 
 const start = Moment.epoch()
@@ -161,4 +163,47 @@ test "only a ledger that's being read may have a sample of an earlier release's 
   larger: Event = :sampled(Sampled { lot: 1, files: ["a1", "a2"] })
   expect state.apply_new(larger, start) fails :wrong_sample
   state.apply(larger, start)
+}
+
+test "only a ledger that's being read may have a conversion by a recalled program" {
+  var state = new_book()
+  state.apply(:registered(Converter { version: "v1b", program: "v1", verifier: none }), start)
+  state.apply(:recalled(Recalled { version: "v1", by: "ann", reason: "notice" }), start)
+  state.apply(:added(Added { layout: "a", files: ["a1"] }), start)
+
+  conversion: Event = :converted(Converted {
+    file: "a1",
+    layout: "a",
+    version: "v1b",
+    lot: 1,
+    original: "in",
+    output: "out",
+  })
+
+  expect state.apply_new(conversion, start) fails :recalled
+  state.apply(conversion, start)
+}
+
+test "only a ledger that's being read may have a pass of a file that has left its lot" {
+  var state = new_book()
+  state.draw(state.convert("a1", "v1"), ["a1"])
+  state.apply(:changed(Changed { lot: 1, file: "a1", change: :output_gone }), start)
+
+  pass: Event = :passed(Passed { lot: 1, round: 1, file: "a1", by: "ann" })
+  expect state.apply_new(pass, start) fails :sample_not_open
+  state.apply(pass, start)
+}
+
+test "only a ledger that's being read may have a removal of a file that's owed an inspection" {
+  var state = new_book()
+  for file in ["a1", "a2", "a3"] { _ = state.convert(file, "v1") }
+  state.apply(:recalled(Recalled { version: "v1", by: "ann", reason: "notice" }), start)
+  for file in ["a1", "a2", "a3"] { _ = state.convert(file, "v2") }
+  state.draw(2, ["a1", "a2"])
+  state.pass_all(2)
+  state.reject(1, "a3")
+
+  removal: Event = :retiring(Retiring { lot: 2 })
+  expect state.apply_new(removal, start + 24h) fails :inspection_owed
+  state.apply(removal, start + 24h)
 }

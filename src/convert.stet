@@ -6,7 +6,7 @@ import io
 import system
 import tasks
 import ./audit
-import ./book { Book }
+import ./book { Bar, Book }
 import ./converter { Draft, Programs, Unconvertible }
 import ./events { Converted, Converter, NotConverted }
 import ./folders { Job, Trees, own_folder }
@@ -103,22 +103,25 @@ fn Run.begin(edit self) -> List<Text> {
   names
 }
 
-// A stop or a recall bars the version's name, and also its converter under any other.
 fn refuse_if_barred(state: Book, identity: Converter) {
-  recalled =
-    state.versions_running(identity.program).filter(version => state.recalled_versions.has(version))
-  if state.stop_against(identity) is some(stopped) {
-    is_recalled = not recalled.is_empty() or state.recalled_versions.has(identity.version)
-    also: LogLine = if is_recalled { ", and this converter has been recalled as well" } else { "" }
-    fail error.other("{stopped} is stopped, which bars its name and its converter{also}")
-  }
+  if state.bar_on(identity) is some(bar) { fail error.other(describe(bar)) }
+}
 
-  if recalled.first() is some(first) {
-    version = if recalled.has(identity.version) { identity.version } else { first }
-    fail error.other("this is the converter of {version}, and that version has been recalled")
-  }
+fn describe(bar: Bar) -> LogLine {
+  match bar {
+    :stopped(version, is_recalled_too) => {
+      also: LogLine = if is_recalled_too {
+        ", and this converter has been recalled as well"
+      } else {
+        ""
+      }
 
-  if state.recalled_versions.has(identity.version) { fail Refusal.recalled }
+      "{version} is stopped, which bars its name and its converter{also}"
+    }
+    :recalled_program(version) =>
+      "this is the converter of {version}, and that version has been recalled"
+    :recalled_name => Refusal.recalled.message
+  }
 }
 
 // Whether the file has been dropped since the run began, even if it has been added again.
@@ -186,6 +189,7 @@ fn Run.make_drafts(self, names: [Text], folder: Str) -> List<Attempt> {
 
 // Moves a draft to its place among the outputs. Returns false if that name can't be used.
 fn Run.place(edit self, turn: Turn, name: Str, draft: Draft) -> Bool {
+  // The ledger would refuse a recalled program's output, but only once it had been moved.
   proved require not rules.runs_recalled_program(@ledger.book, @programs.version)
 
   // A dropped file gets no output, and its earlier one isn't set aside.

@@ -64,11 +64,6 @@ pub fn pass_file(job: Job, sample: SampleName, file: Str, by: Str) -> Outcome {
   // Someone who didn't see the answer may give the same verdict again.
   lot = ledger.book.lot(sample.lot)
   if not (lot.round == sample.round and lot.passed.has(file)) {
-    // A lot isn't held when its last file leaves, and a pass would excuse that from its next
-    // sample. The book can't refuse this, since the ledgers of an earlier release may have such a
-    // pass.
-    if lot.sample.has(file) and not lot.keeps(file) { fail Refusal.sample_not_open }
-
     ledger.record(turn, :passed(Passed { lot: sample.lot, round: sample.round, file, by }))
     ledger.commit(turn)
   }

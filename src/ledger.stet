@@ -92,13 +92,11 @@ pub fn Ledger.count_lots(edit self) -> Int {
 }
 
 pub fn Ledger.record(edit self, _turn: Turn, take event: Event) {
-  // No file is converted by a recalled program. The book can't refuse that, since the ledgers of an
-  // earlier release may have such a conversion.
-  proved require if event is :converted(converted) {
-    not rules.runs_recalled_program(@book, converted.version)
+  claim event is :registered(_) | :recalled(_) or rules.keeps_versions(old @book, @book)
+  claim if succeeds and event is :retiring(retiring) {
+    rules.frees_originals(old @book, @book, retiring.lot)
   }
 
-  claim event is :registered(_) | :recalled(_) or rules.keeps_versions(old @book, @book)
   claim if succeeds { not @is_committed() }
   claim before Book.apply(_, _, now) { last Clock.now returned now }
   claim if succeeds { Book.apply_new(event: event) returned _ }

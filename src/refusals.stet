@@ -23,6 +23,7 @@ pub table Refusal    | message: LogLine {
   not_stopped        | "that version isn't stopped"
   not_accepted       | "the lot hasn't been accepted"
   still_waiting      | "the lot's waiting period isn't over"
+  inspection_owed    | "a file in the lot is owed an inspection"
   already_retired    | "the lot has been retired already"
   removal_unsettled  | "a removal is under way"
   no_removal         | "no removal of that lot is under way"

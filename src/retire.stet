@@ -7,14 +7,15 @@ import ./folders { Job, Trees }
 import ./ledger { Ledger }
 import ./locks { Turn }
 import ./outcome { Outcome }
+import ./rules
 
 pub fn retire_due_lots(job: Job, is_dry_run: Bool) -> Outcome {
-  claim before retire_lot(_, _, _, number, _, _) {
+  claim before retire_lot(_, _, _, number, _) {
     not is_dry_run and last audit.check_lot(number: number) returned true
   }
 
   // Since the lot's turn began, it has looked for a waiting failure or recall, and found none.
-  claim before retire_lot(_, _, _, _, _, _) {
+  claim before retire_lot(_, _, _, _, _) {
     last locks.are_notices_down returned true
       and after Ledger.take_turn returned _ { locks.are_notices_down called }
   }
@@ -26,11 +27,15 @@ pub fn retire_due_lots(job: Job, is_dry_run: Bool) -> Outcome {
     turn = take_turn_after_failures(edit ledger)
     if not ledger.book.is_due(number, Clock.now()) { continue }
 
-    names = ledger.book.lot(number).kept_files()
     if is_dry_run {
-      result.say("lot {number} is due: {names.size.with_noun("original", "originals")}")
+      count = ledger.book.lot(number).kept_files().size
+      result.say("lot {number} is due: {count.with_noun("original", "originals")}")
     } else if audit.check_lot(edit ledger, turn, trees, number, edit result) {
-      retire_lot(edit ledger, turn, trees, number, names, edit result)
+      if ledger.book.owed_original(number) is some(file) {
+        hold_for_failure(edit ledger, turn, number, file, edit result)
+      } else {
+        retire_lot(edit ledger, turn, trees, number, edit result)
+      }
     }
   }
 
@@ -50,26 +55,19 @@ fn take_turn_after_failures(edit ledger: Ledger) -> Turn {
   }
 }
 
-fn retire_lot(
-  edit ledger: Ledger,
-  turn: Turn,
-  trees: Trees,
-  number: Int,
-  names: [Text],
-  edit result: Outcome,
-) {
+// Records the hold that should have followed the file's failure.
+fn hold_for_failure(edit ledger: Ledger, turn: Turn, number: Int, file: Str, edit result: Outcome) {
+  failed_lot = ledger.book.last_failure(file) else panic("any other cause holds the file's lot")
+  ledger.record(turn, :reopened(Reopened { lot: number, file, failed_lot }))
+  ledger.commit(turn)
+  result.warn("lot {number}: {file}: it failed in lot {failed_lot}, so this lot needs a new sample")
+}
+
+fn retire_lot(edit ledger: Ledger, turn: Turn, trees: Trees, number: Int, edit result: Outcome) {
   claim before remove_original(_, _, _, _, _) { folders.sync_with_parents returned _ }
 
-  // An earlier release left a lot accepted when one of its files failed in an earlier lot.
-  if names.first_where(name => ledger.book.owed.has(name)) is some(file) {
-    failed_lot = ledger.book.last_failure(file) else panic("any other cause holds the file's lot")
-    ledger.record(turn, :reopened(Reopened { lot: number, file, failed_lot }))
-    ledger.commit(turn)
-    result.warn(
-      "lot {number}: {file}: it failed in lot {failed_lot}, so this lot needs a new sample"
-    )
-    return
-  }
+  names = ledger.book.lot(number).kept_files()
+  prove every name in names { rules.has_original(ledger.book.lots[number - 1], name) }
 
   // The outputs were synced when they were made, but may have been restored or moved since.
   folders.sync_with_parents(trees.outputs, names.map(name => ledger.book.policy.output_of(name)))

@@ -1,5 +1,5 @@
-// The words in which `Book.apply` states its claims. None of this runs, and it calls none of the
-// code that it describes.
+// The words in which the book's claims are stated. None of this runs, and it calls none of the code
+// that it describes.
 import ./book { Book, File, Removal }
 import ./events { Event, Failed, Retired }
 import ./lots { Lot, Member }
@@ -330,6 +330,13 @@ pub spec fn keeps_retired(before: Lot, after: Lot) -> Bool {
     member.fate is :kept
       or (has_retired(after, name) and after.members[name].output == member.output)
   }
+}
+
+// The lot's removal is under way, and neither a stop nor an owed inspection stands against it.
+pub spec fn frees_originals(before: Book, after: Book, number: Int) -> Bool {
+  after.removal?.lot == number
+    and not after.stopped_versions.has(after.lots[number - 1].version)
+    and every name in after.owed { not has_original(before.lots[number - 1], name) }
 }
 
 pub spec fn has_ended_removal(state: Book, retired: Retired) -> Bool {

@@ -21,7 +21,7 @@ type Fact =
 
 type Story {
   state: Book,
-  is_old: Bool = true,  // whether an earlier release is running, which knows nothing of stops
+  is_old: Bool = true,  // whether an earlier release is running, which has fewer rules
   history: List<Fact> = [],
   drawn: Map<Int, Int> = Map(),
 }
@@ -142,6 +142,11 @@ fn Story.accept(edit self, number: Int) {
   if lot.stage is not :inspecting { return }
   for file in lot.sample {
     verdict = Passed { lot: number, round: lot.round, file, by: "ann" }
+    if not @is_old and not lot.members.has(file) {
+      expect @record(:passed(verdict)) fails :sample_not_open
+      return
+    }
+
     if not @advance(lot.version, :passed(verdict)) { return }
   }
 
