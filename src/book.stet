@@ -84,86 +84,51 @@ pub type Book {
 
 pub fn Book.new(policy: Policy) -> Book { Book { policy } }
 
+// Its claims go by subject, and rules.stet has their words in the same order.
 pub fn Book.apply(edit self, event: Event, now: Moment) {
+  // --- Any event ---
   claim if fails { identical(self, old self) }
   claim @policy == old @policy and @lots.size >= old @lots.size
-
-  // What any event may do to a lot that was there before it.
-  claim every at in 0..old @lots.size {
-    rules.keeps_failures((old @lots)[at], @lots[at])
-      and rules.keeps_sample((old @lots)[at], @lots[at])
-      and rules.earns_acceptance((old @lots)[at], @lots[at], at + 1, event, now)
-      and rules.vouches_for_same_outputs((old @lots)[at], @lots[at])
-  }
 
   // Only a failure, a recall or a changed file undoes an inspection, so nothing else leads to a
   // new draw.
   claim every at in 0..old @lots.size {
     rules.moves_for_cause((old @lots)[at], @lots[at], at + 1, event, old @lots)
-      and rules.keeps_passes((old @lots)[at], @lots[at])
   }
 
-  // A file only becomes retired through its lot's removal, and then stays retired.
-  claim every at in 0..old @lots.size {
-    rules.retires_by_removal((old @lots)[at], @lots[at], at + 1, event, old @removal)
-      and rules.keeps_retired((old @lots)[at], @lots[at])
-  }
-
-  // A removal begins now or not at all. Only its end can follow, which retires the files it names.
-  claim if old @removal is not none and event is not :retired(_) { fails }
-  claim if @removal is some(removal) and @removal != old @removal {
-    event is :retiring(retiring) and retiring.lot == removal.lot and removal.began == now
-  }
-
-  claim if succeeds and event is :retiring(retiring) { @removal?.lot == retiring.lot }
-  claim if succeeds and event is :retired(retired) { rules.has_ended_removal(self, retired) }
-
-  // Digests only count as verified if a conversion recorded them.
-  claim every at in 0..old @lots.size {
-    rules.verifies_by_conversion((old @lots)[at], @lots[at], event)
-  }
-
-  // A file only leaves its lot if it has changed, and one whose output was edited always does.
-  claim every at in 0..old @lots.size {
-    rules.leaves_for_cause((old @lots)[at], @lots[at], at + 1, event)
-  }
-
-  claim if succeeds and event is :changed(changed) and changed.change is :output_edited(_) {
-    1 <= changed.lot <= @lots.size and not rules.has_original(@lots[changed.lot - 1], changed.file)
-  }
-
+  // --- Conversions ---
   // A new lot starts with no verdicts, and just the file that was converted.
   claim every at in old @lots.size..@lots.size {
     @lots[at].stage is :unsampled
       and every name, member in @lots[at].members { rules.is_conversion_of(event, name, member) }
   }
 
-  // Sampling only eases through a streak, which only gains a lot of its own as that's accepted.
-  claim every version, _ in old @version_streaks.by_name { @version_streaks.by_name.has(version) }
-  claim every layout, _ in old @layout_streaks.by_name { @layout_streaks.by_name.has(layout) }
-  claim every version, streak in @version_streaks.by_name {
-    rules.is_earned(
-      streak,
-      (old @version_streaks).by_name.get(version),
-      self,
-      event,
-      :version(version),
-    )
+  // Digests only count as verified if a conversion recorded them.
+  claim every at in 0..old @lots.size {
+    rules.verifies_by_conversion((old @lots)[at], @lots[at], event)
   }
 
-  claim every layout, streak in @layout_streaks.by_name {
-    rules.is_earned(streak, (old @layout_streaks).by_name.get(layout), self, event, :layout(layout))
+  // --- Samples and passes ---
+  // A sample and its passes stay until the lot is held, and only those passes accept it.
+  claim every at in 0..old @lots.size {
+    rules.keeps_sample((old @lots)[at], @lots[at])
+      and rules.keeps_passes((old @lots)[at], @lots[at])
+      and rules.earns_acceptance((old @lots)[at], @lots[at], at + 1, event, now)
   }
 
-  claim if succeeds and event is :failed(verdict) { rules.has_taken_effect(self, verdict) }
-  claim if succeeds and event is :changed(changed) {
-    1 <= changed.lot <= @lots.size and rules.is_reopened(@lots[changed.lot - 1])
+  // A sample has each of its lot's files that's owed an inspection, and its full number of others.
+  claim if succeeds and event is :sampled(sampled) {
+    1 <= sampled.lot <= old @lots.size
+      and @lots[sampled.lot - 1].sample == sampled.files
+      and rules.has_owed_files(old self, (old @lots)[sampled.lot - 1], sampled.files)
+      and rules.was_ever_enough(old self, (old @lots)[sampled.lot - 1], sampled.files)
   }
 
-  claim if succeeds and event is :reopened(reopened) {
-    1 <= reopened.lot <= @lots.size and rules.is_reopened(@lots[reopened.lot - 1])
-  }
+  // A file that's drawn, fails or is edited is owed an inspection, and only its own pass ends that.
+  claim if succeeds { rules.owes_inspections(self, event) }
+  claim every name in old @owed { @owed.has(name) or rules.is_pass_for(old self, event, name) }
 
+  // --- Failures ---
   // A failure is never refused, if the file has been in that lot and no removal is under way.
   claim if event is :failed(verdict)
       and old @removal is none
@@ -173,6 +138,18 @@ pub fn Book.apply(edit self, event: Event, now: Moment) {
     succeeds
   }
 
+  // It takes effect at once, as does the hold on the lot that has its file now.
+  claim if succeeds and event is :failed(verdict) { rules.has_taken_effect(self, verdict) }
+  claim if succeeds and event is :reopened(reopened) {
+    1 <= reopened.lot <= @lots.size and rules.is_reopened(@lots[reopened.lot - 1])
+  }
+
+  // No lot forgets its failures. Nor does a file forget its lots, so it can always fail in one, and
+  // a rejected one bars it.
+  claim every at in 0..old @lots.size { rules.keeps_failures((old @lots)[at], @lots[at]) }
+  claim every name, file in old @files { rules.remembers_lots(file, @files.get(name)) }
+
+  // --- Stops and resumes ---
   // A version is stopped just when too many of its lots have failed, and only a resume or a recall
   // ends that.
   claim if succeeds and event is :failed(verdict) { rules.counts_failure(old self, self, verdict) }
@@ -190,6 +167,7 @@ pub fn Book.apply(edit self, event: Event, now: Moment) {
       and (fails or (rules.is_resumed(self, resumed.version) and identical(@lots, old @lots)))
   }
 
+  // --- Recalls ---
   // A recall is final, and is never refused if the version is known and no removal is under way.
   claim every version in old @recalled_versions { @recalled_versions.has(version) }
   claim if event is :recalled(recalled) {
@@ -197,16 +175,47 @@ pub fn Book.apply(edit self, event: Event, now: Moment) {
       and (fails or rules.is_recalled(self, recalled.version))
   }
 
-  // A file that's drawn, fails or is edited is owed an inspection, and only its own pass ends that.
-  claim if succeeds { rules.owes_inspections(self, event) }
-  claim every name in old @owed { @owed.has(name) or rules.is_pass_for(old self, event, name) }
+  // --- Easing ---
+  // Sampling only eases through a streak, which only gains a lot of its own as that's accepted.
+  claim every version, _ in old @version_streaks.by_name { @version_streaks.by_name.has(version) }
+  claim every layout, _ in old @layout_streaks.by_name { @layout_streaks.by_name.has(layout) }
+  claim every version, streak in @version_streaks.by_name {
+    rules.is_earned(
+      streak,
+      (old @version_streaks).by_name.get(version),
+      self,
+      event,
+      :version(version),
+    )
+  }
 
-  claim if event is :retiring(_) { @owed == old @owed }
+  claim every layout, streak in @layout_streaks.by_name {
+    rules.is_earned(streak, (old @layout_streaks).by_name.get(layout), self, event, :layout(layout))
+  }
 
+  // --- Changes ---
+  // A change takes back its lot's verdicts, so those only ever count for the same outputs.
+  claim if succeeds and event is :changed(changed) {
+    1 <= changed.lot <= @lots.size and rules.is_reopened(@lots[changed.lot - 1])
+  }
+
+  claim every at in 0..old @lots.size { rules.vouches_for_same_outputs((old @lots)[at], @lots[at]) }
+
+  // A file only leaves its lot if it has changed, and one whose output was edited always does.
+  claim every at in 0..old @lots.size {
+    rules.leaves_for_cause((old @lots)[at], @lots[at], at + 1, event)
+  }
+
+  claim if succeeds and event is :changed(changed) and changed.change is :output_edited(_) {
+    1 <= changed.lot <= @lots.size and not rules.has_original(@lots[changed.lot - 1], changed.file)
+  }
+
+  // --- Losses ---
   // A file whose original is missing is lost, and stays so until that's back.
   claim if succeeds { rules.notes_losses(self, event) }
   claim every name in old @lost { @lost.has(name) or rules.shows_original(event, name) }
 
+  // --- Drops ---
   // Just a waiting file is dropped, and that changes nothing else.
   claim if event is :dropped(dropped) {
     succeeds == (old @removal is none and rules.is_waiting(old self, dropped.file))
@@ -223,15 +232,23 @@ pub fn Book.apply(edit self, event: Event, now: Moment) {
     @dropped.has(name) != (succeeds and event is :added(added) and added.files.has(name))
   }
 
-  // Nothing forgets a file or its lots, so it can always fail in one, and a rejected one bars it.
-  claim every name, file in old @files { rules.remembers_lots(file, @files.get(name)) }
+  // --- Removals ---
+  // A removal begins now or not at all, and excuses no file from an inspection.
+  claim if succeeds and event is :retiring(retiring) { @removal?.lot == retiring.lot }
+  claim if @removal is some(removal) and @removal != old @removal {
+    event is :retiring(retiring) and retiring.lot == removal.lot and removal.began == now
+  }
 
-  // A sample has each of its lot's files that's owed one, and its full number of others besides.
-  claim if succeeds and event is :sampled(sampled) {
-    1 <= sampled.lot <= old @lots.size
-      and @lots[sampled.lot - 1].sample == sampled.files
-      and rules.has_owed_files(old self, (old @lots)[sampled.lot - 1], sampled.files)
-      and rules.was_ever_enough(old self, (old @lots)[sampled.lot - 1], sampled.files)
+  claim if event is :retiring(_) { @owed == old @owed }
+
+  // Only its end can follow, which retires the files that it names.
+  claim if old @removal is not none and event is not :retired(_) { fails }
+  claim if succeeds and event is :retired(retired) { rules.has_ended_removal(self, retired) }
+
+  // A file only becomes retired through its lot's removal, and then stays retired.
+  claim every at in 0..old @lots.size {
+    rules.retires_by_removal((old @lots)[at], @lots[at], at + 1, event, old @removal)
+      and rules.keeps_retired((old @lots)[at], @lots[at])
   }
 
   if @removal is not none and event is not :retired(_) { fail Refusal.removal_unsettled }
@@ -295,6 +312,8 @@ pub fn Book.needs_conversion(self, name: Str) -> Bool {
 }
 
 fn Book.add(edit self, added: Added) {
+  claim every name in old @dropped { @dropped.has(name) != (succeeds and added.files.has(name)) }
+
   if added.files.any(name => @has_file(name) and not @needs_conversion(name)) {
     fail Refusal.already_converted
   }
@@ -405,6 +424,8 @@ pub fn Book.sampling_plan(self, number: Int) -> Plan {
 
   lot = @lot(number)
   names = lot.kept_files()
+  prove every name in @owed { not rules.has_original(lot, name) or names.has(name) }
+
   Plan {
     required: names.filter(name => @owed.has(name)),
     candidates: names.filter(name => not @owed.has(name)),
