@@ -28,84 +28,62 @@ None.
 13. An output only takes its permissions from the original that it was made from.
 
 ## Other rules
-- The related lots are all that the same converter version made, whatever their layout, and the one
-  that has the failed file now. Any other lot of the same layout isn't held.
-- One failure rejects a lot, and tightens both the version that failed and the layout that it failed
-  on. A recall tightens the layout of each of its version's lots.
-- Another failed file in a rejected lot starts both streaks of accepted lots again, but isn't another
-  failed lot. So a version can be tightened with no failed lots.
-- Owed files count toward the size that a sample needs for its lot to count in a streak.
-- A lot stays in a streak until a failure or a recall starts that again, whatever holds the lot.
-- In an earlier release's history, a lot that was accepted after its version would have been stopped
-  counts for its layout, and not for its version. One that was still being inspected counts for both
-  if it's accepted after the resume, and its sample was drawn since the latest failure.
-- `sample` and `pass` refuse a stopped lot without checking its files. `sample` still shows a
-  stopped version's rejected and retired lots.
-- `fail` only ends with the line about a stop if the lot that it names is the stopped version's.
-- An output can't be corrected by hand. The edited one is set aside when its file is converted
-  again.
-- A retired file whose output changes or goes is damaged, until someone restores that.
-- A retired file isn't converted again, even if its original is restored and its version has been
-  recalled. That takes another name, or another job.
-- A drawn file stays in its lot's next sample until it has passed, and so does a file that failed or
-  whose output was edited. That follows it to a new lot, and is on top of the files drawn at random.
-  It can't pass while it's between lots.
-- If an earlier release recorded a failure without holding the file's present lot, `retire` holds
-  that when it's due.
-- A hold discards the lot's passes, and the wait starts again at its next acceptance.
+### Setting up
+- If `init` makes `outputs` and `ledger`, they're private.
+- `init` marks the originals and the outputs with `.letgo/job`, at their tops. Without its own mark,
+  a folder is taken to be unmounted, and is refused. An earlier release gave both the same mark, so
+  in a job that it created, one can still be mistaken for the other.
+- Only regular files are originals. No link among them is followed, and emptied folders stay.
+- `add` reports and leaves out a folder that's another job's originals, outputs or ledger. That goes
+  by the mark, which stays after a job is finished.
+- `add` only names an unreadable folder if the pattern could match inside it. A disk error isn't
+  that: it adds nothing, and exits with 3.
+
+### Converting
+- `convert` refuses a layout that has no files, and dropped ones don't count.
+- A file that can't be converted is tried again by each `convert`. That isn't a failed inspection.
+- A file isn't converted if its output can't be read, or if its output's name can't be used, as when
+  a folder has it.
+- If an original isn't at its name when its converter ends, that's the reason which is given, even
+  if the converter failed too. One that's back when its batch is recorded waits, and isn't lost.
+- A run whose converter is recalled or stopped ends after its batch, and records none of that batch.
+- What this user can't remove from the work folder, such as another user's folder, stays. Each run
+  then names the work folder, and its exit code is as usual.
+
+### Verdicts, streaks and stops
 - Any file that has been in a lot can fail, even if it wasn't drawn or has been retired or dropped.
   A failure can't be withdrawn. Repeating a verdict changes nothing.
-- A rejected lot's unretired files wait for another version. The same one may not convert them again.
-- A regular file with a retired file's name is reported by `add` and by every `check`, until someone
-  moves it. It's left alone, and the position stays.
-- A version is tied to the SHA-256 of its converter and its verifier, but not of what those load.
-- A run whose converter is recalled or stopped ends after its batch, and records none of that batch.
+- Another failed file in a rejected lot starts both streaks again, but isn't another failed lot. So
+  a version can be tightened with no failed lots.
+- Owed files count toward the size that a sample needs for its lot to count in a streak. The lot
+  then stays in that streak, whatever holds the lot.
+- `sample` and `pass` refuse a stopped lot without checking its files.
+- `fail` only ends with the line about a stop if the lot that it names is the stopped version's.
 - `recall` also names a version with the same converter that has no lots.
-- A file that can't be converted is tried again by each `convert`. That isn't a failed inspection.
-- A lot takes files until it's full or its first sample is drawn.
-- A file leaves its lot, and waits again, if its output has changed or gone or its original has
-  changed. If its original has gone, it leaves and is lost.
+
+### Lost and dropped files
 - An original is missing if there's no regular file at its name. One that can't be looked at is
   reported, and its position stays.
 - `convert` tries its layout's lost files, and looks for the originals of every layout's. An
   original's return isn't a problem, so it's not reported.
 - A change to a lost file's output is only reported. It doesn't make the file owed an inspection.
-- An original that a running `retire` finds missing is lost. After an interrupted one, there's no
-  telling who removed it, so it's retired, even if its subfolder was only away. Marks only cover the
-  top of the originals.
-- An earlier release left an edited output in its lot. Such a file leaves at the lot's next check.
-  If it has been retired already, `ledger` says that its output was never verified.
 - `drop` goes by the ledger's position, and doesn't look for the original.
-- A dropped file still shows in an earlier lot's sample, and in a rejected lot's number of files.
 - A file that's added again after a drop comes last. Its earlier output is no longer watched.
-- Such a file keeps its record: it's still owed any inspection that it was, and a version whose lot
-  for it was rejected still may not convert it. That goes by its name, whatever its contents.
 - A run that's under way says nothing of a file that's dropped, and doesn't count it, even if it's
   added again meanwhile. If it's in the batch in hand, the converter may still be run on a copy.
-- `convert` refuses a layout whose files have all been dropped, as it does any that has no files.
-- No permissions in the work folder stop a `convert`. What this user can't remove from it, such as
-  another user's folder, stays. Each run then names the work folder, and its exit code is as usual.
-  An output that can't be read still isn't converted.
-- An output is never overwritten or removed. An earlier one moves to `outputs/.letgo/superseded`.
-- An original that's away when its converter ends, and is back when its batch is recorded, waits and
-  isn't lost.
-- If an original isn't at its name when its converter ends, that's the reason which is given, even
-  if the converter failed too.
-- If `init` makes `outputs` and `ledger`, they're private.
-- Only regular files are originals. No link among them is followed, and emptied folders stay.
-- `add` reports and leaves out a folder that's another job's originals, outputs or ledger. That goes
-  by the mark, which stays after a job is finished. `init` can't see a job above its own folders.
-- `add` only names an unreadable folder if the pattern could match inside it. A disk error isn't
-  that: it adds nothing, and exits with 3.
-- An original that's open for writing isn't removed, where Linux can tell.
-- Settling an interrupted removal removes nothing. The rest waits for the next `retire`.
-- If `turn.lock` is removed or `ledger` is replaced during a command's turn, the command stops, and
-  exits with 1. A `fail` or a `recall` takes another turn instead, after any removal that has begun.
+
+### Retiring
 - `retire` waits for any `fail` or `recall` that's running, even one that's suspended, or that's
   about another version.
-- `init` marks the originals and the outputs with `.letgo/job`. Without its own mark, a folder is
-  taken to be unmounted, and is refused. An earlier release gave both the same mark, so in a job
-  that it created, one can still be mistaken for the other.
+- An original that's open for writing isn't removed, where Linux can tell.
+- An original that a running `retire` finds missing is lost. After an interrupted one, there's no
+  telling who removed it, so it's retired, even if its subfolder was only away.
+- Settling an interrupted removal removes nothing. The rest waits for the next `retire`.
+- A retired file isn't converted again, even if its original is restored and its version has been
+  recalled. That takes another name, or another job. A regular file that has its name is left alone,
+  and is reported by `add` and by every `check` until someone moves it.
+
+### The ledger
 - A listing puts JSON's quotes around a name that has a control character or a double quote.
 - An entry is whole once its line has ended. So a command that's interrupted may have taken effect,
   or part of it, as with a large `add`. Running it again does the rest.
@@ -117,3 +95,14 @@ None.
   Then the ledger is refused as damaged.
 - Keeping what's beyond the head takes room for a second copy of `events.jsonl`, and the right to
   write. `lots` and `ledger` show it without either.
+- A command that stops because `turn.lock` was removed or `ledger` was replaced exits with 1. A
+  `fail` or a `recall` takes another turn instead, after any removal that has begun.
+
+### An earlier release's history
+- A lot that was accepted after its version would have been stopped counts for its layout's streak,
+  and not for its version's. One that was still being inspected counts for both if it's accepted
+  after the resume, and its sample was drawn since the latest failure.
+- If a failure was recorded without holding the file's present lot, `retire` holds that when it's
+  due.
+- If an edited output was left in its lot, the file leaves at the lot's next check. If it has been
+  retired already, `ledger` says that its output was never verified.
